@@ -1,0 +1,55 @@
+// The versions of one record: the mark that one marker has given one script.
+
+pub type Score = Int where it >= 0
+
+// Commits are numbered from 1. A snapshot is the number of the last commit that it sees, so
+// snapshot 0 is the empty store.
+pub type CommitNumber = Int where it >= 0
+
+// What one commit wrote. The score is none if the commit withdrew the mark.
+pub data Version { commit: CommitNumber, score: Score? }
+
+pub type History { pub readonly versions: List<Version> = [] }
+  // Versions are kept oldest first.
+  claim every i in 0..@versions.size {
+    every j in i + 1..@versions.size { @versions[i].commit < @versions[j].commit }
+  }
+
+// Whether the version at this index is the newest one that had been committed by the snapshot.
+pub spec fn History.shows(self, index: Int, snapshot: Int) -> Bool {
+  0 <= index < @versions.size
+    and @versions[index].commit <= snapshot
+    and (index == @versions.size - 1 or snapshot < @versions[index + 1].commit)
+}
+
+pub fn History.score_at(self, snapshot: CommitNumber) -> Score? {
+  claim every index, version in @versions {
+    if @shows(index, snapshot) { result == version.score }
+  }
+
+  claim if every version in @versions { snapshot < version.commit } { result is none }
+
+  committed = @versions.partition_point(version => version.commit <= snapshot)
+  if committed == 0 { none } else { @versions[committed - 1].score }
+}
+
+// The number of the commit that wrote the newest version, or 0 if there's none.
+pub fn History.last_commit(self) -> CommitNumber {
+  claim every version in @versions { version.commit <= result }
+
+  @versions.last()?.commit else 0
+}
+
+pub fn History.add(edit self, version: Version) {
+  require @last_commit() < version.commit
+
+  claim @last_commit() == version.commit
+
+  // Earlier snapshots don't see the new version, and all others do.
+  claim every snapshot: CommitNumber {
+    @score_at(snapshot)
+      == if snapshot < version.commit { (old self).score_at(snapshot) } else { version.score }
+  }
+
+  @versions.push(version)
+}
