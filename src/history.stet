@@ -6,6 +6,9 @@ pub type Score = Int where it >= 0
 // snapshot 0 is the empty store.
 pub type CommitNumber = Int where it >= 0
 
+// The snapshot that sees every commit so far.
+pub const latest: CommitNumber = Int.max_value()
+
 // What one commit wrote. The score is none if the commit withdrew the mark.
 pub data Version { commit: CommitNumber, score: Score? }
 
@@ -14,6 +17,8 @@ pub type History { pub readonly versions: List<Version> = [] }
   claim every i in 0..@versions.size {
     every j in i + 1..@versions.size { @versions[i].commit < @versions[j].commit }
   }
+
+pub fn History.new() -> History { History {} }
 
 // Whether the version at this index is the newest one that had been committed by the snapshot.
 pub spec fn History.shows(self, index: Int, snapshot: Int) -> Bool {

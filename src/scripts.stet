@@ -1,0 +1,140 @@
+// One exam script: the versions of its marks, and the double-marking rule.
+import ./history { CommitNumber, History, Score, Version, latest }
+
+// What one transaction writes to one script. A marker's score is none if the mark is withdrawn.
+pub data Edits { marks: Map<Text, Score?> = Map(), finishes: Bool = false }
+
+pub type Script {
+  pub readonly marks: Map<Text, History> = Map(),  // by marker
+  pub readonly finished_by: CommitNumber? = none,  // A script is only ever finished once.
+}
+  // A finished script has marks from two different markers.
+  claim if @finished_by is not none {
+    any first, first_history in @marks {
+      any second, second_history in @marks {
+        first != second
+          and first_history.score_at(latest) is not none
+          and second_history.score_at(latest) is not none
+      }
+    }
+  }
+
+pub fn Script.new() -> Script { Script {} }
+
+fn score_in(marks: Map<Text, History>, marker: Str, snapshot: CommitNumber) -> Score? {
+  (try marks.get(marker)).score_at(snapshot)
+}
+
+pub fn Script.score_at(self, marker: Str, snapshot: CommitNumber) -> Score? {
+  score_in(@marks, marker, snapshot)
+}
+
+pub fn Script.is_finished_at(self, snapshot: CommitNumber) -> Bool {
+  @finished_by is some(commit) and commit <= snapshot
+}
+
+// A script as a transaction sees it: its snapshot, with its own edits on top.
+pub data View { script: read Script, snapshot: CommitNumber, edits: read Edits }
+
+pub fn View.score(self, marker: Str) -> Score? {
+  if @edits.marks.get(marker) is some(edited) {
+    edited
+  } else {
+    @script.score_at(marker, @snapshot)
+  }
+}
+
+pub fn View.is_finished(self) -> Bool { @edits.finishes or @script.is_finished_at(@snapshot) }
+
+inline fn View.any_marker(self, test: fn(Str) -> Bool) -> Bool {
+  @edits.marks.any((marker, _) => @score(marker) is not none and test(marker))
+    or @script.marks.any((marker, _) => @score(marker) is not none and test(marker))
+}
+
+// Whether two different markers have marks here, not counting the one who is left out.
+pub fn View.has_two_markers(self, leaving_out: Str? = none) -> Bool {
+  claim result == any first: Text {
+    any second: Text {
+      first != second
+        and leaving_out != first
+        and leaving_out != second
+        and @score(first) is not none
+        and @score(second) is not none
+    }
+  }
+
+  @any_marker(first => {
+    leaving_out != first and @any_marker(second => leaving_out != second and second != first)
+  })
+}
+
+pub fn View.keeps_double_marking(self) -> Bool { not @is_finished() or @has_two_markers() }
+
+// Whether the script still keeps the rule if these edits are committed now.
+pub fn Script.permits(self, edits: Edits) -> Bool {
+  View { script: self, snapshot: latest, edits }.keeps_double_marking()
+}
+
+// Whether all that's here was written by this commit or earlier ones.
+pub spec fn Script.is_within(self, commit: Int) -> Bool {
+  (every _, versions in @marks { versions.last_commit() <= commit })
+    and (@finished_by else 0) <= commit
+}
+
+pub fn Script.apply(edit self, edits: Edits, commit: CommitNumber) {
+  proved require commit > 0 and @is_within(commit - 1)
+  proved require @permits(edits)
+
+  claim @is_within(commit)
+  claim every marker: Text {
+    every snapshot: CommitNumber {
+      @score_at(marker, snapshot)
+        == if snapshot >= commit and edits.marks.get(marker) is some(score) {
+          score
+        } else {
+          (old self).score_at(marker, snapshot)
+        }
+    }
+  }
+
+  claim every snapshot: CommitNumber {
+    @is_finished_at(snapshot)
+      == ((old self).is_finished_at(snapshot) or (snapshot >= commit and edits.finishes))
+  }
+
+  add_versions(edit @marks, edits.marks, commit)
+  if edits.finishes and @finished_by is none { @finished_by = commit }
+}
+
+fn add_versions(edit marks: Map<Text, History>, scores: Map<Text, Score?>, commit: CommitNumber) {
+  proved require commit > 0 and every _, versions in marks { versions.last_commit() < commit }
+
+  claim every _, versions in marks { versions.last_commit() <= commit }
+  claim every marker: Text {
+    every snapshot: CommitNumber {
+      score_in(marks, marker, snapshot)
+        == if snapshot >= commit and scores.get(marker) is some(score) {
+          score
+        } else {
+          score_in(old marks, marker, snapshot)
+        }
+    }
+  }
+
+  for marker, score in scores {
+    invariant every _, versions in marks { versions.last_commit() <= commit }
+    invariant every other: Text {
+      if _rest.has(other) or not scores.has(other) { marks.get(other) == (old marks).get(other) }
+    }
+
+    invariant every other, written in scores {
+      every snapshot: CommitNumber {
+        _rest.has(other)
+          or score_in(marks, other, snapshot)
+            == if snapshot >= commit { written } else { score_in(old marks, other, snapshot) }
+      }
+    }
+
+    marks.get_or_insert(marker, History()).add(Version { commit, score })
+  }
+}

@@ -1,0 +1,37 @@
+fn edits_of(marks: List<(Text, Score?)>, finishes: Bool = false) -> Edits {
+  Edits { marks: Map.of_pairs(marks), finishes }
+}
+
+fn finished_with_three_marks() -> Script {
+  var script = Script()
+  script.apply(edits_of([("ann", 61), ("bob", 64)]), 1)
+  script.apply(edits_of([("cat", 58)], finishes: true), 2)
+  script
+}
+
+test "a script can't be finished with fewer than two markers" {
+  expect not Script().permits(edits_of([], finishes: true))
+  expect not Script().permits(edits_of([("ann", 61), ("bob", none)], finishes: true))
+  expect Script().permits(edits_of([("ann", 61), ("bob", 0)], finishes: true))
+}
+
+test "one marker counts once, however often they mark" {
+  var script = Script()
+  script.apply(edits_of([("ann", 61)]), 1)
+  expect not script.permits(edits_of([("ann", 70)], finishes: true))
+}
+
+test "a finished script can lose one of three marks, but not two" {
+  script = finished_with_three_marks()
+  expect script.permits(edits_of([("ann", none)]))
+  expect not script.permits(edits_of([("ann", none), ("bob", none)]))
+  expect script.permits(edits_of([("ann", none), ("bob", none), ("dev", 60)]))
+}
+
+test "a view is its snapshot with its own edits on top" {
+  script = finished_with_three_marks()
+  edits = edits_of([("ann", none)])
+  view = View { script, snapshot: 1, edits }
+  expect view.score("ann") is none and view.score("bob") == 64 and view.score("cat") is none
+  expect not view.is_finished()
+}
