@@ -81,26 +81,36 @@ pub spec fn Script.is_within(self, commit: Int) -> Bool {
     and (@finished_by else 0) <= commit
 }
 
+// Whether a snapshot reads the same from both scripts.
+pub spec fn Script.reads_like(self, other: Script, snapshot: CommitNumber) -> Bool {
+  @is_finished_at(snapshot) == other.is_finished_at(snapshot) and every marker: Text {
+    @score_at(marker, snapshot) == other.score_at(marker, snapshot)
+  }
+}
+
+// Whether a snapshot reads from this script just what the view shows.
+pub spec fn Script.shows(self, view: View, snapshot: CommitNumber) -> Bool {
+  @is_finished_at(snapshot) == view.is_finished()
+    and every marker: Text { @score_at(marker, snapshot) == view.score(marker) }
+}
+
+// Whether this is the earlier script with the edits made, for the commit's snapshot and later ones.
+pub spec fn Script.follows(self, earlier: Script, edits: Edits, commit: CommitNumber) -> Bool {
+  every snapshot: CommitNumber {
+    if snapshot < commit {
+      @reads_like(earlier, snapshot)
+    } else {
+      @shows(View { script: earlier, snapshot, edits }, snapshot)
+    }
+  }
+}
+
 pub fn Script.apply(edit self, edits: Edits, commit: CommitNumber) {
   proved require commit > 0 and @is_within(commit - 1)
   proved require @permits(edits)
 
   claim @is_within(commit)
-  claim every marker: Text {
-    every snapshot: CommitNumber {
-      @score_at(marker, snapshot)
-        == if snapshot >= commit and edits.marks.get(marker) is some(score) {
-          score
-        } else {
-          (old self).score_at(marker, snapshot)
-        }
-    }
-  }
-
-  claim every snapshot: CommitNumber {
-    @is_finished_at(snapshot)
-      == ((old self).is_finished_at(snapshot) or (snapshot >= commit and edits.finishes))
-  }
+  claim @follows(old self, edits, commit)
 
   add_versions(edit @marks, edits.marks, commit)
   if edits.finishes and @finished_by is none { @finished_by = commit }

@@ -1,0 +1,69 @@
+// Every version of every script, as of the last commit.
+import ./history { CommitNumber, Score }
+import ./scripts { Edits, Script }
+
+// All that one transaction wrote, by script.
+pub data Commit { number: CommitNumber, edits: Map<Text, Edits> }
+
+const unmarked: Script = Script()
+
+pub type Store {
+  pub readonly scripts: Map<Text, Script> = Map(),
+  pub readonly last_commit: CommitNumber = 0,
+}
+  claim every _, script in @scripts { script.is_within(@last_commit) }
+
+pub fn Store.new() -> Store { Store {} }
+
+// Scripts aren't registered, so one that nobody has marked is just empty.
+pub fn Store.script(self, name: Str) -> read Script { @scripts.get(name) else unmarked }
+
+// Whether this can be the next commit: it has the next number, and keeps the double-marking rule.
+pub fn Store.permits(self, commit: Commit) -> Bool {
+  commit.number - 1 == @last_commit
+    and commit.edits.all((name, edits) => @script(name).permits(edits))
+}
+
+// Whether a snapshot reads the same from two stores.
+pub spec fn reads_alike(a: Store, b: Store, snapshot: CommitNumber) -> Bool {
+  every name: Text { a.script(name).reads_like(b.script(name), snapshot) }
+}
+
+pub fn Store.apply(edit self, commit: Commit) {
+  proved require @permits(commit)
+
+  claim @last_commit == commit.number
+
+  // No snapshot that was taken before the commit sees any of it.
+  claim every snapshot: CommitNumber {
+    if snapshot < commit.number { reads_alike(self, old self, snapshot) }
+  }
+
+  // Later ones see all of its edits, and no other change.
+  claim every name: Text {
+    if commit.edits.get(name) is some(edits) {
+      @script(name).follows((old self).script(name), edits, commit.number)
+    } else {
+      identical(@script(name), (old self).script(name))
+    }
+  }
+
+  for name, edits in commit.edits {
+    invariant every _, script in @scripts { script.is_within(commit.number) }
+    invariant every other: Text {
+      if _rest.has(other) or not commit.edits.has(other) {
+        identical(@scripts.get(other), (old @scripts).get(other))
+      }
+    }
+
+    invariant every other, done in commit.edits {
+      _rest.has(other)
+        or (@scripts.get(other) is some(script)
+          and script.follows((old self).script(other), done, commit.number))
+    }
+
+    @scripts.get_or_insert(name, Script()).apply(edits, commit.number)
+  }
+
+  @last_commit = commit.number
+}
