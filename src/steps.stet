@@ -1,0 +1,143 @@
+// The steps that a transaction can take, and what each one answers.
+import ./history { CommitNumber, Score, latest }
+import ./scripts { Edits, Script, View }
+import ./stores { Store }
+
+pub type Step = on_script(name: Text, action: Action) | list
+pub type Action = mark(marker: Text, score: Score) | withdraw(marker: Text) | finish | show
+
+// A write's answer holds the score that it replaced. That makes it depend on the record, so of two
+// transactions that change one mark, the second is aborted and no update is lost.
+pub type Answer =
+  | marked(replaced: Score?)
+  | withdrawn(Score)
+  | finished
+  | refused(Refusal)
+  | sheet(Sheet)
+  | sheets(List<Sheet>)
+
+pub type Refusal = no_such_mark | would_leave_one_marker | too_few_to_finish | already_finished
+
+// A script as it's shown, with its marks in order of marker.
+pub data Sheet { name: Text, is_finished: Bool, marks: List<(Text, Score)> }
+
+// A transaction's snapshot, and the edits that it has made so far, by script.
+pub data Draft { snapshot: CommitNumber, edits: Map<Text, Edits> = Map() }
+
+const no_edits: Edits = Edits {}
+
+fn Draft.view(self, store: Store, name: Str) -> View {
+  View { script: store.script(name), snapshot: @snapshot, edits: @edits.get(name) else no_edits }
+}
+
+// Whether every script keeps the double-marking rule if the edits are committed now.
+pub spec fn Draft.is_permitted(self, store: Store) -> Bool {
+  every name, edits in @edits { store.script(name).permits(edits) }
+}
+
+pub fn Draft.run(edit self, store: Store, step: Step) -> Answer {
+  claim @snapshot == old @snapshot
+  claim if not is_write(result) { identical(self, old self) }
+
+  // Steps that run on the latest marks never add up to a commit that breaks the rule.
+  claim if @snapshot == latest and (old self).is_permitted(store) { @is_permitted(store) }
+
+  :on_script(name, action) = step else return :sheets(@sheets(store))
+  answer = answer_to(action, name, @view(store, name))
+  if is_write(answer) {
+    prove store.script(name).permits(no_edits)
+    spec before = @edits.get(name) else no_edits
+    make_edit(edit @edits.get_or_insert(name, Edits {}), action)
+    proof writes_keep_the_rule(action, name, store.script(name), before, @edits[name])
+  }
+
+  answer
+}
+
+fn is_write(answer: Answer) -> Bool { answer is :marked(_) | :withdrawn(_) | :finished }
+
+fn answer_to(action: Action, name: Str, view: View) -> Answer {
+  match action {
+    :mark(marker, _) => :marked(view.score(marker))
+    :withdraw(marker) => {
+      score = view.score(marker) else return :refused(:no_such_mark)
+      if view.is_finished() and not view.has_two_markers(leaving_out: marker) {
+        return :refused(:would_leave_one_marker)
+      }
+
+      :withdrawn(score)
+    }
+    :finish if view.is_finished() => :refused(:already_finished)
+    :finish => if view.has_two_markers() { :finished } else { :refused(:too_few_to_finish) }
+    :show => :sheet(sheet_of(name, view))
+  }
+}
+
+// Whether the action, and nothing else, has been added to the edits.
+spec fn is_edited(before: Edits, action: Action, after: Edits) -> Bool {
+  after.finishes == (before.finishes or action is :finish) and every other: Text {
+    match action {
+      :mark(marker, score) if marker == other =>
+        after.marks.get(other) is some(new) and new == score
+      :withdraw(marker) if marker == other => after.marks.get(other) is some(new) and new is none
+      else => after.marks.get(other) == before.marks.get(other)
+    }
+  }
+}
+
+proof fn writes_keep_the_rule(
+  action: Action,
+  name: Str,
+  script: Script,
+  before: Edits,
+  after: Edits,
+) {
+  require is_edited(before, action, after)
+
+  spec was = View { script, snapshot: latest, edits: before }
+  spec now = View { script, snapshot: latest, edits: after }
+  claim if script.permits(before) and is_write(answer_to(action, name, was)) {
+    script.permits(after)
+  }
+
+  prove every marker: Text {
+    if was.score(marker) is not none and not (action is :withdraw(gone) and gone == marker) {
+      now.score(marker) is not none
+    }
+  }
+}
+
+fn make_edit(edit edits: Edits, action: Action) {
+  claim is_edited(old edits, action, edits)
+
+  match action {
+    :mark(marker, score) => edits.marks[marker] = score
+    :withdraw(marker) => edits.marks[marker] = none
+    :finish => edits.finishes = true
+    :show => {}
+  }
+}
+
+fn sheet_of(name: Str, view: View) -> Sheet {
+  markers = sorted_union(view.script.marks.keys(), view.edits.marks.keys())
+  marks = markers.filter_map(marker => (copy marker, try view.score(marker)))
+  Sheet { name, is_finished: view.is_finished(), marks }
+}
+
+// The scripts that have any marks, in order of name.
+fn Draft.sheets(self, store: Store) -> List<Sheet> {
+  var sheets = List<Sheet>()
+  for name in sorted_union(store.scripts.keys(), @edits.keys()) {
+    sheet = sheet_of(name, @view(store, name))
+    if not sheet.marks.is_empty() { sheets.push(sheet) }
+  }
+
+  sheets
+}
+
+fn sorted_union(take names: List<Text>, take more: List<Text>) -> List<Text> {
+  names.append(more)
+  names.sort()
+  names.dedup()
+  names
+}
