@@ -54,7 +54,7 @@ pub fn Draft.run(edit self, store: Store, step: Step) -> Answer {
   answer
 }
 
-fn is_write(answer: Answer) -> Bool { answer is :marked(_) | :withdrawn(_) | :finished }
+pub fn is_write(answer: Answer) -> Bool { answer is :marked(_) | :withdrawn(_) | :finished }
 
 fn answer_to(action: Action, name: Str, view: View) -> Answer {
   match action {

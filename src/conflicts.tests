@@ -1,0 +1,74 @@
+import ./steps { Action }
+import ./stores { Commit }
+
+fn take_steps(store: Store, actions: [Action]) -> List<TakenStep> {
+  var draft = Draft { snapshot: store.last_commit }, taken = List<TakenStep>()
+  for action in actions {
+    step = Step.on_script("s1", action)
+    taken.push(TakenStep { step, answer: draft.run(store, step) })
+  }
+
+  taken
+}
+
+fn commit_alone(edit store: Store, actions: [Action]) {
+  verdict = validate(store, store.last_commit, take_steps(store, actions))
+  :serializable(edits) = verdict else panic("a transaction that ran alone was aborted")
+  store.apply(Commit { number: store.last_commit + 1, edits })
+}
+
+// Commit 1 is `setup`. The others both begin after it, and `first` becomes commit 2. Returns the
+// conflict that keeps `second` from committing.
+fn race(setup: List<Action>, first: List<Action>, second: List<Action>) -> Conflict? {
+  var store = Store()
+  commit_alone(edit store, setup)
+  taken = take_steps(store, second)
+  commit_alone(edit store, first)
+  if validate(store, 1, taken) is :conflict(conflict) { conflict } else { none }
+}
+
+fn conflict(kind: ConflictKind, action: Action, cause: ChangeKind) -> Conflict {
+  changes: List<Change> = [Change { commit: 2, script: "s1", kind: cause }]
+  Conflict { kind, step: :on_script("s1", action), changes }
+}
+
+const two_marks: List<Action> = [:mark("ann", 61), :mark("bob", 64)]
+
+const finished_with_three: List<Action> = [
+  :mark("ann", 61),
+  :mark("bob", 64),
+  :mark("cat", 58),
+  :finish,
+]
+
+test "withdrawing two of three marks is write skew, whether or not the script was read" {
+  expected = conflict(:write_skew, :withdraw("bob"), :withdrew("ann"))
+  expect race(finished_with_three, [:withdraw("ann")], [:withdraw("bob")]) == expected
+  expect race(finished_with_three, [:withdraw("ann")], [:show, :withdraw("bob")]) == expected
+}
+
+test "finishing while a mark is withdrawn is write skew, in either order" {
+  expect race(two_marks, [:finish], [:withdraw("ann")])
+    == conflict(:write_skew, :withdraw("ann"), :finished)
+  expect race(two_marks, [:withdraw("ann")], [:finish])
+    == conflict(:write_skew, :finish, :withdrew("ann"))
+}
+
+test "two changes to one record conflict, and only that record is blamed" {
+  expect race(two_marks, [:mark("ann", 70), :mark("bob", 1)], [:mark("ann", 80)])
+    == conflict(:write_conflict, :mark("ann", 80), :marked("ann", 70))
+  expect race(two_marks, [:finish], [:finish]) == conflict(:write_conflict, :finish, :finished)
+}
+
+test "a read is stale if a mark has appeared since, and so is a refusal" {
+  expect race(two_marks, [:mark("cat", 5)], [:show, :mark("dev", 6)])
+    == conflict(:stale_read, :show, :marked("cat", 5))
+  expect race(two_marks, [:mark("cat", 5)], [:withdraw("cat"), :mark("dev", 6)])
+    == conflict(:stale_read, :withdraw("cat"), :marked("cat", 5))
+}
+
+test "changes to different marks both commit if the rule still holds" {
+  expect race(two_marks, [:mark("cat", 5)], [:mark("dev", 6)]) is none
+  expect race(finished_with_three + [:mark("dev", 6)], [:withdraw("ann")], [:withdraw("bob")])
+    is none
+}
