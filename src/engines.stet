@@ -1,0 +1,79 @@
+// The store together with its open transactions. Nothing here touches a file: a caller saves the
+// commit that `prepare` returns, and only then passes it to `apply`.
+import ./conflicts { Conflict, TakenStep }
+import ./steps { Answer, Draft, Step }
+import ./stores { Commit, Store, reads_alike }
+
+pub data Transaction { draft: Draft, taken: List<TakenStep> = [] }
+
+pub type Misuse = already_open | not_open
+
+pub type Prepared = read_only | ready(Commit) | aborted(Conflict)
+
+pub type Engine {
+  pub readonly store: Store,
+  pub readonly open: Map<Text, Transaction> = Map(),  // by name
+}
+  claim every _, transaction in @open { transaction.draft.snapshot <= @store.last_commit }
+
+  // Nothing that happens changes what an open transaction's snapshot reads.
+  claim every method {
+    every name, before in old @open {
+      reads_alike(@store, old @store, before.draft.snapshot)
+        and if @open.get(name) is some(now) { now.draft.snapshot == before.draft.snapshot }
+    }
+  }
+
+pub fn Engine.new(take store: Store) -> Engine { Engine { store } }
+
+pub fn Engine.begin(edit self, name: Str) {
+  claim fails == (old @open).has(name)
+  claim if succeeds {
+    @open.get(name) is some(new) and new.draft.snapshot == @store.last_commit
+  }
+
+  claim identical(@store, old @store)
+
+  if @open.has(name) { fail Misuse.already_open }
+  @open[name] = Transaction { draft: Draft { snapshot: @store.last_commit } }
+}
+
+pub fn Engine.run(edit self, name: Str, step: Step) -> Answer {
+  // A step changes neither the store nor any other transaction.
+  claim identical(@store, old @store)
+  claim every other: Text {
+    other == name or identical(@open.get(other), (old @open).get(other))
+  }
+
+  edit transaction = @open.get(name) else fail Misuse.not_open
+  answer = transaction.draft.run(@store, step)
+  transaction.taken.push(TakenStep { step, answer })
+  answer
+}
+
+pub fn Engine.abort(edit self, name: Str) {
+  claim identical(@store, old @store) and not @open.has(name)
+
+  if @open.swap_remove(name) is none { fail Misuse.not_open }
+}
+
+// Ends the transaction, and says what is to be committed.
+pub fn Engine.prepare(edit self, name: Str) -> Prepared {
+  claim identical(@store, old @store) and not @open.has(name)
+  claim if succeeds and result is :ready(commit) { @store.permits(commit) }
+
+  transaction = @open.swap_remove(name) else fail Misuse.not_open
+
+  // One that wrote nothing behaves as if it had run all at once when it began.
+  if transaction.draft.edits.is_empty() { return :read_only }
+  match conflicts.validate(@store, transaction.draft.snapshot, transaction.taken) {
+    :serializable(edits) => :ready(Commit { number: @store.last_commit + 1, edits })
+    :conflict(conflict) => :aborted(conflict)
+  }
+}
+
+pub fn Engine.apply(edit self, commit: Commit) {
+  proved require @store.permits(commit)
+
+  @store.apply(commit)
+}
