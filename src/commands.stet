@@ -1,0 +1,55 @@
+// Reads one line of input.
+import unicode
+import ./history { Score }
+import ./steps { Action, Step }
+
+pub type Command = for_transaction(name: Text, request: Request)
+pub type Request = begin | take_step(Step) | commit | abort
+
+pub table BadLine | message: Str {
+  not_utf8        | "the line isn't UTF-8"
+  control_char    | "the line has a control character"
+  unknown_command | "expected a transaction's name and a colon, as in `t1: begin`"
+  unknown_request | "expected begin, mark SCRIPT MARKER SCORE, withdraw SCRIPT MARKER, finish SCRIPT, read SCRIPT, list, commit or abort"
+  bad_score       | "a score is a whole number from 0 to 9223372036854775807"
+}
+
+// Returns none for a blank line or a comment.
+pub fn parse(line: [u8]) -> Command? {
+  text = line.utf8() else fail BadLine.not_utf8
+  words = unicode.words(text)
+  first = try words.first()
+  if first.starts_with("#") { return none }
+  if words.any(word => word.char_list().any(c => c.is_unsafe_to_print())) {
+    fail BadLine.control_char
+  }
+
+  name = first.strip_suffix(":") else fail BadLine.unknown_command
+  if name.is_empty() { fail BadLine.unknown_command }
+  :for_transaction(name, parse_request(words[1..]))
+}
+
+fn parse_request(words: [Str]) -> Request {
+  match words {
+    ["begin"] => :begin
+    ["mark", script, marker, score] =>
+      on_script(script, :mark(marker_name(marker), parse_score(score)))
+    ["withdraw", script, marker] => on_script(script, :withdraw(marker_name(marker)))
+    ["finish", script] => on_script(script, :finish)
+    ["read", script] => on_script(script, :show)
+    ["list"] => :take_step(:list)
+    ["commit"] => :commit
+    ["abort"] => :abort
+    else => fail BadLine.unknown_request
+  }
+}
+
+fn on_script(script: Str, take action: Action) -> Request { :take_step(:on_script(script, action)) }
+
+// Each marker has one spelling, or one person could count as two markers.
+fn marker_name(typed: Str) -> Text { unicode.name_key(typed) }
+
+fn parse_score(digits: Str) -> Score {
+  number = digits.parse_digits(10) else fail BadLine.bad_score
+  Score.of(number) else fail BadLine.bad_score
+}
