@@ -6,7 +6,10 @@ import ./stores { Commit, Store, reads_alike }
 
 pub data Transaction { draft: Draft, taken: List<TakenStep> = [] }
 
-pub type Misuse = already_open | not_open
+pub table Misuse | message: Str {
+  already_open   | "a transaction with that name is already open"
+  not_open       | "no transaction with that name is open"
+}
 
 pub type Prepared = read_only | ready(Commit) | aborted(Conflict)
 

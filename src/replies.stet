@@ -1,0 +1,111 @@
+// What the command prints for each line that it runs.
+import ./conflicts { Change, Conflict }
+import ./history { CommitNumber }
+import ./steps { Answer, Refusal, Sheet, Step }
+
+pub type Reply = for_transaction(name: Text, outcome: Outcome)
+
+pub type Outcome =
+  | began(snapshot: CommitNumber)
+  | answered(Answer)
+  | committed(CommitNumber)
+  | committed_read_only
+  | aborted(Conflict)
+  | aborted_on_request
+  | left_open
+
+// Whether something that was asked for wasn't done.
+pub fn Reply.is_setback(self) -> Bool {
+  self is :for_transaction(_, :answered(:refused(_)) | :aborted(_) | :left_open)
+}
+
+pub fn Reply.lines(self) -> List<Text> {
+  match self {
+    :for_transaction(name, outcome) => outcome_lines(outcome).map(line => "{name}: {line}")
+  }
+}
+
+fn outcome_lines(outcome: Outcome) -> List<Text> {
+  match outcome {
+    :began(snapshot) => ["began after commit {snapshot}"]
+    :answered(answer) => answer_lines(answer)
+    :committed(number) => ["committed as commit {number}"]
+    :committed_read_only => ["committed, with nothing to write"]
+    :aborted(conflict) => ["aborted: {conflict_text(conflict)}"]
+    :aborted_on_request => ["aborted as asked"]
+    :left_open => ["aborted: the input ended before it committed"]
+  }
+}
+
+fn answer_lines(answer: Answer) -> List<Text> {
+  match answer {
+    :marked(none) => ["marked"]
+    :marked(some(score)) => ["marked, in place of {score}"]
+    :withdrawn(score) => ["withdrew {score}"]
+    :finished => ["finished"]
+    :refused(refusal) => ["refused: {refusal_text(refusal)}"]
+    :sheet(sheet) => [sheet_text(sheet)]
+    :sheets(sheets) => {
+      var lines: List<Text> = [sheets.size.with_noun("script", "scripts")]
+      for sheet in sheets { lines.push(sheet_text(sheet)) }
+      lines
+    }
+  }
+}
+
+table refusal_text(refusal: Refusal) -> Str {
+  :no_such_mark           => "that marker has no mark on the script"
+  :would_leave_one_marker => "a finished script has to keep marks from two different markers"
+  :too_few_to_finish      => "a script needs marks from two different markers to be finished"
+  :already_finished       => "the script is already finished"
+}
+
+fn sheet_text(sheet: Sheet) -> Text {
+  var text = "{sheet.name} {if sheet.is_finished { "finished" } else { "unfinished" }}"
+  for (marker, score) in sheet.marks { text.add(" {marker}={score}") }
+  text
+}
+
+fn conflict_text(conflict: Conflict) -> Text {
+  step = "`{step_text(conflict.step)}`"
+  problem = match conflict.kind {
+    :write_skew => "write skew: {step} would leave a finished script with fewer than two markers"
+    :write_conflict => "write conflict: {step} changes a record that was changed first"
+    :stale_read => "stale read: {step} would now get a different answer"
+  }
+
+  "{problem}, because {changes_text(conflict.changes)}"
+}
+
+fn step_text(step: Step) -> Text {
+  match step {
+    :on_script(name, :mark(marker, score)) => "mark {name} {marker} {score}"
+    :on_script(name, :withdraw(marker)) => "withdraw {name} {marker}"
+    :on_script(name, :finish) => "finish {name}"
+    :on_script(name, :show) => "read {name}"
+    :list => "list"
+  }
+}
+
+// A list can conflict with every change in the store, so only the first few are spelled out.
+const changes_shown = 3
+
+fn changes_text(changes: [Change]) -> Text {
+  var parts = changes.first_items(changes_shown).map(change => change_text(change))
+  hidden = changes.size - parts.size
+  if hidden > 0 {
+    parts.push("{hidden.with_noun("more record", "more records")} changed")
+  }
+
+  parts.join(" and ")
+}
+
+fn change_text(change: Change) -> Text {
+  action = match change.kind {
+    :marked(marker, score) => "set {marker}'s mark for {change.script} to {score}"
+    :withdrew(marker) => "withdrew {marker}'s mark for {change.script}"
+    :finished => "finished {change.script}"
+  }
+
+  "commit {change.commit} {action}"
+}
