@@ -1,0 +1,74 @@
+// The layout of the store's file, which lets a reader tell whole records from a torn end.
+//
+//     file   = magic (8 bytes), salt (8), CRC-32C of those (4), frames
+//     frame  = payload's size (8), payload's CRC-32C (4), header's CRC-32C (4), payload
+//
+// Numbers are little-endian. A header's checksum also covers the file's salt and the frame's
+// offset, because a power cut can expose old blocks that hold frames from some other place.
+import crc
+
+const magic = "marks 1\n"
+pub const file_header_size = 20
+const frame_header_size = 16
+
+// Chosen at random for each new file.
+pub type Salt = u64
+
+// The file has a fault at this offset that no crash could have caused.
+pub data Damaged { offset: Int }
+
+pub fn file_header(salt: Salt) -> List<u8> {
+  var header = concat([magic, salt.le_bytes()])
+  header.put_le32(crc.crc32c(0, header))
+  header
+}
+
+pub fn frame(salt: Salt, offset: Size, payload: [u8]) -> List<u8> {
+  var framed = List<u8>()
+  framed.put_le64(u64(payload.size))
+  framed.put_le32(crc.crc32c(0, payload))
+  framed.put_le32(header_checksum(salt, offset, framed))
+  framed.extend(payload)
+  framed
+}
+
+fn header_checksum(salt: Salt, offset: Size, fields: [u8]) -> u32 {
+  crc.crc32c(crc.crc32c(crc.crc32c(0, salt.le_bytes()), u64(offset).le_bytes()), fields)
+}
+
+data FrameHeader { payload_size: u64, payload_checksum: u32 }
+
+fn header_at(file: [u8], salt: Salt, offset: Size) -> FrameHeader? {
+  checksum = try file.le32(offset + 12)
+  if checksum != header_checksum(salt, offset, file[offset..offset + 12]) { return none }
+  FrameHeader { payload_size: try file.le64(offset), payload_checksum: try file.le32(offset + 8) }
+}
+
+fn payload_at(file: [u8], salt: Salt, offset: Size) -> [u8]? {
+  header = try header_at(file, salt, offset)
+  rest = file[offset + frame_header_size..]
+  payload = try rest.slice(0, try Size.of(header.payload_size))
+  if crc.crc32c(0, payload) == header.payload_checksum { payload } else { none }
+}
+
+// `end` is where the last whole frame ends.
+pub data Extent { salt: Salt, end: Size }
+
+// Passes each whole frame's payload to `accept`, which returns false if it makes no sense.
+pub fn read(file: [u8], accept: fn([u8]) -> Bool) -> Extent {
+  salt = file.le64(magic.size) else fail Damaged { offset: 0 }
+  if not file.starts_with(file_header(salt)) { fail Damaged { offset: 0 } }
+  var end: Size = file_header_size
+  while payload_at(file, salt, end) is some(payload) {
+    if not accept(payload) { fail Damaged { offset: end } }
+    end += frame_header_size + payload.size
+  }
+
+  // Each frame is synced before the next is written, so a crash can only tear the last one. If
+  // there's another after it, cutting the file here would throw confirmed commits away.
+  for later in end + 1..file.size {
+    if header_at(file, salt, later) is not none { fail Damaged { offset: end } }
+  }
+
+  Extent { salt, end }
+}

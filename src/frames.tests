@@ -1,0 +1,47 @@
+fn file_of(salt: Salt, payloads: [List<u8>]) -> List<u8> {
+  var file = file_header(salt)
+  for payload in payloads { file.append(frame(salt, file.size, payload)) }
+  file
+}
+
+fn payloads_in(file: [u8]) -> List<List<u8>> {
+  var payloads = List<List<u8>>()
+  _ = read(file, payload => {
+    payloads.push(copy payload)
+    true
+  })
+
+  payloads
+}
+
+const words: List<List<u8>> = [copy "one".bytes, copy "two".bytes, copy "six".bytes]
+const last_frame = 58
+const whole_size = 77
+
+test "frames read back as they were written" (salt: u64, payloads: List<List<u8>>) {
+  file = file_of(salt, payloads)
+  expect payloads_in(file) == payloads
+  expect read(file, _ => true) == Extent { salt, end: file.size }
+}
+
+test "a last frame that's cut short or zeroed is left out" {
+  var file = file_of(7, words)
+  file.truncate(each(last_frame..whole_size))
+  file.grow_to(each(0, whole_size), 0)
+  expect payloads_in(file) == words[..2]
+  expect read(file, _ => true).end == last_frame
+}
+
+test "a changed byte anywhere before the last frame is reported as damage" {
+  var file = file_of(7, words)
+  file[each(0..last_frame)] ^= each(u8(1), 0x80)
+  expect payloads_in(file) fails Damaged { .. }
+}
+
+test "frames from another file, or another offset, aren't taken for new ones" {
+  current = file_of(7, words[..1])
+  expect payloads_in(current + file_of(8, words)[current.size..]) == words[..1]
+  expect payloads_in(current + current[file_header_size..]) == words[..1]
+}
+
+expect read(file_of(7, words), payload => payload != "two".bytes) fails Damaged { offset: 39 }
