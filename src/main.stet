@@ -1,4 +1,4 @@
-// marks [FILE]
+// marks STORE [FILE]
 //
 // Runs the lines of FILE, or of standard input, and answers each one as it arrives.
 import cli
@@ -6,23 +6,46 @@ import io
 import system
 import ./commands { BadLine }
 import ./engines { Misuse }
+import ./frames { Damaged }
+import ./journals { Recovered }
 import ./replies { Reply }
 import ./sessions { Session }
 
 // Runs interleaved transactions on a store of exam marks.
 data Options {
+  store: cli.File,  // the store's folder, which is created if it's missing
   file: cli.File?,  // the lines to run, in place of standard input
 }
 
-Options is cli.Cli { file as "FILE" }
+Options is cli.Cli { store as "STORE", file as "FILE" }
 
 // What ends a run early. Each case holds the message for the user.
-type Failure = bad_input(Text) | output_failed(Text)
+type Failure = bad_input(Text) | store_failed(Text) | output_failed(Text)
 
 fn print(reply: Reply) {
   io.write_stdout(reply.lines().join("\n") + "\n") catch e {
     fail Failure.output_failed("the output was lost: {e}")
   }
+}
+
+fn open_session(folder: Path) -> Session {
+  recovered = journals.open(folder) catch e {
+    fail Failure.store_failed(match e {
+      io.Error(problem) if problem.reason is :busy => "the store is in use by another run"
+      io.Error(problem) => "can't open the store: {problem}"
+      Damaged(damage) =>
+        "the store's file is damaged at byte {damage.offset}, and was left as it is"
+    })
+  }
+
+  Recovered { journal, store, discarded_bytes } = take recovered
+  if discarded_bytes > 0 {
+    io.print_error(
+      "marks: discarded an incomplete commit of {discarded_bytes.with_noun("byte", "bytes")}"
+    )
+  }
+
+  Session(store, journal)
 }
 
 // A line that makes no sense ends the run. If it were skipped, its transaction could go on to
@@ -34,6 +57,8 @@ fn run_line(edit session: Session, line: [u8], line_number: Int) -> Reply? {
     fail match e {
       BadLine(problem) => Failure.bad_input("line {line_number}: {problem.message}")
       Misuse(problem) => Failure.bad_input("line {line_number}: {problem.message}")
+      io.Error(problem) =>
+        Failure.store_failed("line {line_number} may or may not have taken effect: {problem}")
     }
   }
 }
@@ -41,7 +66,7 @@ fn run_line(edit session: Session, line: [u8], line_number: Int) -> Reply? {
 // Returns whether everything that the input asked for was done.
 fn run(options: Options) -> Bool {
   var input = io.reader_or_stdin(options.file?.path()) catch e { fail Failure.bad_input("{e}") }
-  var session = Session(), line_number = 0, is_all_done = true
+  var session = open_session(options.store.path()), line_number = 0, is_all_done = true
   loop {
     next = input.read_line() catch e { fail Failure.bad_input("{e}") }
     line = next else break
@@ -65,7 +90,7 @@ fn main() -> u8 {
   is_all_done = run(options) catch failure {
     return match failure {
       :bad_input(message) => report(2, message)
-      :output_failed(message) => report(3, message)
+      :store_failed(message) | :output_failed(message) => report(3, message)
     }
   }
 

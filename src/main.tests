@@ -1,9 +1,14 @@
 // These tests run the real main on a simulated machine.
-import server/scenarios { CommandResult, run_command, start_command }
+import server/scenarios {
+  CommandResult, HostProcess, becomes_true, power_loss, read_file_bytes, run_command,
+  set_disk_fault, start_command, write_file,
+}
 
-fn with_tool(scene: fn()) { scenarios.run(main, autostart: false, scene) }
+fn with_tool(scene: fn()) {
+  scenarios.run(main, autostart: false, files: [("list", "t: begin\nt: list\nt: abort\n")], scene)
+}
 
-fn run_lines(input: Str) -> CommandResult { run_command("", input: input) }
+fn run_lines(input: Str) -> CommandResult { run_command("db", input: input) }
 
 // Each line is `INPUT => REPLY`, or just `=> REPLY` for a further line of output.
 fn expect_dialogue(exit_code: Int, dialogue: Str) {
@@ -93,9 +98,98 @@ test "a line that makes no sense ends the run before its transaction commits" wi
 
 test "a run ends with 3 if nobody reads its replies" with scenarios {
   with_tool(() => {
-    process = start_command("")
+    process = start_command("db")
     process.close_output()
     process.type_text("t: begin\n")
     expect process.wait_for_exit(1m) == 3
+  })
+}
+
+const first_commit = "t: begin\nt: mark s1 ann 61\nt: mark s1 bob 64\nt: finish s1\nt: commit\n"
+const second_commit = "t: begin\nt: mark s1 ann 70\nt: mark s2 cat 5\nt: commit\n"
+const after_first = "s1 finished ann=61 bob=64"
+const after_second = "s1 finished ann=70 bob=64; s2 unfinished cat=5"
+
+// The scripts that a new run finds in the store.
+fn stored_scripts() -> Text {
+  result = run_command("db list")
+  expect result.exit_code == 0
+  lines = result.stdout.lines()
+  lines[2..lines.size - 1].map(line => line.trim_prefix("t: ")).join("; ")
+}
+
+fn stored_file() -> List<u8> {
+  read_file_bytes("db/marks.log") else panic("there's no store")
+}
+
+// Starts a run, and leaves it waiting for more input once it has answered these lines.
+fn start_run(input: Str) -> HostProcess {
+  process = start_command("db")
+  process.type_text(input)
+  expect becomes_true(1m, () => process.stdout().lines().size == input.lines().size)
+  process
+}
+
+test "a power cut keeps confirmed commits, and unfinished ones never reach the file"
+    with scenarios {
+  with_tool(() => {
+    process = start_run(first_commit)
+    confirmed = stored_file()
+    process.type_text("u: begin\nu: mark s2 cat 5\n")
+    expect becomes_true(1m, () => process.stdout().ends_with("u: marked\n"))
+    expect stored_file() == confirmed
+    power_loss()
+    expect stored_scripts() == after_first
+  })
+}
+
+test "a torn commit is discarded whole, and the next one takes its place" with scenarios {
+  with_tool(() => {
+    _ = run_lines(first_commit)
+    whole = stored_file()
+    _ = run_lines(second_commit)
+    kept = each(1, 16, 20)
+    write_file("db/marks.log", stored_file()[..whole.size + kept])
+    expect run_lines("").stderr
+      == "marks: discarded an incomplete commit of {kept.with_noun("byte", "bytes")}\n"
+    expect stored_file() == whole
+    expect run_lines(second_commit).stdout.ends_with("t: committed as commit 2\n")
+    expect stored_scripts() == after_second
+  })
+}
+
+test "a damaged store is refused, and left as it is" with scenarios {
+  with_tool(() => {
+    _ = run_lines(first_commit + second_commit)
+    var damaged = stored_file()
+    damaged[40] ^= 1
+    write_file("db/marks.log", damaged)
+    expect run_lines(first_commit) == CommandResult {
+      exit_code: 3,
+      stderr: "marks: the store's file is damaged at byte 20, and was left as it is\n",
+    }
+
+    expect stored_file() == damaged
+  })
+}
+
+test "a second run is turned away while the first has the store" with scenarios {
+  with_tool(() => {
+    _ = start_run(first_commit)
+    expect run_lines(second_commit)
+      == CommandResult { exit_code: 3, stderr: "marks: the store is in use by another run\n" }
+  })
+}
+
+test "a commit that the disk refuses isn't confirmed, and ends the run" with scenarios {
+  with_tool(() => {
+    process = start_run(first_commit)
+    set_disk_fault(each(:full, :error))
+    process.type_text(second_commit)
+    expect process.wait_for_exit(1m) == 3
+    expect process.stdout().ends_with("t: marked\n")
+    expect process.stderr().starts_with("marks: line 9 may or may not have taken effect: ")
+    set_disk_fault(:ok)
+    expect stored_scripts() == after_first
   })
 }

@@ -1,14 +1,28 @@
-// Carries out commands on an engine.
+// Carries out commands on an engine, and saves each commit before anyone can see it.
 import ./commands { Command, Request }
 import ./engines { Engine }
+import ./journals { Journal }
 import ./replies { Outcome, Reply }
 import ./stores { Store }
 
-pub type Session { engine: Engine }
+pub type Session { engine: Engine, journal: Journal }
 
-pub fn Session.new() -> Session { Session { engine: Engine(Store()) } }
+pub fn Session.new(take store: Store, take journal: Journal) -> Session {
+  Session { engine: Engine(store), journal }
+}
 
 pub fn Session.run(edit self, command: Command) -> Reply {
+  // A commit is saved before other transactions can see it, and before it's confirmed.
+  claim before Engine.apply(_, applied) { Journal.append(_, applied) returned _ }
+  claim if succeeds and result is :for_transaction(_, :committed(number)) {
+    any Journal.append(_, saved) returned _ { saved.number == number }
+  }
+
+  // Nothing else that a transaction does is saved.
+  claim if succeeds and result is not :for_transaction(_, :committed(_)) {
+    Journal.append never called
+  }
+
   match command {
     :for_transaction(name, request) => :for_transaction(name, @serve(name, request))
   }
@@ -39,6 +53,7 @@ fn Session.commit(edit self, name: Str) -> Outcome {
     :read_only => :committed_read_only
     :aborted(conflict) => :aborted(conflict)
     :ready(commit) => {
+      @journal.append(commit)
       @engine.apply(commit)
       :committed(commit.number)
     }

@@ -3,5 +3,5 @@
 set -eu
 
 printf 't: begin\nt: mark s1 ann 61\nt: commit\n' > lines
-"$PROGRAM" lines > out
+"$PROGRAM" db lines > out
 printf 't: began after commit 0\nt: marked\nt: committed as commit 1\n' | diff - out
