@@ -1,7 +1,7 @@
 // These tests run the real main on a simulated machine.
 import server/scenarios {
-  CommandResult, HostProcess, becomes_true, power_loss, read_file_bytes, run_command,
-  set_disk_fault, start_command, write_file,
+  CommandResult, HostProcess, becomes_true, check_concurrent, power_loss, read_file_bytes,
+  run_command, set_disk_fault, start_command, write_file,
 }
 
 fn with_tool(scene: fn()) {
@@ -192,4 +192,45 @@ test "a commit that the disk refuses isn't confirmed, and ends the run" with sce
     set_disk_fault(:ok)
     expect stored_scripts() == after_first
   })
+}
+
+// Checks the store after a run of `first_commit` and `second_commit` that may have been cut off.
+fn expect_recovery(stdout: Str) {
+  // The commit that was under way may have been saved, but then all of it was.
+  states = ["", after_first, after_second]
+  confirmed = stdout.count("committed as")
+  recovered = stored_scripts()
+  expect states[confirmed..].first_items(2).has(recovered)
+
+  // What was recovered is as safe as what's committed after it.
+  power_loss()
+  expect stored_scripts() == recovered
+  expect run_lines("t: begin\nt: mark s3 dev 1\nt: commit\n").exit_code == 0
+  power_loss()
+  expect stored_scripts() == "{recovered}; s3 unfinished dev=1".trim_prefix("; ")
+}
+
+test "a kill, a power cut or a failing disk at any point loses no confirmed commit" with scenarios {
+  with_tool(() => expect_recovery(simulate(() => run_lines(first_commit + second_commit)).stdout))
+}
+
+test "a crash while a torn end is being repaired loses nothing either" with scenarios {
+  with_tool(() => {
+    first = run_lines(first_commit)
+    write_file("db/marks.log", stored_file() + "the start of a frame".bytes)
+    expect_recovery(first.stdout + simulate(() => run_lines(second_commit)).stdout)
+  })
+}
+
+test "two runs at once act as if one ran after the other" with scenarios {
+  with_tool(
+    () => check_concurrent(
+      "db",
+      "db",
+      reads: ["db list"],
+      busy: ["in use"],
+      first_input: first_commit,
+      second_input: second_commit,
+    )
+  )
 }
