@@ -1,6 +1,7 @@
 // The store together with its open transactions. Nothing here touches a file: a caller saves the
 // commit that `prepare` returns, and only then passes it to `apply`.
 import ./conflicts { Conflict, TakenStep }
+import ./history { CommitNumber }
 import ./steps { Answer, Draft, Step }
 import ./stores { Commit, Store, reads_alike }
 
@@ -79,4 +80,14 @@ pub fn Engine.apply(edit self, commit: Commit) {
   proved require @store.permits(commit)
 
   @store.apply(commit)
+}
+
+pub fn Engine.vacuum(edit self) {
+  // Transactions that begin later read the same as they would have, just as the open ones do.
+  claim @store.last_commit == old @store.last_commit
+  claim every snapshot: CommitNumber {
+    if snapshot >= @store.last_commit { reads_alike(@store, old @store, snapshot) }
+  }
+
+  @store.vacuum(@open.map((_, transaction) => transaction.draft.snapshot).sorted())
 }

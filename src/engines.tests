@@ -61,6 +61,7 @@ fn play(seed: Int) -> Pair {
   for _ in 0..200 {
     who = Who.all[rng.below(3)]
     pair.make(who, model.random_move(edit rng, pair.copies.has(who)))
+    if rng.below(8) == 0 { pair.engine.vacuum() }
     pair.expect_same_marks()
   }
 
@@ -86,4 +87,15 @@ test "a name belongs to one open transaction at a time" {
   expect engine.begin("t") fails :already_open
   engine.abort("t")
   expect engine.begin("t") succeeds
+}
+
+test "with no transaction open, vacuuming leaves one version of each record" (seed: Int) {
+  var pair = play(seed)
+  for who in pair.copies.keys() { pair.make(who, :abort) }
+  pair.engine.vacuum()
+
+  :sheets(sheets) = pair.committed.run(:list) else panic("a list is answered with sheets")
+  expect pair.engine.store.scripts.size == sheets.size
+  expect pair.engine.store.version_count()
+    == sheets.sum(sheet => sheet.marks.size) + sheets.count(sheet => sheet.is_finished)
 }

@@ -14,6 +14,7 @@ pub data Version { commit: CommitNumber, score: Score? }
 
 pub type History { pub readonly versions: List<Version> = [] }
   // Versions are kept oldest first.
+  claim every version in @versions { version.commit > 0 }
   claim every i in 0..@versions.size {
     every j in i + 1..@versions.size { @versions[i].commit < @versions[j].commit }
   }
@@ -57,4 +58,44 @@ pub fn History.add(edit self, version: Version) {
   }
 
   @versions.push(version)
+}
+
+// The snapshots of the open transactions, oldest first.
+pub type Snapshots = List<CommitNumber> where it.is_sorted()
+
+// Keeps just the versions that these snapshots, or any that are taken later, can read.
+pub fn History.vacuum(edit self, open: Snapshots) {
+  claim @last_commit() <= (old self).last_commit()
+  claim every snapshot: CommitNumber {
+    if open.has(snapshot) or snapshot >= (old self).last_commit() {
+      @score_at(snapshot) == (old self).score_at(snapshot)
+    }
+  }
+
+  var kept = History()
+  for index, version in @versions {
+    invariant kept.last_commit() <= @last_commit()
+    invariant every later in index..@versions.size { kept.last_commit() < @versions[later].commit }
+    invariant every snapshot: CommitNumber {
+      if (open.has(snapshot) or snapshot >= @last_commit())
+          and (index == @versions.size or snapshot < @versions[index].commit) {
+        kept.score_at(snapshot) == @score_at(snapshot)
+      }
+    }
+
+    is_newest = index == @versions.size - 1
+    is_read = is_newest or has_snapshot_in(open, version.commit, @versions[index + 1].commit)
+
+    // A withdrawal with nothing before it reads the same as no version at all.
+    if is_read and (version.score is not none or not kept.versions.is_empty()) { kept.add(version) }
+  }
+
+  self = kept
+}
+
+fn has_snapshot_in(open: Snapshots, start: CommitNumber, end: CommitNumber) -> Bool {
+  claim result == any snapshot in open { start <= snapshot < end }
+
+  first = open.partition_point(snapshot => snapshot < start)
+  first < open.size and open[first] < end
 }

@@ -15,3 +15,25 @@ test "a snapshot reads the newest version that was committed before it" {
 }
 
 expect History().score_at(5) is none
+
+fn commits_kept(open: Snapshots) -> List<CommitNumber> {
+  var history = sample()
+  history.vacuum(open)
+  history.versions.map(version => version.commit)
+}
+
+test "vacuuming keeps the newest version, and the one that each open snapshot reads" {
+  expect commits_kept([]) == [8]
+  expect commits_kept([1, 9]) == [8]
+  expect commits_kept([2]) == [2, 8]
+  expect commits_kept([3, 3, 4]) == [2, 4, 8]
+  expect commits_kept([5, 6]) == [4, 6, 8]
+}
+
+test "a withdrawal is only kept while it hides an older mark" {
+  expect commits_kept([7]) == [8]
+  var history = sample()
+  history.add(Version { commit: 9, score: none })
+  history.vacuum([])
+  expect history.versions.is_empty()
+}

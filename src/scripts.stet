@@ -1,5 +1,5 @@
 // One exam script: the versions of its marks, and the double-marking rule.
-import ./history { CommitNumber, History, Score, Version, latest }
+import ./history { CommitNumber, History, Score, Snapshots, Version, latest }
 
 // What one transaction writes to one script. A marker's score is none if the mark is withdrawn.
 pub data Edits { marks: Map<Text, Score?> = Map(), finishes: Bool = false }
@@ -147,4 +147,40 @@ fn add_versions(edit marks: Map<Text, History>, scores: Map<Text, Score?>, commi
 
     marks.get_or_insert(marker, History()).add(Version { commit, score })
   }
+}
+
+pub fn Script.version_count(self) -> Int {
+  var count = if @finished_by is none { 0 } else { 1 }
+  for _, versions in @marks { count += versions.versions.size }
+  count
+}
+
+// Drops the versions that neither these snapshots nor later ones can read.
+pub fn Script.vacuum(edit self, open: Snapshots) {
+  claim every commit: CommitNumber {
+    if (old self).is_within(commit) { @is_within(commit) }
+  }
+
+  claim every snapshot: CommitNumber {
+    if open.has(snapshot) or (old self).is_within(snapshot) { @reads_like(old self, snapshot) }
+  }
+
+  vacuum_marks(edit @marks, open)
+}
+
+fn vacuum_marks(edit marks: Map<Text, History>, open: Snapshots) {
+  claim every marker, versions in marks {
+    (old marks).get(marker) is some(before) and versions.last_commit() <= before.last_commit()
+  }
+
+  claim every marker, before in old marks {
+    every snapshot: CommitNumber {
+      if open.has(snapshot) or snapshot >= before.last_commit() {
+        score_in(marks, marker, snapshot) == before.score_at(snapshot)
+      }
+    }
+  }
+
+  for _, edit versions in marks { versions.vacuum(open) }
+  marks.retain((_, versions) => not versions.versions.is_empty())
 }

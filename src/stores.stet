@@ -1,5 +1,5 @@
 // Every version of every script, as of the last commit.
-import ./history { CommitNumber, Score }
+import ./history { CommitNumber, Snapshots }
 import ./scripts { Edits, Script }
 
 // All that one transaction wrote, by script.
@@ -66,4 +66,21 @@ pub fn Store.apply(edit self, commit: Commit) {
   }
 
   @last_commit = commit.number
+}
+
+pub fn Store.version_count(self) -> Int {
+  var count = 0
+  for _, script in @scripts { count += script.version_count() }
+  count
+}
+
+// Drops the versions that neither these snapshots nor later ones can read.
+pub fn Store.vacuum(edit self, open: Snapshots) {
+  claim @last_commit == old @last_commit
+  claim every snapshot: CommitNumber {
+    if open.has(snapshot) or snapshot >= @last_commit { reads_alike(self, old self, snapshot) }
+  }
+
+  for _, edit script in @scripts { script.vacuum(open) }
+  @scripts.retain((_, script) => not script.marks.is_empty())
 }

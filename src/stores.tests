@@ -1,3 +1,5 @@
+import ./history { Score }
+
 fn marking(number: CommitNumber, names: [Text], score: Score) -> Commit {
   edits = Edits { marks: Map.of_pairs([("ann", score)]) }
   Commit { number, edits: Map.of(names, name => (name, edits)) }
