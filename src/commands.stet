@@ -3,13 +3,13 @@ import unicode
 import ./history { Score }
 import ./steps { Action, Step }
 
-pub type Command = for_transaction(name: Text, request: Request)
+pub type Command = for_transaction(name: Text, request: Request) | vacuum
 pub type Request = begin | take_step(Step) | commit | abort
 
 pub table BadLine | message: Str {
   not_utf8        | "the line isn't UTF-8"
   control_char    | "the line has a control character"
-  unknown_command | "expected a transaction's name and a colon, as in `t1: begin`"
+  unknown_command | "expected `vacuum`, or a transaction's name and a colon, as in `t1: begin`"
   unknown_request | "expected begin, mark SCRIPT MARKER SCORE, withdraw SCRIPT MARKER, finish SCRIPT, read SCRIPT, list, commit or abort"
   bad_score       | "a score is a whole number from 0 to 9223372036854775807"
 }
@@ -24,6 +24,7 @@ pub fn parse(line: [u8]) -> Command? {
     fail BadLine.control_char
   }
 
+  if words is ["vacuum"] { return :vacuum }
   name = first.strip_suffix(":") else fail BadLine.unknown_command
   if name.is_empty() { fail BadLine.unknown_command }
   :for_transaction(name, parse_request(words[1..]))

@@ -60,6 +60,17 @@ pub fn History.add(edit self, version: Version) {
   @versions.push(version)
 }
 
+// Returns none unless the versions are in order of commit.
+pub fn History.restore(versions: [Version]) -> History? {
+  var history = History()
+  for version in versions {
+    if version.commit <= history.last_commit() { return none }
+    history.add(version)
+  }
+
+  history
+}
+
 // The snapshots of the open transactions, oldest first.
 pub type Snapshots = List<CommitNumber> where it.is_sorted()
 

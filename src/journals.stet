@@ -1,15 +1,23 @@
-// Keeps the store in a folder, as one file that has a frame for each commit.
+// Keeps the store in a folder, as one file with an entry in each frame. The file begins with a
+// base, which is the store as the last vacuum left it, and then has an entry for each commit.
 import bytes { Bytes }
 import io
 import ./frames { Damaged, Salt }
+import ./history { CommitNumber }
+import ./scripts { SavedScript }
 import ./stores { Commit, Store }
 
-type Entry = commit(Commit)
+type Entry =
+  | base(last_commit: CommitNumber, script_count: Size)  // Its scripts come next.
+  | script(name: Text, saved: SavedScript)
+  | commit(Commit)
 
 Entry is Bytes { is_saved = true }
 
+// If a call fails, what's in the file is uncertain, so the store has to be opened again.
 pub type Journal {
   lock: io.Lock,  // This keeps other runs out of the folder.
+  path: Path,
   log: io.Appender,
   salt: Salt,
 }
@@ -17,38 +25,73 @@ pub type Journal {
 // `discarded_bytes` is the size of the torn end that a crash left, which has now been cut off.
 pub data Recovered { journal: Journal, store: Store, discarded_bytes: Int }
 
-fn log_path(folder: Path) -> Path { "{folder}/marks.log" }
-
 // Opens the store in the folder, or creates an empty one.
 pub fn open(folder: Path) -> Recovered {
   io.make_folders(folder)
   lock = io.lock("{folder}/", 0s)
-  path = log_path(folder)
-  if not io.exists(path) { io.save(path, frames.file_header(new_salt())) }
+  path: Path = "{folder}/marks.log"
+  if not io.exists(path) { _ = save_base(path, Store()) }
 
-  var log = io.open_appender(path), store = Store()
-  extent = frames.read(log.file.read_all(), payload => replay(edit store, payload))
+  var log = io.open_appender(path), replay = Replay {}
+  extent = frames.read(log.file.read_all(), payload => replay.accept(payload))
+
+  // A base is saved atomically, so no crash can have torn it.
+  if replay.scripts_to_come > 0 { fail Damaged { offset: extent.end } }
+  store = take replay.store else fail Damaged { offset: extent.end }
+
   discarded_bytes = log.size - extent.end
   log.cut_to(extent.end)
 
   // A run that was killed may have written a commit and not synced it. Nobody may read that commit
   // while a power cut could still take it away.
   log.sync()
-  Recovered { journal: Journal { lock, log, salt: extent.salt }, store, discarded_bytes }
+  Recovered { journal: Journal { lock, path, log, salt: extent.salt }, store, discarded_bytes }
 }
 
-fn new_salt() -> Salt { Random.bytes(8).le64(0) else panic("8 bytes make a u64") }
+// A store as far as its file has been read. It's none until the base has begun.
+data Replay { store: Store? = none, scripts_to_come: Size = 0 }
 
 // Returns false if the payload isn't an entry that could come next.
-fn replay(edit store: Store, payload: [u8]) -> Bool {
-  match bytes.try_decode<Entry>(payload) else return false {
-    :commit(commit) => {
-      if not store.permits(commit) { return false }
-      store.apply(commit)
-    }
+fn Replay.accept(edit self, payload: [u8]) -> Bool {
+  entry = bytes.try_decode<Entry>(payload) else return false
+  edit store = @store else {
+    :base(last_commit, script_count) = entry else return false
+    self = Replay { store: Store(last_commit), scripts_to_come: script_count }
+    return true
   }
 
-  true
+  match entry {
+    :script(name, saved) if @scripts_to_come > 0 => {
+      @scripts_to_come -= 1
+      store.restore(name, saved)
+    }
+    :commit(commit) if @scripts_to_come == 0 and store.permits(commit) => {
+      store.apply(commit)
+      true
+    }
+    else => false
+  }
+}
+
+// Replaces the file with one whose base is this store, in one atomic step. Returns its salt.
+fn save_base(path: Path, store: Store) -> Salt {
+  salt = Random.bytes(8).le64(0) else panic("8 bytes make a u64")
+  io.save_with(path, add => {
+    add(frames.file_header(salt))
+    var offset: Size = frames.file_header_size
+    add(next_frame(salt, edit offset, :base(store.last_commit, store.scripts.size)))
+    for name, script in store.scripts {
+      add(next_frame(salt, edit offset, :script(name, script.saved())))
+    }
+  })
+
+  salt
+}
+
+fn next_frame(salt: Salt, edit offset: Size, entry: Entry) -> List<u8> {
+  frame = frames.frame(salt, offset, bytes.encode(entry))
+  offset += frame.size
+  frame
 }
 
 // The commit is durable once this returns.
@@ -58,4 +101,10 @@ pub fn Journal.append(edit self, commit: Commit) {
 
   @log.add(frames.frame(@salt, @log.size, bytes.encode(Entry.commit(commit))))
   @log.sync()
+}
+
+// Gives back the space of the versions that the store no longer has.
+pub fn Journal.rewrite(edit self, store: Store) {
+  @salt = save_base(@path, store)
+  @log = io.open_appender(@path)
 }

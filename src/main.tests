@@ -160,13 +160,15 @@ test "a torn commit is discarded whole, and the next one takes its place" with s
 
 test "a damaged store is refused, and left as it is" with scenarios {
   with_tool(() => {
+    _ = run_lines("")
+    first_frame = stored_file().size
     _ = run_lines(first_commit + second_commit)
     var damaged = stored_file()
-    damaged[40] ^= 1
+    damaged[first_frame + 20] ^= 1
     write_file("db/marks.log", damaged)
     expect run_lines(first_commit) == CommandResult {
       exit_code: 3,
-      stderr: "marks: the store's file is damaged at byte 20, and was left as it is\n",
+      stderr: "marks: the store's file is damaged at byte {first_frame}, and was left as it is\n",
     }
 
     expect stored_file() == damaged
@@ -233,4 +235,52 @@ test "two runs at once act as if one ran after the other" with scenarios {
       second_input: second_commit,
     )
   )
+}
+
+test "a vacuum spares an open snapshot's versions until it ends" with scenarios {
+  with_tool(() => {
+    _ = run_lines(first_commit)
+    expect_dialogue(0, """
+      r: begin          => r: began after commit 1
+      w: begin          => w: began after commit 1
+      w: mark s1 ann 62 => w: marked, in place of 61
+      w: commit         => w: committed as commit 2
+      w: begin          => w: began after commit 2
+      w: mark s1 ann 63 => w: marked, in place of 62
+      w: commit         => w: committed as commit 3
+      vacuum            => vacuum removed 1 version and kept 4
+      r: read s1        => r: s1 finished ann=61 bob=64
+      r: commit         => r: committed, with nothing to write
+      """)
+    size_before = stored_file().size
+    expect run_lines("vacuum").stdout == "vacuum removed 1 version and kept 3\n"
+    expect stored_file().size < size_before
+    expect stored_scripts() == "s1 finished ann=63 bob=64"
+  })
+}
+
+test "commit numbers aren't reused, even if a vacuum leaves nothing" with scenarios {
+  with_tool(() => {
+    _ = run_lines("t: begin\nt: mark s1 ann 1\nt: withdraw s1 ann\nt: commit\nvacuum\n")
+    expect run_lines(first_commit).stdout.ends_with("t: committed as commit 2\n")
+  })
+}
+
+test "a crash before, during or after a vacuum loses no confirmed commit" with scenarios {
+  with_tool(() => {
+    input = first_commit + "vacuum\n" + second_commit + "vacuum\n"
+    expect_recovery(simulate(() => run_lines(input)).stdout)
+  })
+}
+
+test "a vacuumed file that has been cut short is damaged, and not just torn" with scenarios {
+  with_tool(() => {
+    _ = run_lines(first_commit + "vacuum\n")
+    whole = stored_file()
+    for size in 0..whole.size {
+      write_file("db/marks.log", whole[..size])
+      result = run_lines("")
+      expect result.exit_code == 3 and result.stderr.contains("damaged")
+    }
+  })
 }

@@ -3,7 +3,7 @@ import ./conflicts { Change, Conflict }
 import ./history { CommitNumber }
 import ./steps { Answer, Refusal, Sheet, Step }
 
-pub type Reply = for_transaction(name: Text, outcome: Outcome)
+pub type Reply = for_transaction(name: Text, outcome: Outcome) | vacuumed(removed: Int, kept: Int)
 
 pub type Outcome =
   | began(snapshot: CommitNumber)
@@ -22,6 +22,9 @@ pub fn Reply.is_setback(self) -> Bool {
 pub fn Reply.lines(self) -> List<Text> {
   match self {
     :for_transaction(name, outcome) => outcome_lines(outcome).map(line => "{name}: {line}")
+    :vacuumed(removed, kept) => [
+      "vacuum removed {removed.with_noun("version", "versions")} and kept {kept}",
+    ]
   }
 }
 

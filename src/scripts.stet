@@ -184,3 +184,28 @@ fn vacuum_marks(edit marks: Map<Text, History>, open: Snapshots) {
   for _, edit versions in marks { versions.vacuum(open) }
   marks.retain((_, versions) => not versions.versions.is_empty())
 }
+
+// A script with all of its versions, in the form that's saved.
+pub data SavedScript { marks: Map<Text, List<Version>>, finished_by: CommitNumber? }
+
+pub fn Script.saved(self) -> SavedScript {
+  marks = Map.of_pairs(@marks.map((marker, versions) => (copy marker, copy versions.versions)))
+  SavedScript { marks, finished_by: @finished_by }
+}
+
+// Returns none if commits up to `last_commit` couldn't have made such a script.
+pub fn Script.restore(saved: SavedScript, last_commit: CommitNumber) -> Script? {
+  claim if result is some(script) { script.is_within(last_commit) }
+
+  var marks = Map<Text, History>()
+  for marker, versions in saved.marks { marks[marker] = try History.restore(versions) }
+  if marks.any((_, versions) => versions.last_commit() > last_commit) { return none }
+
+  var script = Script { marks }
+  if saved.finished_by is some(commit) {
+    if commit > last_commit or not script.permits(Edits { finishes: true }) { return none }
+    script.finished_by = commit
+  }
+
+  script
+}

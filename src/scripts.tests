@@ -35,3 +35,15 @@ test "a view is its snapshot with its own edits on top" {
   expect view.score("ann") is none and view.score("bob") == 64 and view.score("cat") is none
   expect not view.is_finished()
 }
+
+test "a saved script is restored only if it could have been committed" {
+  script = finished_with_three_marks()
+  expect Script.restore(script.saved(), 2) is some(restored) and restored.saved() == script.saved()
+  expect Script.restore(script.saved(), 1) is none
+
+  var one_marker = script.saved(), repeated = script.saved()
+  one_marker.marks.retain((marker, _) => marker == "ann")
+  expect Script.restore(one_marker, 2) is none
+  repeated.marks["ann"].push(Version { commit: 1, score: 5 })
+  expect Script.restore(repeated, 2) is none
+}

@@ -25,6 +25,7 @@ pub fn Session.run(edit self, command: Command) -> Reply {
 
   match command {
     :for_transaction(name, request) => :for_transaction(name, @serve(name, request))
+    :vacuum => @vacuum()
   }
 }
 
@@ -58,4 +59,12 @@ fn Session.commit(edit self, name: Str) -> Outcome {
       :committed(commit.number)
     }
   }
+}
+
+fn Session.vacuum(edit self) -> Reply {
+  before = @engine.store.version_count()
+  @engine.vacuum()
+  @journal.rewrite(@engine.store)
+  kept = @engine.store.version_count()
+  :vacuumed(before - kept, kept)
 }

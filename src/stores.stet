@@ -1,6 +1,6 @@
 // Every version of every script, as of the last commit.
 import ./history { CommitNumber, Snapshots }
-import ./scripts { Edits, Script }
+import ./scripts { Edits, SavedScript, Script }
 
 // All that one transaction wrote, by script.
 pub data Commit { number: CommitNumber, edits: Map<Text, Edits> }
@@ -13,7 +13,15 @@ pub type Store {
 }
   claim every _, script in @scripts { script.is_within(@last_commit) }
 
-pub fn Store.new() -> Store { Store {} }
+pub fn Store.new(last_commit: CommitNumber = 0) -> Store { Store { last_commit } }
+
+// Puts back a script that was saved. Returns false if it can't belong to this store.
+pub fn Store.restore(edit self, name: Str, saved: SavedScript) -> Bool {
+  script = Script.restore(saved, @last_commit) else return false
+  if @scripts.has(name) { return false }
+  @scripts[name] = script
+  true
+}
 
 // Scripts aren't registered, so one that nobody has marked is just empty.
 pub fn Store.script(self, name: Str) -> read Script { @scripts.get(name) else unmarked }
