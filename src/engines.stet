@@ -89,5 +89,6 @@ pub fn Engine.vacuum(edit self) {
     if snapshot >= @store.last_commit { reads_alike(@store, old @store, snapshot) }
   }
 
+  // allow(slow-guard): The order is checked once for each vacuum, which costs less than the sort.
   @store.vacuum(@open.map((_, transaction) => transaction.draft.snapshot).sorted())
 }

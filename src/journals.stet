@@ -9,7 +9,7 @@ import ./stores { Commit, Store }
 
 type Entry =
   | base(last_commit: CommitNumber, script_count: Size)  // Its scripts come next.
-  | script(name: Text, saved: SavedScript)
+  | scripts(List<(Text, SavedScript)>)
   | commit(Commit)
 
 Entry is Bytes { is_saved = true }
@@ -61,9 +61,13 @@ fn Replay.accept(edit self, payload: [u8]) -> Bool {
   }
 
   match entry {
-    :script(name, saved) if @scripts_to_come > 0 => {
-      @scripts_to_come -= 1
-      store.restore(name, saved)
+    :scripts(batch) if batch.size <= @scripts_to_come => {
+      @scripts_to_come -= batch.size
+      for (name, saved) in batch {
+        if not store.restore(name, saved) { return false }
+      }
+
+      true
     }
     :commit(commit) if @scripts_to_come == 0 and store.permits(commit) => {
       store.apply(commit)
@@ -73,6 +77,9 @@ fn Replay.accept(edit self, payload: [u8]) -> Bool {
   }
 }
 
+// A frame's overhead is about the size of a script, so the scripts of a base share frames.
+const scripts_per_frame = 1000
+
 // Replaces the file with one whose base is this store, in one atomic step. Returns its salt.
 fn save_base(path: Path, store: Store) -> Salt {
   salt = Random.bytes(8).le64(0) else panic("8 bytes make a u64")
@@ -80,8 +87,9 @@ fn save_base(path: Path, store: Store) -> Salt {
     add(frames.file_header(salt))
     var offset: Size = frames.file_header_size
     add(next_frame(salt, edit offset, :base(store.last_commit, store.scripts.size)))
-    for name, script in store.scripts {
-      add(next_frame(salt, edit offset, :script(name, script.saved())))
+    for names in store.scripts.keys().chunks(scripts_per_frame) {
+      batch = names.map(name => (copy name, store.scripts[name].saved()))
+      add(next_frame(salt, edit offset, :scripts(batch)))
     }
   })
 

@@ -284,3 +284,15 @@ test "a vacuumed file that has been cut short is damaged, and not just torn" wit
     }
   })
 }
+
+test "a base of several frames reads back, with little overhead for each script" with scenarios {
+  with_tool(() => {
+    var input = "t: begin\n"
+    for number in 0..1001 { input.add("t: mark s{number} ann {number}\n") }
+    _ = run_lines(input + "t: commit\n")
+    (scripts_before, size_before) = (stored_scripts(), stored_file().size)
+    _ = run_lines("vacuum")
+    expect stored_scripts() == scripts_before and scripts_before.count(";") == 1000
+    expect stored_file().size < size_before * 3 / 2
+  })
+}
