@@ -22,9 +22,7 @@ pub fn Reply.is_setback(self) -> Bool {
 pub fn Reply.lines(self) -> List<Text> {
   match self {
     :for_transaction(name, outcome) => outcome_lines(outcome).map(line => "{name}: {line}")
-    :vacuumed(removed, kept) => [
-      "vacuum removed {removed.with_noun("version", "versions")} and kept {kept}",
-    ]
+    :vacuumed(removed, kept) => ["vacuum removed {counted(removed, "version")} and kept {kept}"]
   }
 }
 
@@ -49,7 +47,7 @@ fn answer_lines(answer: Answer) -> List<Text> {
     :refused(refusal) => ["refused: {refusal_text(refusal)}"]
     :sheet(sheet) => [sheet_text(sheet)]
     :sheets(sheets) => {
-      var lines: List<Text> = [sheets.size.with_noun("script", "scripts")]
+      var lines: List<Text> = [counted(sheets.size, "script")]
       for sheet in sheets { lines.push(sheet_text(sheet)) }
       lines
     }
@@ -96,9 +94,7 @@ const changes_shown = 3
 fn changes_text(changes: [Change]) -> Text {
   var parts = changes.first_items(changes_shown).map(change => change_text(change))
   hidden = changes.size - parts.size
-  if hidden > 0 {
-    parts.push("{hidden.with_noun("more record", "more records")} changed")
-  }
+  if hidden > 0 { parts.push("{counted(hidden, "more record")} changed") }
 
   parts.join(" and ")
 }
@@ -111,4 +107,9 @@ fn change_text(change: Change) -> Text {
   }
 
   "commit {change.commit} {action}"
+}
+
+// Unlike `with_noun`, this puts no commas in the number, since other programs read these replies.
+fn counted(count: Int, noun: Str) -> Text {
+  if count == 1 { "1 {noun}" } else { "{count} {noun}s" }
 }
