@@ -296,3 +296,25 @@ test "a base of several frames reads back, with little overhead for each script"
     expect stored_file().size < size_before * 3 / 2
   })
 }
+
+test "a refused step changes nothing, and its transaction goes on" with scenarios {
+  with_tool(() => {
+    _ = run_lines(first_commit)
+    expect_dialogue(1, """
+      t: begin           => t: began after commit 1
+      t: withdraw s1 cat => t: refused: that marker has no mark on the script
+      t: finish s1       => t: refused: the script is already finished
+      t: mark s2 cat 5   => t: marked
+      t: commit          => t: committed as commit 2
+      """)
+    expect stored_scripts() == "{after_first}; s2 unfinished cat=5"
+  })
+}
+
+test "a wrong command line ends with 2" with scenarios {
+  with_tool(() => {
+    expect run_command("").exit_code == 2
+    expect run_command("db missing")
+      == CommandResult { exit_code: 2, stderr: "marks: \"missing\": no such file or folder\n" }
+  })
+}

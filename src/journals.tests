@@ -1,0 +1,29 @@
+import ./scripts { Edits, Script }
+
+// Whether each entry is accepted in turn, as it would be if its checksum were right.
+fn is_accepted(entries: List<Entry>) -> Bool {
+  var replay = Replay {}
+  entries.all(entry => replay.accept(bytes.encode(entry)))
+}
+
+fn commit_to_s1(number: CommitNumber, finishes: Bool = false) -> Entry {
+  edits = Edits { marks: Map.of_pairs([("ann", 61)]), finishes }
+  :commit(Commit { number, edits: Map.of_pairs([("s1", edits)]) })
+}
+
+fn just_s1() -> Entry { :scripts([("s1", Script().saved())]) }
+
+expect is_accepted([:base(4, 1), just_s1(), commit_to_s1(5), commit_to_s1(6)])
+
+test "recovery refuses entries that are out of place" {
+  expect not is_accepted([commit_to_s1(1)])
+  expect not is_accepted([:base(0, 0), :base(0, 0)])
+  expect not is_accepted([:base(0, 0), just_s1()])
+  expect not is_accepted([:base(0, 2), just_s1(), just_s1()])
+  expect not is_accepted([:base(0, 1), commit_to_s1(1)])
+  expect not is_accepted([:base(0, 0), commit_to_s1(2)])
+}
+
+test "recovery refuses a commit that breaks the double-marking rule" {
+  expect not is_accepted([:base(0, 0), commit_to_s1(1, finishes: true)])
+}
