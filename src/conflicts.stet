@@ -28,6 +28,7 @@ pub fn validate(store: Store, snapshot: CommitNumber, taken: [TakenStep]) -> Ver
 
   var rerun = Draft { snapshot: latest }, first_conflict: Conflict? = none
   for each_step in taken {
+    // Each step keeps the rule on the latest marks, so the whole commit does.
     invariant rerun.snapshot == latest and rerun.is_permitted(store)
 
     answer = rerun.run(store, each_step.step)

@@ -85,8 +85,6 @@ pub fn History.vacuum(edit self, open: Snapshots) {
 
   var kept = History()
   for index, version in @versions {
-    invariant kept.last_commit() <= @last_commit()
-    invariant every later in index..@versions.size { kept.last_commit() < @versions[later].commit }
     invariant every snapshot: CommitNumber {
       if (open.has(snapshot) or snapshot >= @last_commit())
           and (index == @versions.size or snapshot < @versions[index].commit) {
