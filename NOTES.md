@@ -15,3 +15,20 @@
 4. A commit that was confirmed is never lost, whenever the process is killed.
 5. A transaction that didn't commit leaves no trace, and no commit is ever half there.
 6. Vacuuming never changes what an open transaction, or a later one, reads.
+
+## Other rules
+- The first of two conflicting transactions to commit wins. The other is aborted even if it could
+  have been ordered before the first, so `read` and `list` in a transaction that also writes make an
+  abort likelier.
+- Two withdrawals from one script both commit if two markers remain and neither read the script.
+- A refused step changes nothing, and its transaction stays open.
+- Several writes to one record in one transaction make one version.
+- A script exists once it has a mark. Scripts' and transactions' names are compared exactly, and
+  markers' names are stored and shown in lower case.
+- Only one run has a store at a time. Another is turned away at once, and doesn't wait.
+- Snapshots end with their run, and old versions stay until someone runs `vacuum`.
+- A commit that was under way at a crash or a disk failure, and wasn't confirmed, may turn out to
+  have been saved, but only as a whole. `begin` shows the number of the last commit.
+- A torn last commit is discarded with a message on standard error. Damage to the last commit can't
+  be told from a tear, so it's discarded too. Any other damage stops the store from opening, and
+  the file is left as it is.
