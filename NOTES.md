@@ -20,7 +20,8 @@
 - The first of two conflicting transactions to commit wins. The other is aborted even if it could
   have been ordered before the first, so `read` and `list` in a transaction that also writes make an
   abort likelier.
-- Two withdrawals from one script both commit if two markers remain and neither read the script.
+- Withdrawals of two different marks from a finished script both commit if two markers remain and
+  the second didn't read the script.
 - A refused step changes nothing, and its transaction stays open.
 - Several writes to one record in one transaction make one version.
 - A script exists once it has a mark. Scripts' and transactions' names are compared exactly, and
@@ -29,6 +30,6 @@
 - Snapshots end with their run, and old versions stay until someone runs `vacuum`.
 - A commit that was under way at a crash or a disk failure, and wasn't confirmed, may turn out to
   have been saved, but only as a whole. `begin` shows the number of the last commit.
-- A torn last commit is discarded with a message on standard error. Damage to the last commit can't
-  be told from a tear, so it's discarded too. Any other damage stops the store from opening, and
-  the file is left as it is.
+- A torn last commit is discarded with a message on standard error. Damage to the last commits, with
+  no intact one after it, can't be told from a tear and is treated as one. Any other damage stops
+  the store from opening, and the file is left as it is.
