@@ -31,7 +31,13 @@ pub fn validate(store: Store, snapshot: CommitNumber, taken: [TakenStep]) -> Ver
     // Each step keeps the rule on the latest marks, so the whole commit does.
     invariant rerun.snapshot == latest and rerun.is_permitted(store)
 
-    answer = rerun.run(store, each_step.step)
+    // A step that was refused mustn't write now, or a later step could be blamed for that write.
+    answer = if steps.is_write(each_step.answer) {
+      rerun.run(store, each_step.step)
+    } else {
+      rerun.answer(store, each_step.step)
+    }
+
     if answer == each_step.answer { continue }
 
     // A broken rule is the most useful reason, even if an earlier read is stale too.

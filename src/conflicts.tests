@@ -67,6 +67,11 @@ test "a read is stale if a mark has appeared since, and so is a refusal" {
     == conflict(:stale_read, :withdraw("cat"), :marked("cat", 5))
 }
 
+test "a refused step that would now succeed doesn't make a later step write skew" {
+  expect race([:mark("ann", 61)], [:mark("bob", 64)], [:finish, :withdraw("ann")])
+    == conflict(:stale_read, :finish, :marked("bob", 64))
+}
+
 test "changes to different marks both commit if the rule still holds" {
   expect race(two_marks, [:mark("cat", 5)], [:mark("dev", 6)]) is none
   expect race(finished_with_three + [:mark("dev", 6)], [:withdraw("ann")], [:withdraw("bob")])

@@ -37,6 +37,7 @@ fn Pair.commit(edit self, who: Who) {
     }
     :aborted(conflict) => {
       expect has_written and alone is none and not conflict.changes.is_empty()
+      @copies[who].expect_true_reason(conflict, @committed)
       @conflicts_seen.add(conflict.kind)
     }
   }

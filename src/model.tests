@@ -1,6 +1,7 @@
 // A slow model of the spec with no versions: each transaction works on a whole copy of the marks.
 // It shares the engine's types for steps and answers, but none of its logic.
 import random
+import ./conflicts { Conflict }
 import ./steps { Answer, Sheet, Step }
 
 // There are few of each, so that transactions often meet.
@@ -25,6 +26,7 @@ fn Marks.sheet(self, paper: Paper) -> Sheet {
   sheet
 }
 
+fn paper_index(name: Str) -> Int { Int(Paper.from_name(name) else panic("an unknown script")) }
 fn marker_index(name: Str) -> Int { Int(Marker.from_name(name) else panic("an unknown marker")) }
 
 pub fn Marks.run(edit self, step: Step) -> Answer {
@@ -51,6 +53,22 @@ pub fn Marks.run(edit self, step: Step) -> Answer {
   :finished
 }
 
+// Makes a step's write, whether or not the rules allow it.
+fn Marks.force(edit self, step: Step) {
+  :on_script(name, action) = step else return
+  edit row = @rows[paper_index(name)]
+  match action {
+    :mark(marker, score) => row.scores[marker_index(marker)] = score
+    :withdraw(marker) => row.scores[marker_index(marker)] = none
+    :finish => row.is_finished = true
+    :show => {}
+  }
+}
+
+fn Marks.breaks_rule(self) -> Bool { @rows.any(row => row.is_finished and row.marker_count() < 2) }
+
+fn has_written(answer: Answer) -> Bool { answer is :marked(_) | :withdrawn(_) | :finished }
+
 // A transaction's copy of the marks, and what it has been told.
 pub data Copy { marks: Marks, told: List<(Step, Answer)> = [] }
 
@@ -60,9 +78,7 @@ pub fn Copy.run(edit self, step: Step) -> Answer {
   answer
 }
 
-pub fn Copy.has_written(self) -> Bool {
-  @told.any(((_, answer)) => answer is :marked(_) | :withdrawn(_) | :finished)
-}
+pub fn Copy.has_written(self) -> Bool { @told.any(((_, answer)) => has_written(answer)) }
 
 // The marks after the transaction has run alone on these, if it's then told just the same.
 pub fn Copy.run_alone(self, take marks: Marks) -> Marks? {
@@ -71,6 +87,44 @@ pub fn Copy.run_alone(self, take marks: Marks) -> Marks? {
   }
 
   marks
+}
+
+// These marks, with the writes that the transaction made in its first `count` steps.
+fn Copy.written_over(self, take marks: Marks, count: Int) -> Marks {
+  for (step, answer) in @told[..count] {
+    if has_written(answer) { marks.force(step) }
+  }
+
+  marks
+}
+
+// Whether the transaction's writes, up to this step's, would break the rule on these marks.
+fn Copy.is_skewed(self, marks: Marks, index: Int) -> Bool {
+  @written_over(marks, index + 1).breaks_rule()
+}
+
+// Whether this step would be told something else on these marks.
+fn Copy.is_outdated(self, marks: Marks, index: Int) -> Bool {
+  (step, answer) = @told[index]
+  var seen = @written_over(marks, index)
+  seen.run(step) != answer
+}
+
+// An abort names the first write that would break the rule, or else the first outdated step.
+pub fn Copy.expect_true_reason(self, conflict: Conflict, latest: Marks) {
+  indexes = List.filled_by(@told.size, index => index)
+  skewed = indexes.find_where(index => @is_skewed(latest, index))
+  outdated = indexes.find_where(index => @is_outdated(latest, index))
+  (step, answer) = @told[skewed else outdated else panic("an abort has no cause")]
+  expect conflict.step == step
+  expect conflict.kind
+    == if skewed is not none {
+      :write_skew
+    } else if has_written(answer) {
+      :write_conflict
+    } else {
+      :stale_read
+    }
 }
 
 // A move that a transaction may make, depending on whether it's open.

@@ -35,6 +35,12 @@ pub spec fn Draft.is_permitted(self, store: Store) -> Bool {
   every name, edits in @edits { store.script(name).permits(edits) }
 }
 
+// What the step would be told, without taking it.
+pub fn Draft.answer(self, store: Store, step: Step) -> Answer {
+  :on_script(name, action) = step else return :sheets(@sheets(store))
+  answer_to(action, name, @view(store, name))
+}
+
 pub fn Draft.run(edit self, store: Store, step: Step) -> Answer {
   claim @snapshot == old @snapshot
   claim if not is_write(result) { identical(self, old self) }
@@ -42,9 +48,8 @@ pub fn Draft.run(edit self, store: Store, step: Step) -> Answer {
   // Steps that run on the latest marks never add up to a commit that breaks the rule.
   claim if @snapshot == latest and (old self).is_permitted(store) { @is_permitted(store) }
 
-  :on_script(name, action) = step else return :sheets(@sheets(store))
-  answer = answer_to(action, name, @view(store, name))
-  if is_write(answer) {
+  answer = @answer(store, step)
+  if is_write(answer) and step is :on_script(name, action) {
     prove store.script(name).permits(no_edits)
     spec before = @edits.get(name) else no_edits
     make_edit(edit @edits.get_or_insert(name, Edits {}), action)
