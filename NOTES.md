@@ -22,6 +22,9 @@
   abort likelier.
 - Withdrawals of two different marks from a finished script both commit if two markers remain and
   the second didn't read the script.
+- An abort names the first write that would break the double-marking rule, or else the first step
+  whose answer has changed. It blames only changes that bear on that step, each by the last commit
+  that wrote the record.
 - A refused step changes nothing, and its transaction stays open.
 - Several writes to one record in one transaction make one version.
 - A script exists once it has a mark. Scripts' and transactions' names are compared exactly, and

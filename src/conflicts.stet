@@ -29,26 +29,22 @@ pub fn validate(store: Store, snapshot: CommitNumber, taken: [TakenStep]) -> Ver
   var rerun = Draft { snapshot: latest }, first_conflict: Conflict? = none
   for each_step in taken {
     // Each step keeps the rule on the latest marks, so the whole commit does.
-    invariant rerun.snapshot == latest and rerun.is_permitted(store)
+    invariant rerun.snapshot == latest and (first_conflict is not none or rerun.is_permitted(store))
 
-    // A step that was refused mustn't write now, or a later step could be blamed for that write.
-    answer = if steps.is_write(each_step.answer) {
-      rerun.run(store, each_step.step)
-    } else {
-      rerun.answer(store, each_step.step)
+    answer = rerun.answer(store, each_step.step)
+    if answer != each_step.answer {
+      // A broken rule is the most useful reason, even if an earlier read is stale too.
+      if kind_of_conflict(each_step.answer, answer) is :write_skew {
+        return :conflict(explain(each_step, answer, rerun, store, snapshot))
+      }
+
+      if first_conflict is none {
+        first_conflict = explain(each_step, answer, rerun, store, snapshot)
+      }
     }
 
-    if answer == each_step.answer { continue }
-
-    // A broken rule is the most useful reason, even if an earlier read is stale too.
-    kind = kind_of_conflict(each_step.answer, answer)
-    if kind is :write_skew {
-      return :conflict(explain(kind, each_step.step, store, snapshot))
-    }
-
-    if first_conflict is none {
-      first_conflict = explain(kind, each_step.step, store, snapshot)
-    }
+    // The first answer decides, so that later steps are judged by the writes that were really made.
+    if steps.is_write(each_step.answer) { rerun.write(each_step.step) }
   }
 
   if first_conflict is some(conflict) { :conflict(conflict) } else { :serializable(rerun.edits) }
@@ -60,15 +56,49 @@ fn kind_of_conflict(before: Answer, now: Answer) -> ConflictKind {
   :write_conflict
 }
 
-fn explain(kind: ConflictKind, step: Step, store: Store, snapshot: CommitNumber) -> Conflict {
-  var changes = match step {
+// The sort of change that can turn one answer into another.
+type Cause = any_change | same_record | withdrawal_or_finish | new_marker
+
+fn cause_of(before: Answer, now: Answer) -> Cause {
+  match before {
+    :sheet(_) | :sheets(_) => :any_change
+    :refused(:would_leave_one_marker | :too_few_to_finish) if steps.is_write(now) => :new_marker
+    _ if kind_of_conflict(before, now) is :write_skew => :withdrawal_or_finish
+    else => :same_record
+  }
+}
+
+fn explain(
+  taken: TakenStep,
+  now: Answer,
+  rerun: Draft,
+  store: Store,
+  snapshot: CommitNumber,
+) -> Conflict {
+  var changes = match taken.step {
     :on_script(name, _) => changes_since(snapshot, store, name)
     :list => store.scripts.keys().flat_map(name => changes_since(snapshot, store, name))
   }
 
-  if kind is :write_conflict { changes.retain(change => is_same_record(step, change.kind)) }
+  changes.retain(change => match cause_of(taken.answer, now) {
+    :any_change => true
+    :same_record => is_same_record(taken.step, change.kind)
+    :withdrawal_or_finish => change.kind is not :marked(_, _) and not is_overwritten(change, rerun)
+    :new_marker => change.kind is :marked(marker, _)
+      and store.script(change.script).score_at(marker, snapshot) is none
+  })
+
   changes.sort_by(change => (change.commit, change.script[..]))
-  Conflict { kind, step, changes }
+  Conflict { kind: kind_of_conflict(taken.answer, now), step: taken.step, changes }
+}
+
+// A change makes no difference to the steps that follow the transaction's own write to its record.
+fn is_overwritten(change: Change, rerun: Draft) -> Bool {
+  edits = rerun.edits.get(change.script) else return false
+  match change.kind {
+    :marked(marker, _) | :withdrew(marker) => edits.marks.has(marker)
+    :finished => edits.finishes
+  }
 }
 
 fn is_same_record(step: Step, change: ChangeKind) -> Bool {

@@ -72,6 +72,21 @@ test "a refused step that would now succeed doesn't make a later step write skew
     == conflict(:stale_read, :finish, :marked("bob", 64))
 }
 
+test "a changed score isn't blamed for write skew, or for a refusal that no longer holds" {
+  expect race(finished_with_three, [:mark("cat", 1), :withdraw("ann")], [:withdraw("bob")])
+    == conflict(:write_skew, :withdraw("bob"), :withdrew("ann"))
+  expect race([:mark("ann", 61)], [:mark("ann", 1), :mark("bob", 2)], [:finish, :mark("cat", 3)])
+    == conflict(:stale_read, :finish, :marked("bob", 2))
+}
+
+test "a change that the transaction has overwritten isn't blamed for write skew" {
+  expect race(
+    two_marks + [:mark("cat", 5)],
+    [:finish, :withdraw("ann")],
+    [:finish, :withdraw("bob")],
+  ) == conflict(:write_skew, :withdraw("bob"), :withdrew("ann"))
+}
+
 test "changes to different marks both commit if the rule still holds" {
   expect race(two_marks, [:mark("cat", 5)], [:mark("dev", 6)]) is none
   expect race(finished_with_three + [:mark("dev", 6)], [:withdraw("ann")], [:withdraw("bob")])

@@ -6,6 +6,7 @@ import ./model { Copy, Marks, Move, Who }
 type Pair {
   engine: Engine = Engine(Store()),
   committed: Marks = Marks {},
+  commits: List<Copy> = [],
   copies: Map<Who, Copy> = Map(),
   conflicts_seen: Set<ConflictKind> = Set(),
 }
@@ -14,7 +15,7 @@ fn Pair.make(edit self, who: Who, move: Move) {
   match move {
     :begin => {
       @engine.begin(who.name)
-      @copies[who] = Copy { marks: @committed }
+      @copies[who] = Copy(@commits.size, @committed)
     }
     :take_step(step) => expect @engine.run(who.name, step) == @copies[who].run(step)
     :commit => @commit(who)
@@ -33,11 +34,12 @@ fn Pair.commit(edit self, who: Who) {
     :ready(commit) => {
       expect has_written
       @committed = alone else panic("a commit isn't serializable")
+      @commits.push(@copies[who])
       @engine.apply(commit)
     }
     :aborted(conflict) => {
       expect has_written and alone is none and not conflict.changes.is_empty()
-      @copies[who].expect_true_reason(conflict, @committed)
+      @copies[who].expect_true_reason(conflict, @committed, @commits)
       @conflicts_seen.add(conflict.kind)
     }
   }

@@ -1,8 +1,8 @@
 // A slow model of the spec with no versions: each transaction works on a whole copy of the marks.
 // It shares the engine's types for steps and answers, but none of its logic.
 import random
-import ./conflicts { Conflict }
-import ./steps { Answer, Sheet, Step }
+import ./conflicts { Change, ChangeKind, Conflict }
+import ./steps { Action, Answer, Sheet, Step }
 
 // There are few of each, so that transactions often meet.
 pub type Who = t1 | t2 | t3
@@ -69,8 +69,10 @@ fn Marks.breaks_rule(self) -> Bool { @rows.any(row => row.is_finished and row.ma
 
 fn has_written(answer: Answer) -> Bool { answer is :marked(_) | :withdrawn(_) | :finished }
 
-// A transaction's copy of the marks, and what it has been told.
-pub data Copy { marks: Marks, told: List<(Step, Answer)> = [] }
+// The marks as a transaction found them, its own copy of them, and what it has been told.
+pub data Copy { snapshot: Int, found: Marks, marks: Marks, told: List<(Step, Answer)> = [] }
+
+pub fn Copy.new(snapshot: Int, marks: Marks) -> Copy { Copy { snapshot, found: marks, marks } }
 
 pub fn Copy.run(edit self, step: Step) -> Answer {
   answer = @marks.run(step)
@@ -103,28 +105,96 @@ fn Copy.is_skewed(self, marks: Marks, index: Int) -> Bool {
   @written_over(marks, index + 1).breaks_rule()
 }
 
-// Whether this step would be told something else on these marks.
-fn Copy.is_outdated(self, marks: Marks, index: Int) -> Bool {
-  (step, answer) = @told[index]
+// What this step would be told on these marks.
+fn Copy.answer_on(self, marks: Marks, index: Int) -> Answer {
   var seen = @written_over(marks, index)
-  seen.run(step) != answer
+  seen.run(@told[index].0)
+}
+
+fn Copy.is_outdated(self, marks: Marks, index: Int) -> Bool {
+  @answer_on(marks, index) != @told[index].1
 }
 
 // An abort names the first write that would break the rule, or else the first outdated step.
-pub fn Copy.expect_true_reason(self, conflict: Conflict, latest: Marks) {
+// `commits` has every transaction that wrote and committed, and `latest` is what they have left.
+pub fn Copy.expect_true_reason(self, conflict: Conflict, latest: Marks, commits: [Copy]) {
   indexes = List.filled_by(@told.size, index => index)
   skewed = indexes.find_where(index => @is_skewed(latest, index))
-  outdated = indexes.find_where(index => @is_outdated(latest, index))
-  (step, answer) = @told[skewed else outdated else panic("an abort has no cause")]
+  index = skewed
+    else indexes.find_where(index => @is_outdated(latest, index))
+    else panic("an abort has no cause")
+
+  (step, answer) = @told[index]
   expect conflict.step == step
-  expect conflict.kind
-    == if skewed is not none {
-      :write_skew
-    } else if has_written(answer) {
-      :write_conflict
-    } else {
-      :stale_read
+  made = @changes_since(commits)
+  if skewed is not none {
+    expect conflict.kind == :write_skew
+    expect_true_blame(conflict.changes, made, @found, marks => @is_skewed(marks, index))
+  } else if step is :list {
+    // A list that's already outdated by a script's first marks still changes when it's finished.
+    expect conflict.kind == :stale_read
+    expect_true_blame(conflict.changes, made, @found, marks => @answer_on(marks, index))
+  } else {
+    expect conflict.kind == if has_written(answer) { :write_conflict } else { :stale_read }
+    expect_true_blame(conflict.changes, made, @found, marks => @is_outdated(marks, index))
+  }
+}
+
+// The last write to each record by the commits that came after the transaction began.
+fn Copy.changes_since(self, commits: [Copy]) -> List<Change> {
+  var by_record = Map<(Text, Text?), Change>()
+  for index in @snapshot..commits.size {
+    for (step, answer) in commits[index].told {
+      :on_script(script, action) = step else continue
+      if not has_written(answer) { continue }
+      (marker, kind): (Text?, ChangeKind) = match action {
+        :mark(who, score) => (who, :marked(who, score))
+        :withdraw(who) => (who, :withdrew(who))
+        else => (none, :finished)
+      }
+
+      by_record[(script, marker)] = Change { commit: index + 1, script, kind }
     }
+  }
+
+  by_record.values()
+}
+
+fn Marks.with_changes(take self, changes: [Change]) -> Marks {
+  for change in changes {
+    action: Action = match change.kind {
+      :marked(marker, score) => :mark(marker, score)
+      :withdrew(marker) => :withdraw(marker)
+      :finished => :finish
+    }
+
+    @force(:on_script(change.script, action))
+  }
+
+  self
+}
+
+// The marks with each possible choice of the changes.
+fn Marks.with_some_of(self, changes: [Change]) -> List<Marks> {
+  [first, ..] = changes else return [self]
+  without = @with_some_of(changes[1..])
+  without + without.map(marks => marks.with_changes([first]))
+}
+
+// Each change that's blamed was really made, by the commit that's named, and can alter the outcome.
+// Together they are enough to alter it.
+fn expect_true_blame<T: Equal>(
+  blamed: [Change],
+  made: [Change],
+  found: Marks,
+  outcome: fn(Marks) -> T,
+) {
+  expect outcome(found) != outcome(found.with_changes(blamed))
+  for change in blamed {
+    expect made.has(change) and blamed.count(other => other == change) == 1
+    expect found.with_some_of(made)
+      .any(marks => { outcome(marks) != outcome(marks.with_changes([change])) })
+  }
 }
 
 // A move that a transaction may make, depending on whether it's open.

@@ -45,18 +45,40 @@ pub fn Draft.run(edit self, store: Store, step: Step) -> Answer {
   claim @snapshot == old @snapshot
   claim if not is_write(result) { identical(self, old self) }
 
-  // Steps that run on the latest marks never add up to a commit that breaks the rule.
-  claim if @snapshot == latest and (old self).is_permitted(store) { @is_permitted(store) }
-
   answer = @answer(store, step)
-  if is_write(answer) and step is :on_script(name, action) {
-    prove store.script(name).permits(no_edits)
-    spec before = @edits.get(name) else no_edits
-    make_edit(edit @edits.get_or_insert(name, Edits {}), action)
-    proof writes_keep_the_rule(action, name, store.script(name), before, @edits[name])
+  if is_write(answer) { @write(step) }
+  answer
+}
+
+// Makes the step's write, whether or not the rules allow it.
+pub fn Draft.write(edit self, step: Step) {
+  claim @snapshot == old @snapshot
+
+  // Writes that are allowed on the latest marks never add up to a commit that breaks the rule.
+  claim every store: Store {
+    if @snapshot == latest
+        and (old self).is_permitted(store)
+        and is_write((old self).answer(store, step)) {
+      @is_permitted(store)
+    }
   }
 
-  answer
+  :on_script(name, action) = step else return
+  spec before = @edits.get(name) else no_edits
+  make_edit(edit @edits.get_or_insert(name, Edits {}), action)
+  prove every store: Store {
+    if store.script(name).permits(before) and is_write(answer_to(action, name, View {
+      script: store.script(name),
+      snapshot: latest,
+      edits: before,
+    })) {
+      store.script(name).permits(@edits[name])
+    }
+  } by {
+    writes_keep_the_rule(action, name, store.script(name), before, @edits[name])
+  }
+
+  prove every store: Store { store.script(name).permits(no_edits) }
 }
 
 pub fn is_write(answer: Answer) -> Bool { answer is :marked(_) | :withdrawn(_) | :finished }
