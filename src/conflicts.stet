@@ -5,10 +5,8 @@
 // every earlier commit. So the order of commits is an order in which they could have run alone.
 import ./history { CommitNumber, Score, latest }
 import ./scripts { Edits }
-import ./steps { Answer, Draft, Step }
+import ./steps { Answer, Draft, Step, TakenStep }
 import ./stores { Store }
-
-pub data TakenStep { step: Step, answer: Answer }
 
 pub type Verdict = serializable(Map<Text, Edits>) | conflict(Conflict)
 

@@ -1,11 +1,22 @@
 // The store together with its open transactions. Nothing here touches a file: a caller saves the
 // commit that `prepare` returns, and only then passes it to `apply`.
-import ./conflicts { Conflict, TakenStep }
+import ./conflicts { Conflict }
 import ./history { CommitNumber }
-import ./steps { Answer, Draft, Step }
+import ./serial { PlainMarks }
+import ./steps { Answer, Draft, Step, TakenStep }
 import ./stores { Commit, Store, reads_alike }
 
 pub data Transaction { draft: Draft, taken: List<TakenStep> = [] }
+
+// Whether the transaction has been told, and now sees, just what it would if it had been running
+// alone on its snapshot.
+spec fn Transaction.is_isolated(self, store: Store) -> Bool {
+  every marks: PlainMarks {
+    if store.holds(@draft.snapshot, marks) {
+      marks.gives_all(@taken) and @draft.sees(store, marks.after(@taken))
+    }
+  }
+}
 
 pub table Misuse | message: Str {
   already_open   | "a transaction with that name is already open"
@@ -19,6 +30,7 @@ pub type Engine {
   pub readonly open: Map<Text, Transaction> = Map(),  // by name
 }
   claim every _, transaction in @open { transaction.draft.snapshot <= @store.last_commit }
+  claim every _, transaction in @open { transaction.is_isolated(@store) }
 
   // Nothing that happens changes what an open transaction's snapshot reads.
   claim every method {
@@ -33,7 +45,9 @@ pub fn Engine.new(take store: Store) -> Engine { Engine { store } }
 pub fn Engine.begin(edit self, name: Str) {
   claim fails == (old @open).has(name)
   claim if succeeds {
-    @open.get(name) is some(new) and new.draft.snapshot == @store.last_commit
+    @open.get(name) is some(new)
+      and new.draft.snapshot == @store.last_commit
+      and new.taken.is_empty()
   }
 
   claim identical(@store, old @store)
@@ -43,6 +57,21 @@ pub fn Engine.begin(edit self, name: Str) {
 }
 
 pub fn Engine.run(edit self, name: Str, step: Step) -> Answer {
+  claim fails == not (old @open).has(name)
+
+  // The step is answered from the snapshot and the transaction's own earlier steps, and is
+  // recorded.
+  claim if (old @open).get(name) is some(before) {
+    succeeds
+      and @open.get(name) is some(now)
+      and now.taken == before.taken + [TakenStep { step, answer: result }]
+      and every marks: PlainMarks {
+        if @store.holds(before.draft.snapshot, marks) {
+          marks.after(before.taken).gives(step, result)
+        }
+      }
+  }
+
   // A step changes neither the store nor any other transaction.
   claim identical(@store, old @store)
   claim every other: Text {

@@ -1,6 +1,7 @@
 // The steps that a transaction can take, and what each one answers.
 import ./history { CommitNumber, Score, latest }
 import ./scripts { Edits, Script, View }
+import ./serial { PlainMarks }
 import ./stores { Store }
 
 pub type Step = on_script(name: Text, action: Action) | list
@@ -17,6 +18,8 @@ pub type Answer =
   | sheets(List<Sheet>)
 
 pub type Refusal = no_such_mark | would_leave_one_marker | too_few_to_finish | already_finished
+
+pub data TakenStep { step: Step, answer: Answer }
 
 // A script as it's shown, with its marks in order of marker.
 pub data Sheet { name: Text, is_finished: Bool, marks: List<(Text, Score)> }
@@ -35,8 +38,23 @@ pub spec fn Draft.is_permitted(self, store: Store) -> Bool {
   every name, edits in @edits { store.script(name).permits(edits) }
 }
 
+// Whether the view shows just what the plain marks have for this script.
+spec fn is_view_of(view: View, marks: PlainMarks, name: Text) -> Bool {
+  view.is_finished() == marks.finished.has(name)
+    and every marker: Text { view.score(marker) == marks.score(name, marker) }
+}
+
+// Whether the snapshot, with the edits on top, amounts to these plain marks.
+pub spec fn Draft.sees(self, store: Store, marks: PlainMarks) -> Bool {
+  every name: Text { is_view_of(@view(store, name), marks, name) }
+}
+
 // What the step would be told, without taking it.
 pub fn Draft.answer(self, store: Store, step: Step) -> Answer {
+  claim every marks: PlainMarks {
+    if @sees(store, marks) { marks.gives(step, result) }
+  }
+
   :on_script(name, action) = step else return :sheets(@sheets(store))
   answer_to(action, name, @view(store, name))
 }
@@ -44,6 +62,11 @@ pub fn Draft.answer(self, store: Store, step: Step) -> Answer {
 pub fn Draft.run(edit self, store: Store, step: Step) -> Answer {
   claim @snapshot == old @snapshot
   claim if not is_write(result) { identical(self, old self) }
+  claim every marks: PlainMarks {
+    if (old self).sees(store, marks) {
+      marks.gives(step, result) and @sees(store, marks.after_step(step, result))
+    }
+  }
 
   answer = @answer(store, step)
   if is_write(answer) { @write(step) }
@@ -53,6 +76,11 @@ pub fn Draft.run(edit self, store: Store, step: Step) -> Answer {
 // Makes the step's write, whether or not the rules allow it.
 pub fn Draft.write(edit self, step: Step) {
   claim @snapshot == old @snapshot
+  claim every store: Store {
+    every marks: PlainMarks {
+      if (old self).sees(store, marks) { @sees(store, marks.with_write(step)) }
+    }
+  }
 
   // Writes that are allowed on the latest marks never add up to a commit that breaks the rule.
   claim every store: Store {
@@ -84,6 +112,10 @@ pub fn Draft.write(edit self, step: Step) {
 pub fn is_write(answer: Answer) -> Bool { answer is :marked(_) | :withdrawn(_) | :finished }
 
 fn answer_to(action: Action, name: Str, view: View) -> Answer {
+  claim every marks: PlainMarks {
+    if is_view_of(view, marks, name) { marks.gives(:on_script(name, action), result) }
+  }
+
   match action {
     :mark(marker, _) => :marked(view.score(marker))
     :withdraw(marker) => {
@@ -146,6 +178,12 @@ fn make_edit(edit edits: Edits, action: Action) {
 }
 
 fn sheet_of(name: Str, view: View) -> Sheet {
+  claim result.name == name
+  claim every marker: Text { view.score(marker) is none or not result.marks.is_empty() }
+  claim every marks: PlainMarks {
+    if is_view_of(view, marks, name) { marks.is_sheet(result) }
+  }
+
   markers = sorted_union(view.script.marks.keys(), view.edits.marks.keys())
   marks = markers.filter_map(marker => (copy marker, try view.score(marker)))
   Sheet { name, is_finished: view.is_finished(), marks }
@@ -153,8 +191,25 @@ fn sheet_of(name: Str, view: View) -> Sheet {
 
 // The scripts that have any marks, in order of name.
 fn Draft.sheets(self, store: Store) -> List<Sheet> {
+  claim every marks: PlainMarks {
+    if @sees(store, marks) { marks.is_listing(result) }
+  }
+
+  names = sorted_union(store.scripts.keys(), @edits.keys())
   var sheets = List<Sheet>()
-  for name in sorted_union(store.scripts.keys(), @edits.keys()) {
+  for at, name in names {
+    invariant sheets.strictly_sorted((a, b) => a.name < b.name)
+    invariant every sheet in sheets {
+      every later in at..names.size { sheet.name < names[later] }
+    }
+
+    invariant every done in 0..at {
+      every marker: Text {
+        @view(store, names[done]).score(marker) is none
+          or any sheet in sheets { sheet.name == names[done] }
+      }
+    }
+
     sheet = sheet_of(name, @view(store, name))
     if not sheet.marks.is_empty() { sheets.push(sheet) }
   }
@@ -163,6 +218,11 @@ fn Draft.sheets(self, store: Store) -> List<Sheet> {
 }
 
 fn sorted_union(take names: List<Text>, take more: List<Text>) -> List<Text> {
+  claim result.strictly_sorted((a, b) => a < b)
+  claim every name: Text {
+    result.has(name) == ((old names).has(name) or (old more).has(name))
+  }
+
   names.append(more)
   names.sort()
   names.dedup()

@@ -1,6 +1,7 @@
 // Every version of every script, as of the last commit.
 import ./history { CommitNumber, Snapshots }
 import ./scripts { Edits, SavedScript, Script }
+import ./serial { PlainMarks }
 
 // All that one transaction wrote, by script.
 pub data Commit { number: CommitNumber, edits: Map<Text, Edits> }
@@ -35,6 +36,15 @@ pub fn Store.permits(self, commit: Commit) -> Bool {
 // Whether a snapshot reads the same from two stores.
 pub spec fn reads_alike(a: Store, b: Store, snapshot: CommitNumber) -> Bool {
   every name: Text { a.script(name).reads_like(b.script(name), snapshot) }
+}
+
+// Whether a snapshot of the store amounts to these plain marks.
+pub spec fn Store.holds(self, snapshot: CommitNumber, marks: PlainMarks) -> Bool {
+  every name: Text {
+    @script(name).is_finished_at(snapshot) == marks.finished.has(name) and every marker: Text {
+      @script(name).score_at(marker, snapshot) == marks.score(name, marker)
+    }
+  }
 }
 
 pub fn Store.apply(edit self, commit: Commit) {

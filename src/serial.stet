@@ -1,0 +1,100 @@
+// What steps mean when transactions run one at a time, on plain marks that have no versions,
+// snapshots or drafts. The claims compare the engine with this, so it calls none of the engine's
+// code.
+import ./history { Score }
+import ./steps { Answer, Sheet, Step, TakenStep }
+
+pub spec data PlainMarks {
+  scores: SpecMap<(Text, Text), Score>,  // by script and marker
+  finished: SpecSet<Text>,
+}
+
+pub spec fn PlainMarks.score(self, name: Text, marker: Text) -> Score? {
+  @scores.get((name, marker))
+}
+
+// Whether two different markers have marked the script, not counting the one who is left out.
+pub spec fn PlainMarks.has_two_markers(self, name: Text, leaving_out: Text?) -> Bool {
+  any first: Text {
+    any second: Text {
+      first != second
+        and leaving_out != first
+        and leaving_out != second
+        and @score(name, first) is not none
+        and @score(name, second) is not none
+    }
+  }
+}
+
+// Whether the sheet has all of its script's marks and no others, in order of marker.
+pub spec fn PlainMarks.is_sheet(self, sheet: Sheet) -> Bool {
+  sheet.is_finished == @finished.has(sheet.name)
+    and (every mark in sheet.marks { @score(sheet.name, mark.0) == mark.1 })
+    and (every marker: Text {
+      @score(sheet.name, marker) is none or any mark in sheet.marks { mark.0 == marker }
+    })
+    and sheet.marks.strictly_sorted((a, b) => a.0 < b.0)
+}
+
+// Whether there's a sheet for each script that has marks and for no other, in order of name.
+pub spec fn PlainMarks.is_listing(self, sheets: [Sheet]) -> Bool {
+  (every sheet in sheets { @is_sheet(sheet) and sheet.marks.size > 0 })
+    and (every name: Text {
+      every marker: Text {
+        @score(name, marker) is none or any sheet in sheets { sheet.name == name }
+      }
+    })
+    and sheets.strictly_sorted((a, b) => a.name < b.name)
+}
+
+// Whether this is the answer that the step gets from these marks.
+pub spec fn PlainMarks.gives(self, step: Step, answer: Answer) -> Bool {
+  match step {
+    :list => answer is :sheets(sheets) and @is_listing(sheets)
+    :on_script(name, :show) => answer is :sheet(sheet) and sheet.name == name and @is_sheet(sheet)
+    :on_script(name, :mark(marker, _)) => answer == :marked(@score(name, marker))
+    :on_script(name, :withdraw(marker)) => {
+      score = @score(name, marker) else return answer is :refused(:no_such_mark)
+      if @finished.has(name) and not @has_two_markers(name, marker) {
+        answer is :refused(:would_leave_one_marker)
+      } else {
+        answer == :withdrawn(score)
+      }
+    }
+    :on_script(name, :finish) if @finished.has(name) => answer is :refused(:already_finished)
+    :on_script(name, :finish) if @has_two_markers(name, none) => answer is :finished
+    :on_script(_, :finish) => answer is :refused(:too_few_to_finish)
+  }
+}
+
+pub spec fn PlainMarks.with_write(self, step: Step) -> PlainMarks {
+  match step {
+    :on_script(name, :mark(marker, score)) => PlainMarks {
+      ..self,
+      scores: @scores.with_entry((name, marker), score),
+    }
+    :on_script(name, :withdraw(marker)) => PlainMarks {
+      ..self,
+      scores: @scores.without((name, marker)),
+    }
+    :on_script(name, :finish) => PlainMarks { ..self, finished: @finished.with_key(name) }
+    :on_script(_, :show) | :list => self
+  }
+}
+
+// The marks after a step that got this answer. A read or a refused step leaves them as they were.
+pub spec fn PlainMarks.after_step(self, step: Step, answer: Answer) -> PlainMarks {
+  if answer is :marked(_) | :withdrawn(_) | :finished { @with_write(step) } else { self }
+}
+
+pub spec fn PlainMarks.after(self, taken: [TakenStep]) -> PlainMarks {
+  last = taken.last() else return self
+  @after(taken[..taken.size - 1]).after_step(last.step, last.answer)
+}
+
+// Whether the steps get just these answers if they run alone, one after another, from these marks.
+pub spec fn PlainMarks.gives_all(self, taken: [TakenStep]) -> Bool {
+  last = taken.last() else return true
+  earlier = taken[..taken.size - 1]
+  @gives_all(earlier) and @after(earlier).gives(last.step, last.answer)
+}
