@@ -5,6 +5,7 @@
 // every earlier commit. So the order of commits is an order in which they could have run alone.
 import ./history { CommitNumber, Score, latest }
 import ./scripts { Edits }
+import ./serial { PlainMarks }
 import ./steps { Answer, Draft, Step, TakenStep }
 import ./stores { Store }
 
@@ -24,12 +25,38 @@ pub type ChangeKind = marked(marker: Text, score: Score) | withdrew(marker: Text
 pub fn validate(store: Store, snapshot: CommitNumber, taken: [TakenStep]) -> Verdict {
   claim if result is :serializable(edits) { Draft { snapshot: latest, edits }.is_permitted(store) }
 
+  // It passes exactly if the steps could have run alone on the latest marks, and then its edits
+  // leave the marks just as that would have.
+  claim every marks: PlainMarks {
+    if store.holds(latest, marks) {
+      (result is :serializable(_)) == marks.gives_all(taken)
+        and if result is :serializable(edits) {
+          Draft { snapshot: latest, edits }.sees(store, marks.after(taken))
+        }
+    }
+  }
+
   var rerun = Draft { snapshot: latest }, first_conflict: Conflict? = none
-  for each_step in taken {
+  for at, each_step in taken {
     // Each step keeps the rule on the latest marks, so the whole commit does.
     invariant rerun.snapshot == latest and (first_conflict is not none or rerun.is_permitted(store))
+    invariant every marks: PlainMarks {
+      if store.holds(latest, marks) {
+        rerun.sees(store, marks.after(taken[..at]))
+          and (first_conflict is none) == marks.gives_all(taken[..at])
+      }
+    }
 
     answer = rerun.answer(store, each_step.step)
+    prove every marks: PlainMarks {
+      if store.holds(latest, marks) {
+        marks.after(taken[..at]).gives(each_step.step, each_step.answer)
+          == (answer == each_step.answer)
+      }
+    } by {
+      serial.one_answer(marks.after(taken[..at]), each_step.step, answer, each_step.answer)
+    }
+
     if answer != each_step.answer {
       // A broken rule is the most useful reason, even if an earlier read is stale too.
       if kind_of_conflict(each_step.answer, answer) is :write_skew {

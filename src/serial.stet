@@ -98,3 +98,47 @@ pub spec fn PlainMarks.gives_all(self, taken: [TakenStep]) -> Bool {
   earlier = taken[..taken.size - 1]
   @gives_all(earlier) and @after(earlier).gives(last.step, last.answer)
 }
+
+// A step has only one right answer, so an answer that differs from a right one is wrong.
+pub proof fn one_answer(marks: PlainMarks, step: Step, a: Answer, b: Answer) {
+  require marks.gives(step, a)
+
+  claim marks.gives(step, b) == (a == b)
+
+  if marks.gives(step, b) {
+    if a is :sheet(first) and b is :sheet(second) { one_sheet(marks, first, second) }
+    if a is :sheets(first) and b is :sheets(second) { one_listing(marks, first, second) }
+  }
+}
+
+proof fn one_sheet(marks: PlainMarks, a: Sheet, b: Sheet) {
+  require marks.is_sheet(a), marks.is_sheet(b), a.name == b.name
+
+  claim a == b
+
+  same_members_sorted(a.marks, b.marks, (x, y) => x.0 < y.0)
+}
+
+proof fn one_listing(marks: PlainMarks, a: [Sheet], b: [Sheet]) {
+  require marks.is_listing(a), marks.is_listing(b)
+
+  claim a == b
+
+  prove every sheet in a { b.has(sheet) } by { is_listed(marks, sheet, b) }
+  prove every sheet in b { a.has(sheet) } by { is_listed(marks, sheet, a) }
+
+  same_members_sorted(a, b, (x, y) => x.name < y.name)
+}
+
+proof fn is_listed(marks: PlainMarks, sheet: Sheet, sheets: [Sheet]) {
+  require marks.is_sheet(sheet), sheet.marks.size > 0, marks.is_listing(sheets)
+
+  claim sheets.has(sheet)
+
+  prove marks.score(sheet.name, sheet.marks[0].0) is not none
+  prove every other in sheets {
+    if other.name == sheet.name { other == sheet }
+  } by {
+    one_sheet(marks, other, sheet)
+  }
+}
