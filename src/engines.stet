@@ -1,7 +1,7 @@
 // The store together with its open transactions. Nothing here touches a file: a caller saves the
 // commit that `prepare` returns, and only then passes it to `apply`.
 import ./conflicts { Conflict }
-import ./history { CommitNumber }
+import ./history { CommitNumber, latest }
 import ./serial { PlainMarks }
 import ./steps { Answer, Draft, Step, TakenStep }
 import ./stores { Commit, Store, reads_alike }
@@ -10,12 +10,16 @@ pub data Transaction { draft: Draft, taken: List<TakenStep> = [] }
 
 // Whether the transaction has been told, and now sees, just what it would if it had been running
 // alone on its snapshot.
-spec fn Transaction.is_isolated(self, store: Store) -> Bool {
+pub spec fn Transaction.is_isolated(self, store: Store) -> Bool {
   every marks: PlainMarks {
     if store.holds(@draft.snapshot, marks) {
       marks.gives_all(@taken) and @draft.sees(store, marks.after(@taken))
     }
   }
+}
+
+pub spec fn Transaction.has_written(self) -> Bool {
+  any taken in @taken { taken.answer is :marked(_) | :withdrawn(_) | :finished }
 }
 
 pub table Misuse | message: Str {
@@ -31,6 +35,9 @@ pub type Engine {
 }
   claim every _, transaction in @open { transaction.draft.snapshot <= @store.last_commit }
   claim every _, transaction in @open { transaction.is_isolated(@store) }
+  claim every _, transaction in @open {
+    transaction.draft.edits.is_empty() != transaction.has_written()
+  }
 
   // Nothing that happens changes what an open transaction's snapshot reads.
   claim every method {
@@ -39,6 +46,13 @@ pub type Engine {
         and if @open.get(name) is some(now) { now.draft.snapshot == before.draft.snapshot }
     }
   }
+
+// Whether the other transactions are all as they were, and no new one has appeared.
+pub spec fn Engine.differs_only_in(self, earlier: Engine, name: Str) -> Bool {
+  every other: Text {
+    other == name or identical(@open.get(other), earlier.open.get(other))
+  }
+}
 
 pub fn Engine.new(take store: Store) -> Engine { Engine { store } }
 
@@ -50,7 +64,7 @@ pub fn Engine.begin(edit self, name: Str) {
       and new.taken.is_empty()
   }
 
-  claim identical(@store, old @store)
+  claim identical(@store, old @store) and @differs_only_in(old self, name)
 
   if @open.has(name) { fail Misuse.already_open }
   @open[name] = Transaction { draft: Draft { snapshot: @store.last_commit } }
@@ -74,9 +88,7 @@ pub fn Engine.run(edit self, name: Str, step: Step) -> Answer {
 
   // A step changes neither the store nor any other transaction.
   claim identical(@store, old @store)
-  claim every other: Text {
-    other == name or identical(@open.get(other), (old @open).get(other))
-  }
+  claim @differs_only_in(old self, name)
 
   edit transaction = @open.get(name) else fail Misuse.not_open
   answer = transaction.draft.run(@store, step)
@@ -86,6 +98,7 @@ pub fn Engine.run(edit self, name: Str, step: Step) -> Answer {
 
 pub fn Engine.abort(edit self, name: Str) {
   claim identical(@store, old @store) and not @open.has(name)
+  claim @differs_only_in(old self, name)
 
   if @open.swap_remove(name) is none { fail Misuse.not_open }
 }
@@ -93,7 +106,25 @@ pub fn Engine.abort(edit self, name: Str) {
 // Ends the transaction, and says what is to be committed.
 pub fn Engine.prepare(edit self, name: Str) -> Prepared {
   claim identical(@store, old @store) and not @open.has(name)
+  claim @differs_only_in(old self, name)
   claim if succeeds and result is :ready(commit) { @store.permits(commit) }
+  claim fails == not (old @open).has(name)
+
+  // One that wrote is ready exactly if it could have run alone on the latest marks, and then its
+  // commit has just the writes of its steps.
+  claim if (old @open).get(name) is some(transaction) {
+    succeeds and (result is :read_only) != transaction.has_written() and every marks: PlainMarks {
+      not @store.holds(latest, marks) or match result {
+        :read_only => true
+        :ready(commit) => marks.gives_all(transaction.taken)
+          and Draft { snapshot: latest, edits: commit.edits }.sees(
+            @store,
+            marks.after(transaction.taken),
+          )
+        :aborted(_) => not marks.gives_all(transaction.taken)
+      }
+    }
+  }
 
   transaction = @open.swap_remove(name) else fail Misuse.not_open
 
@@ -108,10 +139,21 @@ pub fn Engine.prepare(edit self, name: Str) -> Prepared {
 pub fn Engine.apply(edit self, commit: Commit) {
   proved require @store.permits(commit)
 
+  claim identical(@open, old @open) and @store.last_commit == commit.number
+
+  // The latest marks become those that were there, with all of the commit's edits on top.
+  claim every marks: PlainMarks {
+    if Draft { snapshot: latest, edits: commit.edits }.sees(old @store, marks) {
+      @store.holds(latest, marks)
+    }
+  }
+
   @store.apply(commit)
 }
 
 pub fn Engine.vacuum(edit self) {
+  claim identical(@open, old @open)
+
   // Transactions that begin later read the same as they would have, just as the open ones do.
   claim @store.last_commit == old @store.last_commit
   claim every snapshot: CommitNumber {
