@@ -39,6 +39,15 @@ pub type Engine {
     transaction.draft.edits.is_empty() != transaction.has_written()
   }
 
+  // The double-marking rule holds in what each transaction sees, and not just in the latest marks.
+  claim every _, transaction in @open {
+    every marks: PlainMarks {
+      if @store.holds(transaction.draft.snapshot, marks) {
+        marks.after(transaction.taken).is_double_marked()
+      }
+    }
+  }
+
   // Nothing that happens changes what an open transaction's snapshot reads.
   claim every method {
     every name, before in old @open {
@@ -67,6 +76,12 @@ pub fn Engine.begin(edit self, name: Str) {
   claim identical(@store, old @store) and @differs_only_in(old self, name)
 
   if @open.has(name) { fail Misuse.already_open }
+  prove every marks: PlainMarks {
+    if @store.holds(@store.last_commit, marks) { marks.is_double_marked() }
+  } by {
+    stores.latest_is_double_marked(@store, marks)
+  }
+
   @open[name] = Transaction { draft: Draft { snapshot: @store.last_commit } }
 }
 
@@ -92,6 +107,14 @@ pub fn Engine.run(edit self, name: Str, step: Step) -> Answer {
 
   edit transaction = @open.get(name) else fail Misuse.not_open
   answer = transaction.draft.run(@store, step)
+  prove every marks: PlainMarks {
+    if @store.holds(transaction.draft.snapshot, marks) {
+      marks.after(transaction.taken).after_step(step, answer).is_double_marked()
+    }
+  } by {
+    serial.double_marking_is_kept(marks.after(transaction.taken), step, answer)
+  }
+
   transaction.taken.push(TakenStep { step, answer })
   answer
 }

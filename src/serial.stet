@@ -99,6 +99,48 @@ pub spec fn PlainMarks.gives_all(self, taken: [TakenStep]) -> Bool {
   @gives_all(earlier) and @after(earlier).gives(last.step, last.answer)
 }
 
+pub spec fn PlainMarks.is_double_marked(self) -> Bool {
+  every name: Text { not @finished.has(name) or @has_two_markers(name, none) }
+}
+
+// The engine would share any mistake in the rules above, so these lemmas check them for harm.
+
+// No step leaves a finished script with fewer than two markers, or shows one.
+pub proof fn double_marking_is_kept(marks: PlainMarks, step: Step, answer: Answer) {
+  require marks.is_double_marked(), marks.gives(step, answer)
+
+  claim marks.after_step(step, answer).is_double_marked()
+  claim shows_double_marking(answer)
+}
+
+pub spec fn shows_double_marking(answer: Answer) -> Bool {
+  match answer {
+    :sheet(sheet) => not sheet.is_finished or sheet.marks.size >= 2
+    :sheets(sheets) => every sheet in sheets { not sheet.is_finished or sheet.marks.size >= 2 }
+    else => true
+  }
+}
+
+// No update is lost: a mark only changes by a step that names it, and is told the score that it
+// had.
+pub proof fn no_mark_changes_unseen(
+  marks: PlainMarks,
+  step: Step,
+  answer: Answer,
+  name: Text,
+  marker: Text,
+) {
+  require marks.gives(step, answer)
+
+  spec had = marks.score(name, marker)
+  claim if marks.after_step(step, answer).score(name, marker) != had {
+    step is :on_script(script, :mark(who, _) | :withdraw(who))
+      and script == name
+      and who == marker
+      and (answer == :marked(had) or (answer is :withdrawn(score) and had == score))
+  }
+}
+
 // A step has only one right answer, so an answer that differs from a right one is wrong.
 pub proof fn one_answer(marks: PlainMarks, step: Step, a: Answer, b: Answer) {
   require marks.gives(step, a)

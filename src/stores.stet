@@ -1,5 +1,5 @@
 // Every version of every script, as of the last commit.
-import ./history { CommitNumber, Snapshots }
+import ./history { CommitNumber, Snapshots, latest }
 import ./scripts { Edits, SavedScript, Script }
 import ./serial { PlainMarks }
 
@@ -43,6 +43,23 @@ pub spec fn Store.holds(self, snapshot: CommitNumber, marks: PlainMarks) -> Bool
   every name: Text {
     @script(name).is_finished_at(snapshot) == marks.finished.has(name) and every marker: Text {
       @script(name).score_at(marker, snapshot) == marks.score(name, marker)
+    }
+  }
+}
+
+// The latest marks keep the double-marking rule.
+pub proof fn latest_is_double_marked(store: Store, marks: PlainMarks) {
+  require store.holds(store.last_commit, marks)
+
+  claim marks.is_double_marked()
+
+  prove every name: Text {
+    if marks.finished.has(name) { marks.has_two_markers(name, none) }
+  } by {
+    spec script = store.script(name)
+    prove script.finished_by is not none
+    prove every marker, versions in script.marks {
+      versions.score_at(latest) == marks.score(name, marker)
     }
   }
 }
