@@ -49,6 +49,7 @@ pub fn History.last_commit(self) -> CommitNumber {
 pub fn History.add(edit self, version: Version) {
   require @last_commit() < version.commit
 
+  claim @versions == old @versions + [version]
   claim @last_commit() == version.commit
 
   // Earlier snapshots don't see the new version, and all others do.
@@ -60,10 +61,19 @@ pub fn History.add(edit self, version: Version) {
   @versions.push(version)
 }
 
-// Returns none unless the versions are in order of commit.
+pub spec fn are_in_order(versions: [Version]) -> Bool {
+  (every version in versions { version.commit > 0 })
+    and every i in 1..versions.size { versions[i - 1].commit < versions[i].commit }
+}
+
 pub fn History.restore(versions: [Version]) -> History? {
+  claim (result is not none) == are_in_order(versions)
+  claim if result is some(restored) { restored.versions == versions }
+
   var history = History()
-  for version in versions {
+  for at, version in versions {
+    invariant history.versions == versions[..at]
+
     if version.commit <= history.last_commit() { return none }
     history.add(version)
   }

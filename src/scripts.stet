@@ -188,17 +188,34 @@ fn vacuum_marks(edit marks: Map<Text, History>, open: Snapshots) {
 // A script with all of its versions, in the form that's saved.
 pub data SavedScript { marks: Map<Text, List<Version>>, finished_by: CommitNumber? }
 
+// Whether the saved form has every version of the script, and nothing else.
+pub spec fn Script.is_saved_as(self, saved: SavedScript) -> Bool {
+  saved.finished_by == @finished_by and are_saved_as(@marks, saved.marks)
+}
+
+spec fn are_saved_as(marks: Map<Text, History>, saved: Map<Text, List<Version>>) -> Bool {
+  (every marker, kept in marks {
+    saved.get(marker) is some(versions) and versions == kept.versions
+  }) and every marker, _ in saved { marks.has(marker) }
+}
+
 pub fn Script.saved(self) -> SavedScript {
+  claim @is_saved_as(result)
+
   marks = Map.of_pairs(@marks.map((marker, versions) => (copy marker, copy versions.versions)))
   SavedScript { marks, finished_by: @finished_by }
 }
 
 // Returns none if commits up to `last_commit` couldn't have made such a script.
 pub fn Script.restore(saved: SavedScript, last_commit: CommitNumber) -> Script? {
-  claim if result is some(script) { script.is_within(last_commit) }
+  claim if result is some(script) { script.is_within(last_commit) and script.is_saved_as(saved) }
 
-  var marks = Map<Text, History>()
-  for marker, versions in saved.marks { marks[marker] = try History.restore(versions) }
+  // Whatever was saved is accepted.
+  claim every original: Script {
+    if original.is_saved_as(saved) and original.is_within(last_commit) { result is not none }
+  }
+
+  marks = try restore_marks(saved.marks)
   if marks.any((_, versions) => versions.last_commit() > last_commit) { return none }
 
   var script = Script { marks }
@@ -208,4 +225,30 @@ pub fn Script.restore(saved: SavedScript, last_commit: CommitNumber) -> Script? 
   }
 
   script
+}
+
+fn restore_marks(saved: Map<Text, List<Version>>) -> Map<Text, History>? {
+  claim (result is not none) == every _, versions in saved { history.are_in_order(versions) }
+  claim if result is some(restored) { are_saved_as(restored, saved) }
+
+  var marks = Map<Text, History>()
+  for marker, versions in saved {
+    invariant every other, restored in marks {
+      saved.get(other) is some(was) and was == restored.versions
+    }
+
+    invariant every other, _ in saved { _rest.has(other) or marks.has(other) }
+
+    marks[marker] = try History.restore(versions)
+  }
+
+  marks
+}
+
+// A script that's saved and restored reads as it did, at every snapshot.
+pub proof fn is_restored_as_it_was(script: Script, last_commit: CommitNumber) {
+  require script.is_within(last_commit)
+
+  claim Script.restore(script.saved(), last_commit) is some(restored)
+    and every snapshot: CommitNumber { restored.reads_like(script, snapshot) }
 }

@@ -18,6 +18,22 @@ pub fn Store.new(last_commit: CommitNumber = 0) -> Store { Store { last_commit }
 
 // Puts back a script that was saved. Returns false if it can't belong to this store.
 pub fn Store.restore(edit self, name: Str, saved: SavedScript) -> Bool {
+  claim @last_commit == old @last_commit
+  claim if result {
+    @scripts.get(name) is some(script) and script.is_saved_as(saved)
+  }
+
+  claim every other: Text {
+    (result and other == name) or identical(@scripts.get(other), (old @scripts).get(other))
+  }
+
+  // A script that was saved from a store with this last commit is accepted, but only once.
+  claim every original: Script {
+    if original.is_saved_as(saved) and original.is_within(@last_commit) {
+      result == not (old @scripts).has(name)
+    }
+  }
+
   script = Script.restore(saved, @last_commit) else return false
   if @scripts.has(name) { return false }
   @scripts[name] = script
