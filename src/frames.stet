@@ -51,6 +51,15 @@ fn payload_at(file: [u8], salt: Salt, offset: Size) -> [u8]? {
   if crc.crc32c(0, payload) == header.payload_checksum { payload } else { none }
 }
 
+// A frame reads back as its payload, whatever comes before or after it.
+pub proof fn frame_reads_back(file: [u8], salt: Salt, offset: Size, payload: [u8]) {
+  claim if frame(salt, offset, payload) returns framed and appears_at(file, framed, offset) {
+    framed.size == frame_header_size + payload.size
+      and payload_at(file, salt, offset) is some(found)
+      and found == payload
+  }
+}
+
 // `end` is where the last whole frame ends.
 pub data Extent { salt: Salt, end: Size }
 

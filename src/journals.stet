@@ -3,8 +3,10 @@
 import bytes { Bytes }
 import io
 import ./frames { Damaged, Salt }
-import ./history { CommitNumber }
-import ./scripts { SavedScript }
+import ./history { CommitNumber, latest }
+import ./scripts { SavedScript, Script }
+import ./serial { PlainMarks }
+import ./steps { Draft }
 import ./stores { Commit, Store }
 
 type Entry =
@@ -13,6 +15,8 @@ type Entry =
   | commit(Commit)
 
 Entry is Bytes { is_saved = true }
+
+claim every entry: Entry { bytes.try_decode<Entry>(bytes.encode(entry)) == entry }
 
 // If a call fails, what's in the file is uncertain, so the store has to be opened again.
 pub type Journal {
@@ -51,8 +55,43 @@ pub fn open(folder: Path) -> Recovered {
 // A store as far as its file has been read. It's none until the base has begun.
 data Replay { store: Store? = none, scripts_to_come: Size = 0 }
 
+// Whether the store is the earlier one with these scripts added, and no others.
+spec fn has_restored(store: Store, earlier: Store, batch: [(Text, SavedScript)]) -> Bool {
+  (every item in batch {
+    store.scripts.get(item.0) is some(script) and script.is_saved_as(item.1)
+  })
+    and (every name, script in earlier.scripts { identical(store.scripts.get(name), some(script)) })
+    and every name, _ in store.scripts {
+      earlier.scripts.has(name) or any item in batch { item.0 == name }
+    }
+}
+
 // Returns false if the payload isn't an entry that could come next.
 fn Replay.accept(edit self, payload: [u8]) -> Bool {
+  // A commit that could come next is accepted, and leaves the marks as it did when it was made.
+  claim if bytes.try_decode<Entry>(payload) is some(:commit(commit))
+      and old @store is some(before)
+      and old @scripts_to_come == 0
+      and before.permits(commit) {
+    result
+      and @scripts_to_come == 0
+      and @store is some(after)
+      and after.last_commit == commit.number
+      and every marks: PlainMarks {
+        if Draft { snapshot: latest, edits: commit.edits }.sees(before, marks) {
+          after.holds(latest, marks)
+        }
+      }
+  }
+
+  // If a batch is accepted, all of its scripts are back, and those from earlier batches are kept.
+  claim if result and bytes.try_decode<Entry>(payload) is some(:scripts(batch)) {
+    old @store is some(before)
+      and @store is some(after)
+      and after.last_commit == before.last_commit
+      and has_restored(after, before, batch)
+  }
+
   entry = bytes.try_decode<Entry>(payload) else return false
   edit store = @store else {
     :base(last_commit, script_count) = entry else return false
@@ -63,7 +102,11 @@ fn Replay.accept(edit self, payload: [u8]) -> Bool {
   match entry {
     :scripts(batch) if batch.size <= @scripts_to_come => {
       @scripts_to_come -= batch.size
-      for (name, saved) in batch {
+      spec earlier = store
+      for at, (name, saved) in batch {
+        invariant store.last_commit == earlier.last_commit
+          and has_restored(store, earlier, batch[..at])
+
         if not store.restore(name, saved) { return false }
       }
 
@@ -83,17 +126,33 @@ const scripts_per_frame = 1000
 // Replaces the file with one whose base is this store, in one atomic step. Returns its salt.
 fn save_base(path: Path, store: Store) -> Salt {
   salt = Random.bytes(8).le64(0) else panic("8 bytes make a u64")
-  io.save_with(path, add => {
-    add(frames.file_header(salt))
-    var offset: Size = frames.file_header_size
-    add(next_frame(salt, edit offset, :base(store.last_commit, store.scripts.size)))
-    for names in store.scripts.keys().chunks(scripts_per_frame) {
-      batch = names.map(name => (copy name, store.scripts[name].saved()))
-      add(next_frame(salt, edit offset, :scripts(batch)))
-    }
-  })
-
+  io.save_with(path, add => write_base(store, salt, add))
   salt
+}
+
+spec fn is_framed(name: Text, script: Script) -> Bool {
+  any next_frame(_, _, entry) returned _ {
+    entry is :scripts(batch) and any item in batch { item.0 == name and script.is_saved_as(item.1) }
+  }
+}
+
+fn write_base(store: Store, salt: Salt, add: fn([u8]) fails io.Error) {
+  // Every script goes into a frame, with all of its versions.
+  claim if succeeds {
+    every name, script in store.scripts { is_framed(name, script) }
+  }
+
+  add(frames.file_header(salt))
+  var offset: Size = frames.file_header_size
+  add(next_frame(salt, edit offset, :base(store.last_commit, store.scripts.size)))
+  for names in store.scripts.keys().chunks(scripts_per_frame) {
+    invariant every name, script in store.scripts {
+      is_framed(name, script) or any later in _rest.remaining() { later.has(name) }
+    }
+
+    batch = names.map(name => (copy name, store.scripts[name].saved()))
+    add(next_frame(salt, edit offset, :scripts(batch)))
+  }
 }
 
 fn next_frame(salt: Salt, edit offset: Size, entry: Entry) -> List<u8> {
@@ -105,6 +164,10 @@ fn next_frame(salt: Salt, edit offset: Size, entry: Entry) -> List<u8> {
 // The commit is durable once this returns.
 pub fn Journal.append(edit self, commit: Commit) {
   claim if succeeds { io.Appender.add returned _ }
+  claim before io.Appender.add(log, added) {
+    added == frames.frame(old @salt, log.size, bytes.encode(Entry.commit(commit)))
+  }
+
   claim after io.Appender.add(_, _) returned _ { fails or io.Appender.sync returned _ }
 
   @log.add(frames.frame(@salt, @log.size, bytes.encode(Entry.commit(commit))))

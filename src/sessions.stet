@@ -73,6 +73,14 @@ pub fn Session.run(edit self, command: Command) -> Reply {
     Journal.append never called
   }
 
+  // Only a vacuum rewrites the file, and what it writes has the latest marks.
+  claim never uses files except [Journal.append, Journal.rewrite]
+  claim before Journal.rewrite(_, written) {
+    command is :vacuum
+      and written.last_commit == old @engine.store.last_commit
+      and reads_alike(written, old @engine.store, latest)
+  }
+
   // Each request does to the engine just what it should, and is told the truth.
   claim if succeeds and command is :for_transaction(name, request) {
     result is :for_transaction(told, outcome)
