@@ -1,69 +1,64 @@
 import random
+import ./commands { Request }
 import ./conflicts { ConflictKind }
-import ./model { Copy, Marks, Move, Who }
+import ./model { Board, Who }
+import ./replies { Outcome }
 
 // An engine and the model, which make the same moves and have to agree.
 type Pair {
   engine: Engine = Engine(Store()),
-  committed: Marks = Marks {},
-  commits: List<Copy> = [],
-  copies: Map<Who, Copy> = Map(),
+  board: Board = Board {},
   conflicts_seen: Set<ConflictKind> = Set(),
 }
 
-fn Pair.make(edit self, who: Who, move: Move) {
-  match move {
+fn Pair.make(edit self, who: Who, request: Request) {
+  outcome: Outcome = match request {
     :begin => {
       @engine.begin(who.name)
-      @copies[who] = Copy(@commits.size, @committed)
+      :began(@engine.open[who.name].draft.snapshot)
     }
-    :take_step(step) => expect @engine.run(who.name, step) == @copies[who].run(step)
+    :take_step(step) => :answered(@engine.run(who.name, step))
     :commit => @commit(who)
-    :abort => @engine.abort(who.name)
+    :abort => {
+      @engine.abort(who.name)
+      :aborted_on_request
+    }
   }
 
-  if move is :commit | :abort { @copies.swap_remove(who) }
+  @board.expect_outcome(who, request, outcome)
 }
 
-// A transaction that wrote commits exactly when it could have run alone after all earlier commits.
-fn Pair.commit(edit self, who: Who) {
-  has_written = @copies[who].has_written()
-  alone = @copies[who].run_alone(@committed)
+fn Pair.commit(edit self, who: Who) -> Outcome {
   match @engine.prepare(who.name) {
-    :read_only => expect not has_written
+    :read_only => :committed_read_only
     :ready(commit) => {
-      expect has_written
-      @committed = alone else panic("a commit isn't serializable")
-      @commits.push(@copies[who])
       @engine.apply(commit)
+      :committed(commit.number)
     }
     :aborted(conflict) => {
-      expect has_written and alone is none and not conflict.changes.is_empty()
-      @copies[who].expect_true_reason(conflict, @committed, @commits)
       @conflicts_seen.add(conflict.kind)
+      :aborted(conflict)
     }
   }
 }
 
-// Each open transaction, and a new one, reads what the model does. Reading by a copy of the draft
-// keeps this check from causing conflicts.
+// Each open transaction, and a new one, reads what the model does. This takes no step, so it can't
+// cause a conflict.
 fn Pair.expect_same_marks(self) {
-  var newest = Draft { snapshot: @engine.store.last_commit }, marks = copy @committed
-  listed = newest.run(@engine.store, :list)
-  expect listed == marks.run(:list)
+  listed = Draft { snapshot: @engine.store.last_commit }.answer(@engine.store, :list)
+  expect listed == @board.marks.listing()
   expect listed is :sheets(sheets)
     and sheets.all(sheet => not sheet.is_finished or sheet.marks.size >= 2)
-  for who, own in @copies {
-    var draft = copy @engine.open[who.name].draft, own_marks = copy own.marks
-    expect draft.run(@engine.store, :list) == own_marks.run(:list)
+  for who, own in @board.open {
+    expect @engine.open[who.name].draft.answer(@engine.store, :list) == own.marks.listing()
   }
 }
 
 fn play(seed: Int) -> Pair {
   var rng = random.new(seed), pair = Pair {}
   for _ in 0..200 {
-    who = Who.all[rng.below(3)]
-    pair.make(who, model.random_move(edit rng, pair.copies.has(who)))
+    (who, request) = pair.board.random_move(edit rng)
+    pair.make(who, request)
     if rng.below(8) == 0 { pair.engine.vacuum() }
     pair.expect_same_marks()
   }
@@ -94,10 +89,10 @@ test "a name belongs to one open transaction at a time" {
 
 test "with no transaction open, vacuuming leaves one version of each record" (seed: Int) {
   var pair = play(seed)
-  for who in pair.copies.keys() { pair.make(who, :abort) }
+  for who in pair.board.open.keys() { pair.make(who, :abort) }
   pair.engine.vacuum()
 
-  :sheets(sheets) = pair.committed.run(:list) else panic("a list is answered with sheets")
+  :sheets(sheets) = pair.board.marks.listing() else panic("a list is answered with sheets")
   expect pair.engine.store.scripts.size == sheets.size
   expect pair.engine.store.version_count()
     == sheets.sum(sheet => sheet.marks.size) + sheets.count(sheet => sheet.is_finished)

@@ -1,15 +1,15 @@
 // A slow model of the spec with no versions: each transaction works on a whole copy of the marks.
 // It shares the engine's types for steps and answers, but none of its logic.
 import random
+import ./commands { Request }
 import ./conflicts { Change, ChangeKind, Conflict }
+import ./replies { Outcome }
 import ./steps { Action, Answer, Sheet, Step }
 
 // There are few of each, so that transactions often meet.
 pub type Who = t1 | t2 | t3
 type Paper = s1 | s2
 type Marker = ann | bob | cat
-
-pub type Move = begin | take_step(Step) | commit | abort
 
 data Row { scores: [Int?; 3] = [none; 3], is_finished: Bool = false }
 pub data Marks { rows: [Row; 2] = [Row {}; 2] }
@@ -72,18 +72,18 @@ fn has_written(answer: Answer) -> Bool { answer is :marked(_) | :withdrawn(_) | 
 // The marks as a transaction found them, its own copy of them, and what it has been told.
 pub data Copy { snapshot: Int, found: Marks, marks: Marks, told: List<(Step, Answer)> = [] }
 
-pub fn Copy.new(snapshot: Int, marks: Marks) -> Copy { Copy { snapshot, found: marks, marks } }
+fn Copy.new(snapshot: Int, marks: Marks) -> Copy { Copy { snapshot, found: marks, marks } }
 
-pub fn Copy.run(edit self, step: Step) -> Answer {
+fn Copy.run(edit self, step: Step) -> Answer {
   answer = @marks.run(step)
   @told.push((step, answer))
   answer
 }
 
-pub fn Copy.has_written(self) -> Bool { @told.any(((_, answer)) => has_written(answer)) }
+fn Copy.has_written(self) -> Bool { @told.any(((_, answer)) => has_written(answer)) }
 
 // The marks after the transaction has run alone on these, if it's then told just the same.
-pub fn Copy.run_alone(self, take marks: Marks) -> Marks? {
+fn Copy.run_alone(self, take marks: Marks) -> Marks? {
   for (step, answer) in @told {
     if marks.run(step) != answer { return none }
   }
@@ -117,7 +117,7 @@ fn Copy.is_outdated(self, marks: Marks, index: Int) -> Bool {
 
 // An abort names the first write that would break the rule, or else the first outdated step.
 // `commits` has every transaction that wrote and committed, and `latest` is what they have left.
-pub fn Copy.expect_true_reason(self, conflict: Conflict, latest: Marks, commits: [Copy]) {
+fn Copy.expect_true_reason(self, conflict: Conflict, latest: Marks, commits: [Copy]) {
   indexes = List.filled_by(@told.size, index => index)
   skewed = indexes.find_where(index => @is_skewed(latest, index))
   index = skewed
@@ -197,8 +197,50 @@ fn expect_true_blame<T: Equal>(
   }
 }
 
-// A move that a transaction may make, depending on whether it's open.
-pub fn random_move(edit rng: random.Rng, is_open: Bool) -> Move {
+// The committed marks, the transactions that made them, and those that are open.
+pub data Board { marks: Marks = Marks {}, commits: List<Copy> = [], open: Map<Who, Copy> = Map() }
+
+// Returns none if the transaction has to be aborted by a conflict.
+pub fn Board.serve(edit self, who: Who, request: Request) -> Outcome? {
+  if request is :begin {
+    @open[who] = Copy(@commits.size, @marks)
+    return :began(@commits.size)
+  }
+
+  if request is :take_step(step) { return :answered(@open[who].run(step)) }
+  own = @open.swap_remove(who) else panic("a transaction isn't open")
+  if request is :abort { return :aborted_on_request }
+  if not own.has_written() { return :committed_read_only }
+
+  // A transaction that wrote commits exactly when it could have run alone after all earlier
+  // commits.
+  @marks = try own.run_alone(@marks)
+  @commits.push(own)
+  :committed(@commits.size)
+}
+
+// Serves the request, which has to end as it did in the program.
+pub fn Board.expect_outcome(edit self, who: Who, request: Request, outcome: Outcome) {
+  if outcome is :aborted(conflict) {
+    @open[who].expect_true_reason(conflict, @marks, @commits)
+    expect @serve(who, request) is none
+  } else {
+    expect @serve(who, request) == outcome
+  }
+}
+
+pub fn Marks.listing(self) -> Answer {
+  var marks = copy self
+  marks.run(:list)
+}
+
+pub fn Board.random_move(self, edit rng: random.Rng) -> (Who, Request) {
+  who = Who.all[rng.below(3)]
+  (who, random_request(edit rng, @open.has(who)))
+}
+
+// A request that a transaction may make, depending on whether it's open.
+fn random_request(edit rng: random.Rng, is_open: Bool) -> Request {
   if not is_open { return :begin }
   paper = Paper.all[rng.below(2)].name
   marker = Marker.all[rng.below(3)].name

@@ -1,0 +1,80 @@
+// The random interleavings again, now through the file, with vacuums, reopenings and power cuts.
+import io
+import random
+import system { FakeDisk }
+import ./journals { Recovered }
+import ./model { Board }
+import ./scripts { SavedScript }
+import ./steps { Draft }
+
+with Fs, Disk, FileInfo, FileControl = FakeDisk.new()
+
+fn open_session(folder: Path) -> Session {
+  Recovered { journal, store, discarded_bytes } = journals.open(folder)
+  expect discarded_bytes == 0
+  Session(store, journal)
+}
+
+fn all_versions(store: Store) -> Map<Text, SavedScript> {
+  Map.of_pairs(store.scripts.map((name, script) => (copy name, script.saved())))
+}
+
+// Opens a copy of the file, so that the session and its snapshots can stay open.
+fn expect_file_holds(store: Store) {
+  io.make_folders("copy")
+  io.save("copy/marks.log", io.read("db/marks.log"))
+  reopened = open_session("copy")
+  expect reopened.engine.store.last_commit == store.last_commit
+  expect all_versions(reopened.engine.store) == all_versions(store)
+}
+
+fn expect_same_marks(store: Store, board: Board) {
+  expect store.last_commit == board.commits.size
+  expect Draft { snapshot: store.last_commit }.answer(store, :list) == board.marks.listing()
+}
+
+// Opens the store and makes some moves. Returns whether a vacuum had to write an old version.
+fn play_one_run(edit rng: random.Rng, edit board: Board) -> Bool {
+  var session = open_session("db"), has_kept_old_version = false
+  expect_same_marks(session.engine.store, board)
+  for _ in 0..rng.below(100) {
+    (who, request) = board.random_move(edit rng)
+    :for_transaction(_, outcome) = session.run(:for_transaction(who.name, request))
+      else panic("a request was taken for a vacuum")
+
+    board.expect_outcome(who, request, outcome)
+    if rng.below(12) == 0 {
+      _ = session.run(:vacuum)
+      expect_file_holds(session.engine.store)
+      if has_old_version(session.engine.store) { has_kept_old_version = true }
+    }
+  }
+
+  expect_file_holds(session.engine.store)
+  board.open.clear()
+  has_kept_old_version
+}
+
+fn has_old_version(store: Store) -> Bool {
+  store.scripts.any((_, script) => script.marks.any((_, history) => history.versions.size > 1))
+}
+
+// Returns the number of runs in which a vacuum had to write an old version.
+fn play(seed: Int) -> Int {
+  var rng = random.new(seed), board = Board {}, count = 0
+  for _ in 0..5 {
+    if play_one_run(edit rng, edit board) { count += 1 }
+    if rng.below(2) == 0 { Disk.restart(rng.below(9)) }
+  }
+
+  expect_same_marks(open_session("db").engine.store, board)
+  count
+}
+
+test "interleaved transactions agree with the model across vacuums and reopenings" (seed: Int) {
+  _ = play(seed)
+}
+
+test "the random runs reach a vacuum that saves old versions for an open snapshot" {
+  expect play(1) > 0
+}
