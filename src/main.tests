@@ -1,8 +1,10 @@
 // These tests run the real main on a simulated machine.
+import random
 import server/scenarios {
   CommandResult, HostProcess, becomes_true, check_concurrent, power_loss, read_file_bytes,
   run_command, set_disk_fault, start_command, write_file,
 }
+import ./model { Board, Marks }
 
 fn with_tool(scene: fn()) {
   scenarios.run(main, autostart: false, files: [("list", "t: begin\nt: list\nt: abort\n")], scene)
@@ -270,6 +272,73 @@ test "a crash before, during or after a vacuum loses no confirmed commit" with s
   with_tool(() => {
     input = first_commit + "vacuum\n" + second_commit + "vacuum\n"
     expect_recovery(simulate(() => run_lines(input)).stdout)
+  })
+}
+
+// The model's marks, in the form that `stored_scripts` gives.
+fn scripts_text(marks: Marks) -> Text {
+  :sheets(sheets) = marks.listing() else panic("a list is answered with sheets")
+  sheets
+    .map(sheet => {
+      state = if sheet.is_finished { "finished" } else { "unfinished" }
+      "{sheet.name} {state} " + sheet.marks.map(((marker, score)) => "{marker}={score}").join(" ")
+    })
+    .join("; ")
+}
+
+// Random interleaved lines, with vacuums. `boards[n]` is the model after the nth of their commits.
+data Workload { input: Text, boards: List<Board> }
+
+fn random_workload(edit rng: random.Rng, take board: Board, commit_count: Int) -> Workload {
+  board.open.clear()
+  var workload = Workload { input: "", boards: [board] }
+  while workload.boards.size <= commit_count {
+    (who, request) = board.random_move(edit rng)
+    workload.input.add(model.line_of(who, request))
+    if board.serve(who, request) is some(:committed(_)) { workload.boards.push(board) }
+    if rng.below(20) == 0 { workload.input.add("vacuum\n") }
+  }
+
+  workload
+}
+
+// Checks the store after a run that may have been cut off, and returns the model of what's there.
+fn expect_recovery_of(workload: Workload, stdout: Str) -> Board {
+  first_line = run_command("db list").stdout.lines()[0]
+  confirmed = stdout.count("committed as")
+  recovered = workload.boards[confirmed..].first_items(2)
+      .first_where(board => { first_line == "t: began after commit {board.commits.size}" })
+    else panic("a confirmed commit was lost, or an unfinished one was kept")
+
+  expect stored_scripts() == scripts_text(recovered.marks)
+  recovered
+}
+
+test "random interleavings survive two runs of crashes, and then a power cut" (seed: Int)
+    with scenarios {
+  with_tool(() => {
+    var rng = random.new(seed), board = Board {}
+    for _ in 0..2 {
+      workload = random_workload(edit rng, board, 4)
+      board = expect_recovery_of(workload, simulate(() => run_lines(workload.input)).stdout)
+    }
+
+    // A killed run may have left a name or a frame that isn't durable, for this one to build on.
+    last = random_workload(edit rng, board, 1)
+    stdout = run_lines(last.input).stdout
+    expect stdout.count("committed as") == 1
+    power_loss()
+    _ = expect_recovery_of(last, stdout)
+  })
+}
+
+test "a commit that directly follows a crash in a vacuum survives a power cut" with scenarios {
+  with_tool(() => {
+    _ = run_lines(first_commit)
+    _ = simulate(() => run_lines("vacuum"))
+    expect run_lines(second_commit).stdout.ends_with("t: committed as commit 2\n")
+    power_loss()
+    expect stored_scripts() == after_second
   })
 }
 

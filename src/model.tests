@@ -254,3 +254,19 @@ fn random_request(edit rng: random.Rng, is_open: Bool) -> Request {
     else => :commit
   }
 }
+
+// The line of input that makes a request.
+pub fn line_of(who: Who, request: Request) -> Text {
+  words = match request {
+    :begin => "begin"
+    :take_step(:on_script(name, :mark(marker, score))) => "mark {name} {marker} {score}"
+    :take_step(:on_script(name, :withdraw(marker))) => "withdraw {name} {marker}"
+    :take_step(:on_script(name, :finish)) => "finish {name}"
+    :take_step(:on_script(name, :show)) => "read {name}"
+    :take_step(:list) => "list"
+    :commit => "commit"
+    :abort => "abort"
+  }
+
+  "{who.name}: {words}\n"
+}
