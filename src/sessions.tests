@@ -4,7 +4,6 @@ import random
 import system { FakeDisk }
 import ./journals { Recovered }
 import ./model { Board }
-import ./scripts { SavedScript }
 import ./steps { Draft }
 
 with Fs, Disk, FileInfo, FileControl = FakeDisk.new()
@@ -15,17 +14,13 @@ fn open_session(folder: Path) -> Session {
   Session(store, journal)
 }
 
-fn all_versions(store: Store) -> Map<Text, SavedScript> {
-  Map.of_pairs(store.scripts.map((name, script) => (copy name, script.saved())))
-}
-
 // Opens a copy of the file, so that the session and its snapshots can stay open.
 fn expect_file_holds(store: Store) {
   io.make_folders("copy")
   io.save("copy/marks.log", io.read("db/marks.log"))
   reopened = open_session("copy")
   expect reopened.engine.store.last_commit == store.last_commit
-  expect all_versions(reopened.engine.store) == all_versions(store)
+  expect reopened.engine.store.scripts == store.scripts
 }
 
 fn expect_same_marks(store: Store, board: Board) {
