@@ -65,6 +65,11 @@ pub data Extent { salt: Salt, end: Size }
 
 // Passes each whole frame's payload to `accept`, which returns false if it makes no sense.
 pub fn read(file: [u8], accept: fn([u8]) -> Bool) -> Extent {
+  // What lies past the end gets cut off, so no whole frame may begin there.
+  claim if succeeds {
+    every offset in result.end..file.size { payload_at(file, result.salt, offset) is none }
+  }
+
   salt = file.le64(magic.size) else fail Damaged { offset: 0 }
   if not file.starts_with(file_header(salt)) { fail Damaged { offset: 0 } }
   var end: Size = file_header_size

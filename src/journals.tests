@@ -1,4 +1,5 @@
-import ./scripts { Edits, Script }
+import ./history { Version }
+import ./scripts { Edits }
 
 // Whether each entry is accepted in turn, as it would be if its checksum were right.
 fn is_accepted(entries: List<Entry>) -> Bool {
@@ -26,4 +27,19 @@ test "recovery refuses entries that are out of place" {
 
 test "recovery refuses a commit that breaks the double-marking rule" {
   expect not is_accepted([:base(0, 0), commit_to_s1(1, finishes: true)])
+}
+
+test "recovery refuses a saved script that's newer than its base" {
+  script = SavedScript {
+    marks: Map.of_pairs([("ann", [Version { commit: 5, score: 61 }])]),
+    finished_by: none,
+  }
+
+  expect is_accepted([:base(5, 1), :scripts([("s1", script)])])
+  expect not is_accepted([:base(4, 1), :scripts([("s1", script)])])
+}
+
+test "recovery refuses a frame that doesn't hold an entry" {
+  var replay = Replay {}
+  expect not replay.accept("not an entry")
 }
