@@ -71,9 +71,7 @@ pub fn History.restore(versions: [Version]) -> History? {
   claim if result is some(restored) { restored.versions == versions }
 
   var history = History()
-  for at, version in versions {
-    invariant history.versions == versions[..at]
-
+  for version in versions {
     if version.commit <= history.last_commit() { return none }
     history.add(version)
   }

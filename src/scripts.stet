@@ -237,8 +237,6 @@ fn restore_marks(saved: Map<Text, List<Version>>) -> Map<Text, History>? {
       saved.get(other) is some(was) and was == restored.versions
     }
 
-    invariant every other, _ in saved { _rest.has(other) or marks.has(other) }
-
     marks[marker] = try History.restore(versions)
   }
 

@@ -157,8 +157,6 @@ proof fn one_sheet(marks: PlainMarks, a: Sheet, b: Sheet) {
   require marks.is_sheet(a), marks.is_sheet(b), a.name == b.name
 
   claim a == b
-
-  same_members_sorted(a.marks, b.marks, (x, y) => x.0 < y.0)
 }
 
 proof fn one_listing(marks: PlainMarks, a: [Sheet], b: [Sheet]) {
@@ -166,10 +164,9 @@ proof fn one_listing(marks: PlainMarks, a: [Sheet], b: [Sheet]) {
 
   claim a == b
 
+  // Each has all of the other's sheets, and both are in order.
   prove every sheet in a { b.has(sheet) } by { is_listed(marks, sheet, b) }
   prove every sheet in b { a.has(sheet) } by { is_listed(marks, sheet, a) }
-
-  same_members_sorted(a, b, (x, y) => x.name < y.name)
 }
 
 proof fn is_listed(marks: PlainMarks, sheet: Sheet, sheets: [Sheet]) {
@@ -177,7 +174,6 @@ proof fn is_listed(marks: PlainMarks, sheet: Sheet, sheets: [Sheet]) {
 
   claim sheets.has(sheet)
 
-  prove marks.score(sheet.name, sheet.marks[0].0) is not none
   prove every other in sheets {
     if other.name == sheet.name { other == sheet }
   } by {

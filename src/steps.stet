@@ -198,7 +198,6 @@ fn Draft.sheets(self, store: Store) -> List<Sheet> {
   names = sorted_union(store.scripts.keys(), @edits.keys())
   var sheets = List<Sheet>()
   for at, name in names {
-    invariant sheets.strictly_sorted((a, b) => a.name < b.name)
     invariant every sheet in sheets {
       every later in at..names.size { sheet.name < names[later] }
     }

@@ -73,7 +73,6 @@ pub proof fn latest_is_double_marked(store: Store, marks: PlainMarks) {
     if marks.finished.has(name) { marks.has_two_markers(name, none) }
   } by {
     spec script = store.script(name)
-    prove script.finished_by is not none
     prove every marker, versions in script.marks {
       versions.score_at(latest) == marks.score(name, marker)
     }
