@@ -72,20 +72,38 @@ Names are single words. Blank lines, and lines that start with `#`, are skipped.
 
 ## What's proved
 
-- In the latest marks, every finished script has marks under two different markers' names.
-- No commit, vacuum or other transaction changes what an open transaction's snapshot holds, and a
-  vacuum doesn't change what a later snapshot holds.
-- A commit makes all of its edits and no others. A transaction's steps and its abort leave the store
-  as it was, and append nothing to the file.
-- A commit is neither visible nor confirmed until its write and its sync have succeeded.
+src/serial.stet says what each step answers and changes when transactions run one at a time, on
+plain marks with no versions. The engine is proved to agree with it, from a parsed command to its
+reply (`Session.run`). Reading the line and wording the reply are only tested.
+
+- **Double marking.** Every finished script has marks under two different markers' names, both in
+  the latest marks and in what each open transaction sees.
+- **One at a time.** A transaction that wrote commits exactly if all of its steps would get the same
+  answers running alone on the latest marks, and is otherwise aborted, unless the disk fails. The
+  latest marks then become just what those steps would leave, and nothing else changes them. So a
+  mark only changes by a step that was told the score that it replaced. A transaction that wrote
+  nothing always commits.
+- **Snapshots.** Every step, including `read` and `list`, is answered from the marks as they stood
+  when its transaction began, plus that transaction's own writes. No commit, vacuum or other
+  transaction changes that, and a vacuum doesn't change what a later transaction reads.
+- **Saving.** A commit is neither visible nor confirmed until a frame with just that commit has been
+  written and synced. Only commits and vacuums touch the file of an open store, and the store that
+  a vacuum saves has the latest marks.
+- **The parts of recovery, one by one.** A frame reads back as its payload, and a payload as its
+  entry. A vacuum makes frames for every script, with all of its versions, and a saved script is
+  restored as it was. A replayed commit changes the marks as it did when it was made. No whole frame
+  is ever taken for a torn end.
 
 ## What's only tested, or checked at run time
 
-- That committed transactions behave as though they ran one at a time is checked at every commit, as
-  above. That check, the answers to steps, and that nothing else is aborted, are tested against a
-  model with no versions, on random interleavings with vacuums.
-- That the file reads back, with every confirmed commit and no part of any other, is tested with
-  simulated kills, power cuts and disk faults, and with real kills. Checksums, the order of commits
-  and the double-marking rule are checked whenever the store is opened.
-- That a vacuum reclaims all that it can, the reasons given for aborts, and the reading of lines and
-  markers' names are tested.
+- **Recovery as a whole.** That those parts add up to a file with every confirmed commit, and no
+  part of any other, isn't proved, and nor is anything about what a crash does to the disk. Random
+  interleavings are compared with a model (src/model.tests) through the file, reopenings and vacuums
+  with snapshots open, and under simulated kills, power cuts and disk faults. test/kill.sh uses real
+  kills.
+- **The reason for an abort.** Its kind, its step and the commits that it blames are tested against
+  that model, on random interleavings.
+- Checksums, the order of commits and the double-marking rule are checked whenever the store is
+  opened.
+- That a vacuum reclaims all that it can, that only one run has a store at a time, the exit codes,
+  and which spellings count as one marker, are tested.
