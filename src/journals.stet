@@ -156,6 +156,9 @@ fn write_base(store: Store, salt: Salt, add: fn([u8]) fails io.Error) {
 }
 
 fn next_frame(salt: Salt, edit offset: Size, entry: Entry) -> List<u8> {
+  claim result == frames.frame(salt, old offset, bytes.encode(entry))
+  claim offset == old offset + result.size
+
   frame = frames.frame(salt, offset, bytes.encode(entry))
   offset += frame.size
   frame
@@ -176,6 +179,9 @@ pub fn Journal.append(edit self, commit: Commit) {
 
 // Gives back the space of the versions that the store no longer has.
 pub fn Journal.rewrite(edit self, store: Store) {
+  claim before write_base(written, _, _) { identical(written, store) }
+  claim if succeeds { write_base returned _ }
+
   @salt = save_base(@path, store)
   @log = io.open_appender(@path)
 }

@@ -88,6 +88,14 @@ pub fn Session.run(edit self, command: Command) -> Reply {
       and is_served(old @engine, name, request, outcome, @engine)
   }
 
+  // A command only fails if it names the wrong transaction, or the file can't be written.
+  claim if fails {
+    Journal.append failed _
+      or Journal.rewrite failed _
+      or (command is :for_transaction(name, request)
+        and (request is :begin) == (old @engine).open.has(name))
+  }
+
   // Nothing but a confirmed commit changes the latest marks.
   claim if fails or result is not :for_transaction(_, :committed(_)) {
     @engine.store.last_commit == old @engine.store.last_commit
