@@ -66,7 +66,8 @@ Names are single words. Blank lines, and lines that start with `#`, are skipped.
   that wrote nothing always commits, as of the moment when it began.
 - **The file.** STORE/marks.log has the store as the last vacuum left it, and then a checksummed
   frame for each commit. Recovery replays it and cuts off a torn last frame. A vacuum replaces the
-  file atomically. src/frames.stet and src/journals.stet have the layout.
+  file atomically. src/frames.stet and src/journals.stet have the layout. STORE/marks.sync says
+  whether the last sync succeeded. If it may not have, recovery saves a fresh copy of the log.
 - **Size.** An open store is held in memory. A million double-marked scripts take about 400 MB, and
   open in under a second. Their file is about 50 MB after a vacuum.
 

@@ -8,6 +8,7 @@ import ./scripts { SavedScript, Script }
 import ./serial { PlainMarks }
 import ./steps { Draft }
 import ./stores { Commit, Store }
+import ./sync_flags { SyncFlag }
 
 type Entry =
   | base(last_commit: CommitNumber, script_count: Size)  // Its scripts come next.
@@ -23,6 +24,7 @@ pub type Journal {
   lock: io.Lock,  // This keeps other runs out of the folder.
   path: Path,
   log: io.Appender,
+  flag: SyncFlag,
   salt: Salt,
 }
 
@@ -37,19 +39,31 @@ pub fn open(folder: Path) -> Recovered {
   if not io.exists(path) { _ = save_base(path, Store()) }
 
   var log = io.open_appender(path), replay = Replay {}
-  extent = frames.read(log.file.read_all(), payload => replay.accept(payload))
+  contents = log.file.read_all()
+  extent = frames.read(contents, payload => replay.accept(payload))
 
   // A base is saved atomically, so no crash can have torn it.
   if replay.scripts_to_come > 0 { fail Damaged { offset: extent.end } }
   store = take replay.store else fail Damaged { offset: extent.end }
 
   discarded_bytes = log.size - extent.end
-  log.cut_to(extent.end)
+  flag = SyncFlag.open("{folder}/marks.sync")
+  if flag.is_in_doubt() {
+    // The last frame may never reach the disk where it is, and would take later commits with it.
+    io.save(path, contents[..extent.end])
+    log = io.open_appender(path)
+  } else {
+    log.cut_to(extent.end)
+  }
 
   // A run that was killed may have written a commit and not synced it. Nobody may read that commit
   // while a power cut could still take it away.
-  log.sync()
-  Recovered { journal: Journal { lock, path, log, salt: extent.salt }, store, discarded_bytes }
+  flag.sync(edit log)
+  Recovered {
+    journal: Journal { lock, path, log, flag, salt: extent.salt },
+    store,
+    discarded_bytes,
+  }
 }
 
 // A store as far as its file has been read. It's none until the base has begun.
@@ -174,7 +188,7 @@ pub fn Journal.append(edit self, commit: Commit) {
   claim after io.Appender.add(_, _) returned _ { fails or io.Appender.sync returned _ }
 
   @log.add(frames.frame(@salt, @log.size, bytes.encode(Entry.commit(commit))))
-  @log.sync()
+  @flag.sync(edit @log)
 }
 
 // Gives back the space of the versions that the store no longer has.

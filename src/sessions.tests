@@ -2,6 +2,7 @@
 import io
 import random
 import system { FakeDisk }
+import ./commands { Request }
 import ./journals { Recovered }
 import ./model { Board }
 import ./steps { Draft }
@@ -72,4 +73,38 @@ test "interleaved transactions agree with the model across vacuums and reopening
 
 test "the random runs reach a vacuum that saves old versions for an open snapshot" {
   expect play(1) > 0
+}
+
+fn commit_mark(edit session: Session, script: Str) {
+  for request in [Request.begin, :take_step(:on_script(script, :mark("ann", 61))), :commit] {
+    _ = session.run(:for_transaction("t", request))
+  }
+}
+
+// Leaves commit 2 in the file, where it reads back but will never reach the disk.
+fn fail_to_sync_or_undo_a_commit() {
+  var session = open_session("db")
+  commit_mark(edit session, "s1")
+  Disk.failing_syncs = 1
+  Disk.truncate_and_reopen.answer_next(:failed(:other))
+  expect commit_mark(edit session, "s2") fails io.Error { .. }
+  Disk.lose_added_bytes()
+}
+
+fn commit_in_a_new_run(script: Str) {
+  var session = open_session("db")
+  commit_mark(edit session, script)
+}
+
+test "a commit whose sync failed doesn't take a later one with it in a power cut" {
+  fail_to_sync_or_undo_a_commit()
+  commit_in_a_new_run("s3")
+  Disk.restart(each(0..9))
+  expect open_session("db").engine.store.scripts.keys().sorted() == ["s1", "s2", "s3"]
+}
+
+test "a store whose last sync succeeded is opened without being copied" {
+  commit_in_a_new_run("s1")
+  Disk.free_bytes = 0
+  expect open_session("db").engine.store.last_commit == 1
 }
