@@ -45,3 +45,19 @@ test "frames from another file, or another offset, aren't taken for new ones" {
 }
 
 expect read(file_of(7, words), payload => payload != "two".bytes) fails Damaged { offset: 39 }
+
+// At any offset, one salt in 2^32 makes the bytes that are there pass as a frame's header.
+test "a last frame that's cut short is left out, even if part of it passes as a header" {
+  salt: Salt = 2586789344
+  file = file_of(salt, [copy "s1 ann 61 bob 64, s2 ann 58 bob 70, s3 ann 12 bob 15".bytes])
+  expect header_at(file, salt, 40) is not none
+  expect read(file[..60], _ => true).end == file_header_size
+}
+
+test "a last frame that's zeroed is left out, even if some of the zeros pass as a frame" {
+  salt: Salt = 425774761
+  var file = file_header(salt)
+  file.grow_to(60, 0)
+  expect payload_at(file, salt, 40) is not none
+  expect read(file, _ => true).end == file_header_size
+}
