@@ -70,6 +70,14 @@ pub fn read(file: [u8], accept: fn([u8]) -> Bool) -> Extent {
     every offset in result.end..file.size { payload_at(file, result.salt, offset) is none }
   }
 
+  // Past its header, a file is only refused at a whole frame, or at an end that isn't just torn.
+  claim if fails Damaged(damage) and file.le64(magic.size) is some(its_salt) {
+    not file.starts_with(file_header(its_salt))
+      or (Size.of(damage.offset) is some(offset)
+        and (payload_at(file, its_salt, offset) is not none
+          or not is_torn_end(file, its_salt, offset)))
+  }
+
   salt = file.le64(magic.size) else fail Damaged { offset: 0 }
   if not file.starts_with(file_header(salt)) { fail Damaged { offset: 0 } }
   var end: Size = file_header_size
@@ -78,11 +86,27 @@ pub fn read(file: [u8], accept: fn([u8]) -> Bool) -> Extent {
     end += frame_header_size + payload.size
   }
 
-  // Each frame is synced before the next is written, so a crash can only tear the last one. If
-  // there's another after it, cutting the file here would throw confirmed commits away.
+  if not is_torn_end(file, salt, end) { fail Damaged { offset: end } }
+  Extent { salt, end }
+}
+
+// Each frame is synced before the next is written, so a crash can only tear the last one. If
+// there's another after it, cutting the file here would throw confirmed commits away.
+fn is_torn_end(file: [u8], salt: Salt, end: Size) -> Bool {
   for later in end + 1..file.size {
-    if header_at(file, salt, later) is not none { fail Damaged { offset: end } }
+    if header_at(file, salt, later) is not none { return false }
   }
 
-  Extent { salt, end }
+  true
+}
+
+// What a kill leaves of a frame is never taken for damage, whatever the frame holds.
+pub proof fn cut_frame_is_torn(file: [u8], salt: Salt, offset: Size, payload: [u8]) {
+  require offset <= file.size <= Size.max_items()
+
+  claim if frame(salt, offset, payload) returns framed
+      and file.size - offset < framed.size
+      and appears_at(framed, file[offset..], 0) {
+    payload_at(file, salt, offset) is none and is_torn_end(file, salt, offset)
+  }
 }

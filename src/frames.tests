@@ -61,3 +61,20 @@ test "a last frame that's zeroed is left out, even if some of the zeros pass as 
   expect payload_at(file, salt, 40) is not none
   expect read(file, _ => true).end == file_header_size
 }
+
+test "a crash in a frame is never taken for damage, whatever looks like a header in it" (
+  salt: u64,
+  before: List<u8>,
+  after: List<u8>,
+) {
+  whole = file_of(salt, words)
+  offset = whole.size + frame_header_size + before.size
+  lookalike = frame(salt, offset, after.map(byte => ~byte))[..frame_header_size]
+  torn = frame(salt, whole.size, concat([before, lookalike, after]))
+  for kept in 0..torn.size { expect payloads_in(whole + torn[..kept]) == words }
+
+  // A power cut can lose a frame's start and keep the rest.
+  for lost in frame_header_size..=torn.size {
+    expect payloads_in(concat([whole, List.filled(lost, u8(0)), torn[lost..]])) == words
+  }
+}
