@@ -92,8 +92,9 @@ reply (`Session.run`). Reading the line and wording the reply are only tested.
   a vacuum saves has the latest marks.
 - **The parts of recovery, one by one.** A frame reads back as its payload, and a payload as its
   entry. A vacuum makes frames for every script, with all of its versions, and a saved script is
-  restored as it was. A replayed commit changes the marks as it did when it was made. No whole frame
-  is ever taken for a torn end.
+  restored as it was. A replayed commit changes the marks as it did when it was made. A last frame
+  that's cut short, at any byte, is never taken for damage. Nothing is cut off if a whole entry
+  follows the torn one.
 
 ## What's only tested, or checked at run time
 

@@ -65,9 +65,15 @@ pub data Extent { salt: Salt, end: Size }
 
 // Passes each whole frame's payload to `accept`, which returns false if it makes no sense.
 pub fn read(file: [u8], accept: fn([u8]) -> Bool) -> Extent {
-  // What lies past the end gets cut off, so no whole frame may begin there.
+  // What lies past the end gets cut off, so it has no whole frame that holds anything, unless that
+  // is just part of the torn frame's payload.
   claim if succeeds {
-    every offset in result.end..file.size { payload_at(file, result.salt, offset) is none }
+    payload_at(file, result.salt, result.end) is none and every offset in result.end..file.size {
+      if payload_at(file, result.salt, offset) is some(payload) and not payload.is_empty() {
+        header_at(file, result.salt, result.end) is some(torn)
+          and offset < result.end + frame_header_size + torn.payload_size
+      }
+    }
   }
 
   // Past its header, a file is only refused at a whole frame, or at an end that isn't just torn.
@@ -92,9 +98,21 @@ pub fn read(file: [u8], accept: fn([u8]) -> Bool) -> Extent {
 
 // Each frame is synced before the next is written, so a crash can only tear the last one. If
 // there's another after it, cutting the file here would throw confirmed commits away.
+//
+// Among the millions of offsets in a large frame, one may well pass as a header by chance. So a
+// header only counts if it's known to lie outside the torn frame.
 fn is_torn_end(file: [u8], salt: Salt, end: Size) -> Bool {
-  for later in end + 1..file.size {
-    if header_at(file, salt, later) is not none { return false }
+  if header_at(file, salt, end) is some(torn) {
+    payload_start = end + frame_header_size
+    if torn.payload_size >= u64(file.size - payload_start) { return true }
+    for later in payload_start + Int(torn.payload_size)..file.size {
+      if header_at(file, salt, later) is not none { return false }
+    }
+  } else {
+    // An empty payload's checksum is 0, so a run of zeros needs only the header's to match.
+    for later in end + 1..file.size {
+      if payload_at(file, salt, later) is some(payload) and not payload.is_empty() { return false }
+    }
   }
 
   true

@@ -38,6 +38,12 @@ test "a changed byte anywhere before the last frame is reported as damage" {
   expect payloads_in(file) fails Damaged { .. }
 }
 
+test "a damaged payload is reported even if the frame after it is torn" {
+  var file = file_of(7, words)
+  file[last_frame - 1] ^= 1
+  expect payloads_in(file[..whole_size - 1]) fails Damaged { offset: 39 }
+}
+
 test "frames from another file, or another offset, aren't taken for new ones" {
   current = file_of(7, words[..1])
   expect payloads_in(current + file_of(8, words)[current.size..]) == words[..1]
