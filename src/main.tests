@@ -387,3 +387,12 @@ test "a wrong command line ends with 2" with scenarios {
       == CommandResult { exit_code: 2, stderr: "marks: \"missing\": no such file or folder\n" }
   })
 }
+
+test "one marker can't double-mark with an invisible character in their name" with scenarios {
+  with_tool(() => {
+    result = run_lines(first_commit.replace("bob", "ann\u{200b}"))
+    expect stored_scripts() == ""
+    expect result.exit_code == 2
+      and result.stderr == "marks: line 3: a marker's name has an invisible character\n"
+  })
+}
