@@ -21,6 +21,31 @@ test "a marker's name has one spelling" {
     == request_in("t1: withdraw s1 zoë")
 }
 
+// The marker that a mark under this name would count as, or none if the line is refused.
+fn marker_given(typed: Str) -> Text? {
+  request = request_in("t1: mark s1 {typed} 61") catch BadLine(_) { return none }
+  if request is some(:take_step(:on_script(_, :mark(marker, _)))) { marker } else { none }
+}
+
+test "no character that can't be seen makes a second marker" {
+  ranges = unicode.property_ranges(each("Default_Ignorable_Code_Point", "White_Space", "Cc"))
+    else panic("Unicode has these properties")
+
+  for range in ranges.chunks(2) {
+    for code in range[0]..=range[1] {
+      unseen = Char.of(u32(code)) else panic("none of them is a surrogate")
+      for typed in ["{unseen}", "{unseen}ann", "a{unseen}nn", "ann{unseen}"] {
+        if marker_given(typed) is some(marker) { expect marker == "ann" }
+      }
+    }
+  }
+}
+
+test "a marker's name may be in any alphabet" {
+  name = each("o'neil-smith", "zoë", "анна", "李明", "علی", "अनिल", "m.042")
+  expect marker_given(name) == name
+}
+
 test "a line that can't be understood says why" {
   expect parse([0xff]) fails :not_utf8
   expect parse("t1: read s\u{1b}1") fails :control_char
