@@ -29,6 +29,8 @@
 - Several writes to one record in one transaction make one version.
 - A script exists once it has a mark. Scripts' and transactions' names are compared exactly, and
   markers' names are stored and shown in lower case.
+- A `mark` whose marker's name has an invisible character, such as a zero-width space or joiner, ends
+  the run like any line that makes no sense. A mark that's stored under such a name can be withdrawn.
 - Only one run has a store at a time. Another is turned away at once, and doesn't wait.
 - Snapshots end with their run, and old versions stay until someone runs `vacuum`.
 - A commit that was under way at a crash or a disk failure, and wasn't confirmed, may turn out to

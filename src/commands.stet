@@ -9,6 +9,7 @@ pub type Request = begin | take_step(Step) | commit | abort
 pub table BadLine | message: Str {
   not_utf8        | "the line isn't UTF-8"
   control_char    | "the line has a control character"
+  invisible_char  | "a marker's name has an invisible character"
   unknown_command | "expected `vacuum`, or a transaction's name and a colon, as in `t1: begin`"
   unknown_request | "expected begin, mark SCRIPT MARKER SCORE, withdraw SCRIPT MARKER, finish SCRIPT, read SCRIPT, list, commit or abort"
   bad_score       | "a score is a whole number from 0 to 9223372036854775807"
@@ -33,8 +34,14 @@ pub fn parse(line: [u8]) -> Command? {
 fn parse_request(words: [Str]) -> Request {
   match words {
     ["begin"] => :begin
-    ["mark", script, marker, score] =>
+    ["mark", script, marker, score] => {
+      // Such a name would pass for another marker's. `withdraw` takes it, as a store may have one.
+      if marker.char_list().any(c => unicode.is_default_ignorable(c)) {
+        fail BadLine.invisible_char
+      }
+
       on_script(script, :mark(marker_name(marker), parse_score(score)))
+    }
     ["withdraw", script, marker] => on_script(script, :withdraw(marker_name(marker)))
     ["finish", script] => on_script(script, :finish)
     ["read", script] => on_script(script, :show)

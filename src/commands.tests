@@ -41,6 +41,10 @@ test "no character that can't be seen makes a second marker" {
   }
 }
 
+test "a mark that was stored under a name with an invisible character can be withdrawn" {
+  expect request_in("t1: withdraw s1 ann\u{200b}") == on_script("s1", :withdraw("ann\u{200b}"))
+}
+
 test "a marker's name may be in any alphabet" {
   name = each("o'neil-smith", "zoë", "анна", "李明", "علی", "अनिल", "m.042")
   expect marker_given(name) == name
