@@ -108,3 +108,24 @@ test "a store whose last sync succeeded is opened without being copied" {
   Disk.free_bytes = 0
   expect open_session("db").engine.store.last_commit == 1
 }
+
+fn scripts_in(folder: Path) -> List<Text> { open_session(folder).engine.store.scripts.keys() }
+
+// Makes a store in other/, whose one script is called "theirs".
+fn make_other_store() {
+  var session = open_session("other")
+  commit_mark(edit session, "theirs")
+}
+
+fn swap_in_other_folder() {
+  io.rename("db", "moved", durable: false)
+  io.rename("other", "db", durable: false)
+}
+
+test "a vacuum doesn't overwrite a store that has taken its own store's place" {
+  make_other_store()
+  var session = open_session("db")
+  swap_in_other_folder()
+  expect session.run(:vacuum) fails io.Error { reason: :changed, .. }
+  expect scripts_in("db") == ["theirs"]
+}
