@@ -1,9 +1,10 @@
 // These tests run the real main on a simulated machine.
 import random
 import server/scenarios {
-  CommandResult, HostProcess, becomes_true, check_concurrent, power_loss, read_file_bytes,
-  run_command, set_disk_fault, start_command, write_file,
+  CommandResult, HostProcess, becomes_true, check_concurrent, main_host, power_loss,
+  read_file_bytes, run_command, set_disk_fault, start_command, write_file,
 }
+import sim
 import ./model { Board, Marks }
 
 fn with_tool(scene: fn()) {
@@ -113,8 +114,8 @@ const after_first = "s1 finished ann=61 bob=64"
 const after_second = "s1 finished ann=70 bob=64; s2 unfinished cat=5"
 
 // The scripts that a new run finds in the store.
-fn stored_scripts() -> Text {
-  result = run_command("db list")
+fn stored_scripts(folder: Str = "db") -> Text {
+  result = run_command("{folder} list")
   expect result.exit_code == 0
   lines = result.stdout.lines()
   lines[2..lines.size - 1].map(line => line.trim_prefix("t: ")).join("; ")
@@ -394,5 +395,58 @@ test "one marker can't double-mark with an invisible character in their name" wi
     expect stored_scripts() == ""
     expect result.exit_code == 2
       and result.stderr == "marks: line 3: a marker's name has an invisible character\n"
+  })
+}
+
+fn rename(from: Path, to: Path) {
+  expect main_host().edit_disk(disk => with Fs = edit disk { Fs.rename(:path(from), :path(to)) })
+    is :done
+}
+
+const their_commit = "t: begin\nt: mark theirs dev 1\nt: commit\n"
+const last_operation = 120
+
+// Runs the lines, and calls `meddle` just before one of the run's file operations, each in turn.
+// Returns the run's output, or none if it ended first.
+fn run_with_meddling(input: Str, meddle: concurrent fn(HostProcess)) -> Text? {
+  operation = each(1..=last_operation)
+  process = start_command("db", piped_input: input)
+  (_, meddled) = sim.pause_at_file_operation(
+    operation,
+    1m,
+    () => process.wait_for_exit(5m),
+    _ => meddle(process),
+  )
+
+  if operation == last_operation { expect meddled is none }  // So no operation was left out.
+  if meddled is none { none } else { process.stdout() }
+}
+
+test "no confirmed commit is lost, whenever another store's folder takes this one's place"
+    with scenarios {
+  with_tool(() => {
+    _ = run_command("other", input: their_commit)
+    _ = run_lines(first_commit)
+    write_file("db/marks.sync", "?")  // This makes the opening copy the log.
+    stdout = run_with_meddling("vacuum\n" + second_commit, _ => {
+      rename("db", "moved")
+      rename("other", "db")
+    }) else return
+
+    (ours, theirs) = (stored_scripts("moved"), stored_scripts("db"))
+    expect theirs.contains("theirs") and ours.contains("bob=64")
+    if stdout.contains("committed as") { expect "{ours} {theirs}".contains("cat=5") }
+  })
+}
+
+test "a commit that's confirmed after the file was replaced is in the new file" with scenarios {
+  with_tool(() => {
+    _ = run_command("other", input: their_commit)
+    _ = run_lines(first_commit)
+    stdout = run_with_meddling("vacuum\n" + second_commit, process => {
+      if not process.stdout().contains("t: marked") { rename("other/marks.log", "db/marks.log") }
+    }) else return
+
+    if stdout.contains("committed as") { expect stored_scripts().contains("cat=5") }
   })
 }

@@ -129,3 +129,30 @@ test "a vacuum doesn't overwrite a store that has taken its own store's place" {
   expect session.run(:vacuum) fails io.Error { reason: :changed, .. }
   expect scripts_in("db") == ["theirs"]
 }
+
+type Meddling = swap_folder | replace_file | overwrite_file | add_to_file | remove_file
+
+fn meddle(meddling: Meddling) {
+  match meddling {
+    :swap_folder => swap_in_other_folder()
+    :replace_file => io.rename("other/marks.log", "db/marks.log")
+    :overwrite_file => io.open_to_write("db/marks.log").write_at(0, io.read("other/marks.log"))
+    :add_to_file => io.append_lines("db/marks.log", "more\n")
+    :remove_file => io.remove("db/marks.log")
+  }
+}
+
+test "a run leaves the store's file alone once something else has changed it" {
+  make_other_store()
+  var session = open_session("db")
+  if each(false, true) { _ = session.run(:vacuum) }
+  meddle(each(Meddling.all))
+  found = copy Fs.files.get("db/marks.log")
+  if each(false, true) {
+    expect session.run(:vacuum) fails io.Error { reason: :changed, .. }
+  } else {
+    expect commit_mark(edit session, "s1") fails io.Error { reason: :changed, .. }
+  }
+
+  expect Fs.files.get("db/marks.log") == found
+}
