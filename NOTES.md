@@ -32,6 +32,10 @@
 - A `mark` whose marker's name has an invisible character, such as a zero-width space or joiner, ends
   the run like any line that makes no sense. A mark that's stored under such a name can be withdrawn.
 - Only one run has a store at a time. Another is turned away at once, and doesn't wait.
+- If something else moves the store's folder, or replaces marks.log, during a run, the next commit or
+  vacuum fails and ends the run. A file that's put there just as a vacuum finishes can still be
+  overwritten, so stop the run before restoring a backup.
+- STORE may be a link, but the files in it may not.
 - Snapshots end with their run, and old versions stay until someone runs `vacuum`.
 - A commit that was under way at a crash or a disk failure, and wasn't confirmed, may turn out to
   have been saved, but only as a whole. `begin` shows the number of the last commit.

@@ -19,10 +19,14 @@ Entry is Bytes { is_saved = true }
 
 claim every entry: Entry { bytes.try_decode<Entry>(bytes.encode(entry)) == entry }
 
+const log_name = "marks.log"
+const flag_name = "marks.sync"
+
 // If a call fails, what's in the file is uncertain, so the store has to be opened again.
 pub type Journal {
   lock: io.Lock,  // This keeps other runs out of the folder.
   path: Path,
+  folder: io.Folder,  // Files are reached through this, since the path may come to name another.
   log: io.Appender,
   flag: SyncFlag,
   salt: Salt,
@@ -32,13 +36,15 @@ pub type Journal {
 pub data Recovered { journal: Journal, store: Store, discarded_bytes: Int }
 
 // Opens the store in the folder, or creates an empty one.
-pub fn open(folder: Path) -> Recovered {
-  io.make_folders(folder)
-  lock = io.lock("{folder}/", 0s)
-  path: Path = "{folder}/marks.log"
-  if not io.exists(path) { _ = save_base(path, Store()) }
+pub fn open(path: Path) -> Recovered {
+  io.make_folders(path)
+  folder = io.Folder.open_to_edit(path)
+  lock = folder.lock(0s)
+  if not folder.exists(log_name) {
+    folder.save_with(log_name, fill: add => write_base(Store(), new_salt(), add))
+  }
 
-  var log = io.open_appender(path), replay = Replay {}
+  var log = folder.open_appender(log_name), replay = Replay {}
   contents = log.file.read_all()
   extent = frames.read(contents, payload => replay.accept(payload))
 
@@ -47,11 +53,10 @@ pub fn open(folder: Path) -> Recovered {
   store = take replay.store else fail Damaged { offset: extent.end }
 
   discarded_bytes = log.size - extent.end
-  flag = SyncFlag.open("{folder}/marks.sync")
+  flag = SyncFlag.open(folder, flag_name)
   if flag.is_in_doubt() {
     // The last frame may never reach the disk where it is, and would take later commits with it.
-    io.save(path, contents[..extent.end])
-    log = io.open_appender(path)
+    replace_log(folder, edit log, extent.salt, add => add(contents[..extent.end]))
   } else {
     log.cut_to(extent.end)
   }
@@ -60,7 +65,7 @@ pub fn open(folder: Path) -> Recovered {
   // while a power cut could still take it away.
   flag.sync(edit log)
   Recovered {
-    journal: Journal { lock, path, log, flag, salt: extent.salt },
+    journal: Journal { lock, path, folder, log, flag, salt: extent.salt },
     store,
     discarded_bytes,
   }
@@ -137,12 +142,7 @@ fn Replay.accept(edit self, payload: [u8]) -> Bool {
 // A frame's overhead is about the size of a script, so the scripts of a base share frames.
 const scripts_per_frame = 1000
 
-// Replaces the file with one whose base is this store, in one atomic step. Returns its salt.
-fn save_base(path: Path, store: Store) -> Salt {
-  salt = Random.bytes(8).le64(0) else panic("8 bytes make a u64")
-  io.save_with(path, add => write_base(store, salt, add))
-  salt
-}
+fn new_salt() -> Salt { Random.bytes(8).le64(0) else panic("8 bytes make a u64") }
 
 spec fn is_framed(name: Text, script: Script) -> Bool {
   any next_frame(_, _, entry) returned _ {
@@ -178,6 +178,32 @@ fn next_frame(salt: Salt, edit offset: Size, entry: Entry) -> List<u8> {
   frame
 }
 
+// Replaces the log, in one atomic step, with the file that `fill` writes, which has this salt.
+// Fails if something else has put its own file there, before or just after.
+fn replace_log(
+  folder: io.Folder,
+  edit log: io.Appender,
+  salt: Salt,
+  fill: fn(fn([u8]) fails io.Error) fails io.Error,
+) {
+  folder.save_with(log_name, fill: add => {
+    fill(add)
+    log.add([])  // This fails if the log has been changed. It comes as late as it can.
+  })
+
+  log = folder.open_appender(log_name)
+  if log.file.read_exact(0, frames.file_header_size) != frames.file_header(salt) {
+    fail log.file.error(:changed)
+  }
+}
+
+// Nobody would look for a commit in a folder that has been moved aside.
+fn Journal.check_not_moved(self) {
+  is_in_place =
+    io.stat(@path) is some(named) and @folder.stat() is some(held) and named.is_same_file(held)
+  if not is_in_place { fail io.error(@path, :changed) }
+}
+
 // The commit is durable once this returns.
 pub fn Journal.append(edit self, commit: Commit) {
   claim if succeeds { io.Appender.add returned _ }
@@ -187,6 +213,7 @@ pub fn Journal.append(edit self, commit: Commit) {
 
   claim after io.Appender.add(_, _) returned _ { fails or io.Appender.sync returned _ }
 
+  @check_not_moved()
   @log.add(frames.frame(@salt, @log.size, bytes.encode(Entry.commit(commit))))
   @flag.sync(edit @log)
 }
@@ -196,6 +223,8 @@ pub fn Journal.rewrite(edit self, store: Store) {
   claim before write_base(written, _, _) { identical(written, store) }
   claim if succeeds { write_base returned _ }
 
-  @salt = save_base(@path, store)
-  @log = io.open_appender(@path)
+  @check_not_moved()
+  salt = new_salt()
+  replace_log(@folder, edit @log, salt, add => write_base(store, salt, add))
+  @salt = salt
 }

@@ -137,7 +137,7 @@ fn meddle(meddling: Meddling) {
     :swap_folder => swap_in_other_folder()
     :replace_file => io.rename("other/marks.log", "db/marks.log")
     :overwrite_file => io.open_to_write("db/marks.log").write_at(0, io.read("other/marks.log"))
-    :add_to_file => io.append_lines("db/marks.log", "more\n")
+    :add_to_file => io.open_to_write("db/marks.log").add("more")
     :remove_file => io.remove("db/marks.log")
   }
 }

@@ -10,8 +10,8 @@ const synced = "."
 
 pub type SyncFlag { file: io.File }
 
-pub fn SyncFlag.open(path: Path) -> SyncFlag {
-  SyncFlag { file: io.open_to_write(path, durable: false) }
+pub fn SyncFlag.open(folder: io.Folder, name: Str) -> SyncFlag {
+  SyncFlag { file: folder.open_to_write(name, durable: false) }
 }
 
 pub fn SyncFlag.is_in_doubt(self) -> Bool { @file.read_all() != synced.bytes }
