@@ -2,7 +2,7 @@
 import random
 import server/scenarios {
   CommandResult, HostProcess, becomes_true, check_concurrent, main_host, power_loss,
-  read_file_bytes, run_command, set_disk_fault, start_command, write_file,
+  read_file_bytes, remove_file, run_command, set_disk_fault, start_command, write_file,
 }
 import sim
 import ./model { Board, Marks }
@@ -175,6 +175,19 @@ test "a damaged store is refused, and left as it is" with scenarios {
     }
 
     expect stored_file() == damaged
+  })
+}
+
+test "a store whose log has gone missing isn't taken for a new one" with scenarios {
+  with_tool(() => {
+    _ = run_lines(first_commit)
+    remove_file("db/marks.log")
+    expect run_lines(second_commit) == CommandResult {
+      exit_code: 3,
+      stderr: "marks: can't open the store: \"db/marks.log\": no such file or folder\n",
+    }
+
+    expect read_file_bytes("db/marks.log") is none
   })
 }
 
