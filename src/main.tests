@@ -191,6 +191,26 @@ test "a store whose log has gone missing isn't taken for a new one" with scenari
   })
 }
 
+test "a store that has lost either file, or its contents, opens whole or not at all"
+    with scenarios {
+  with_tool(() => {
+    _ = run_lines(first_commit + each("", "vacuum\n"))
+    write_file("db/marks.sync", each(".", "?"))
+    name = each("db/marks.log", "db/marks.sync")
+    if each(none, some(""), some("something else")) is some(contents) {
+      write_file(name, contents)
+    } else {
+      remove_file(name)
+    }
+
+    if name == "db/marks.log" {
+      expect run_lines("").exit_code == 3
+    } else {
+      expect stored_scripts() == after_first
+    }
+  })
+}
+
 test "a second run is turned away while the first has the store" with scenarios {
   with_tool(() => {
     _ = start_run(first_commit)
