@@ -42,5 +42,6 @@
 - A torn last commit is discarded with a message on standard error. Damage to the last commits, with
   no intact one after it, can't be told from a tear and is treated as one. Any other damage stops
   the store from opening, and the file is left as it is.
+- A folder that has a store's marks.sync but no marks.log doesn't open. To start afresh, remove both.
 - If a run was killed during a sync, or a sync failed, or marks.sync is missing, the next opening
   copies the log, and needs disk space for that.

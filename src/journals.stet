@@ -41,6 +41,11 @@ pub fn open(path: Path) -> Recovered {
   folder = io.Folder.open_to_edit(path)
   lock = folder.lock(0s)
   if not folder.exists(log_name) {
+    // The flag is first written once the log is durable, so then this is no new store.
+    if folder.stat(flag_name) is some(flag_file) and flag_file.size > 0 {
+      fail folder.error(log_name, :missing)
+    }
+
     folder.save_with(log_name, fill: add => write_base(Store(), new_salt(), add))
   }
 
