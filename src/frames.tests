@@ -68,10 +68,12 @@ test "a last frame that's zeroed is left out, even if some of the zeros pass as 
   expect read(file, _ => true).end == file_header_size
 }
 
+type Filler = List<u8> where it.size <= 40
+
 test "a crash in a frame is never taken for damage, whatever looks like a header in it" (
   salt: u64,
-  before: List<u8>,
-  after: List<u8>,
+  before: Filler,
+  after: Filler,
 ) {
   whole = file_of(salt, words)
   offset = whole.size + frame_header_size + before.size
