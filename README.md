@@ -48,7 +48,8 @@ vacuum removed 2 versions and kept 3
 | `T: abort` | Gives the transaction up |
 | `vacuum` | Reclaims the versions that no open or future snapshot can read |
 
-Names are single words. Blank lines, and lines that start with `#`, are skipped.
+Names are single words. Blank lines, and lines that start with `#`, are skipped. All of the input has
+to be UTF-8, even its comments.
 
 | Exit code | Meaning |
 |-|-|
@@ -69,7 +70,9 @@ Names are single words. Blank lines, and lines that start with `#`, are skipped.
   file atomically. src/frames.stet and src/journals.stet have the layout. STORE/marks.sync says
   whether the last sync succeeded. If it may not have, recovery saves a fresh copy of the log.
 - **Size.** An open store is held in memory. A million double-marked scripts take about 400 MB, and
-  open in under a second. Their file is about 50 MB after a vacuum.
+  open in under a second. Their file is about 50 MB after a vacuum. A transaction keeps its answers
+  until it ends, so each `list` of that many adds about 160 MB. A withdrawal from a finished script
+  passes over its withdrawn marks, so withdrawing 20,000 markers from one script takes about 20 s.
 
 ## What's proved
 
@@ -92,17 +95,17 @@ reply (`Session.run`). Reading the line and wording the reply are only tested.
   a vacuum saves has the latest marks.
 - **The parts of recovery, one by one.** A frame reads back as its payload, and a payload as its
   entry. A vacuum makes frames for every script, with all of its versions, and a saved script is
-  restored as it was. A replayed commit changes the marks as it did when it was made. A last frame
-  that's cut short, at any byte, is never taken for damage. Nothing is cut off if a whole entry
-  follows the torn one.
+  restored as it was. A replayed commit changes the marks as it did when it was made. A commit's frame
+  that's cut short, at any byte, counts as torn and not as damaged. A frame never counts as torn if
+  a whole entry follows it.
 
 ## What's only tested, or checked at run time
 
-- **Recovery as a whole.** That those parts add up to a file with every confirmed commit, and no
-  part of any other, isn't proved, and nor is anything about what a crash does to the disk. Random
-  interleavings are compared with a model (src/model.tests) through the file, reopenings and vacuums
-  with snapshots open, and under simulated kills, power cuts and disk faults. test/kill.sh uses real
-  kills.
+- **Recovery as a whole.** That those parts add up to a file that opens, with every confirmed commit
+  and no part of any other, isn't proved, and nor is anything about what a crash does to the disk.
+  Random interleavings are compared with a model (src/model.tests) through the file, reopenings and
+  vacuums with snapshots open, and under simulated kills, power cuts and disk faults. test/kill.sh
+  uses real kills. Tests also remove the store's files, and replace its folder or log during a run.
 - **The reason for an abort.** Its kind, its step and the commits that it blames are tested against
   that model, on random interleavings.
 - Checksums, the order of commits and the double-marking rule are checked whenever the store is
