@@ -1,21 +1,11 @@
 # Notes
 
 ## Open questions
-- **What makes two markers different?** The spec doesn't say. Names that differ only in case, or in
-  how an accent was typed, are taken to be one marker, so `Ann` and `ann` can't double-mark a script.
-  But one person still counts as two under Turkish capitals (`Işık` and `IŞIK`), a curly apostrophe,
-  full-width letters or lookalikes from another alphabet. Merging those would join some people who
-  really differ, and change names that are stored. Should markers have plain IDs, or a register?
 - **Must damage to the end of the log be refused?** The spec only asks that commits survive a kill.
   Today, if the disk or a bad copy spoils the log's end, it's cut off as a tear and the run goes on:
   a zeroed last 4 KB can take about 90 confirmed commits. A log that's cut between two commits opens
   with no warning. marks.sync could record the confirmed length, so that both are refused, but then
   so would be a restored backup of marks.log alone, until someone removed marks.sync.
-- **Must a store open on a full disk?** After a kill during a sync it needs room for a copy of the
-  log, and can't even be read until there is some. The alternative is to open it read-only.
-- **Can a finished script be reopened?** The spec has no such step, so there is none. Its marks can
-  still be added, changed and withdrawn, as long as two markers' marks remain.
-- **What is the highest score?** The spec gives none, so any whole number from 0 up is accepted.
 
 ## Rules that must always hold
 1. A finished script always has marks from at least two different markers.
@@ -35,6 +25,9 @@
 - An abort names the first write that would break the double-marking rule, or else the first step
   whose answer has changed. It blames only changes that bear on that step, each by the last commit
   that wrote the record.
+- A finished script can't be reopened. Its marks can still be added, changed and withdrawn, as long
+  as two markers' marks remain.
+- A score is a whole number from 0 to 9223372036854775807.
 - A refused step changes nothing, and its transaction stays open.
 - Several writes to one record in one transaction make one version.
 - A script exists once it has a mark. Scripts' and transactions' names are compared exactly, and
@@ -54,4 +47,4 @@
   the store from opening, and the file is left as it is.
 - A folder that has a store's marks.sync but no marks.log doesn't open. To start afresh, remove both.
 - If a run was killed during a sync, or a sync failed, or marks.sync is missing, the next opening
-  copies the log, and needs disk space for that.
+  copies the log. The store doesn't open, even to be read, until there's room for the copy.

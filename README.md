@@ -51,6 +51,10 @@ vacuum removed 2 versions and kept 3
 Names are single words. Blank lines, and lines that start with `#`, are skipped. All of the input has
 to be UTF-8, even its comments.
 
+Two markers' names count as one marker if they differ only in case, or in how an accent was typed.
+Any other difference, such as a curly apostrophe or a lookalike letter, makes a second marker, and
+would let one person double-mark a script. So use staff IDs as markers' names.
+
 | Exit code | Meaning |
 |-|-|
 | 0 | Everything that was asked for was done |
