@@ -483,3 +483,51 @@ test "a commit that's confirmed after the file was replaced is in the new file" 
     if stdout.contains("committed as") { expect stored_scripts().contains("cat=5") }
   })
 }
+
+// Commits that each mark and finish one script, with the commit's number in its name.
+fn finishing_commits(first: Int, last: Int) -> Text {
+  var input = ""
+  for number in first..=last { input.add(first_commit.replace("s1", "s{number}")) }
+  input
+}
+
+fn stored_files() -> (List<u8>, List<u8>?) { (stored_file(), read_file_bytes("db/marks.sync")) }
+
+// The store is refused and left as it is, so the next run is refused too.
+fn expect_loss_refused(last_commit: Int, confirmed: Int) {
+  found = stored_files()
+  for _ in 0..2 {
+    expect run_lines("t: begin\nt: read s300\nt: commit\n") == CommandResult {
+      exit_code: 3,
+      stderr: "marks: marks.log ends at commit {last_commit}, but commit {confirmed} was confirmed;"
+        + " restore a newer copy, or remove marks.sync to go on without those commits\n",
+    }
+
+    expect stored_files() == found
+  }
+}
+
+test "a store that has lost confirmed commits is refused, until marks.sync is removed"
+    with scenarios {
+  set_time_limit(120s)
+  with_tool(() => {
+    _ = run_lines(finishing_commits(1, 100) + each("", "vacuum\n") + finishing_commits(101, 200))
+    copy_at_200 = stored_file()
+    _ = run_lines(finishing_commits(201, 300))
+    (whole, some(flag)) = stored_files() else panic("there's no marks.sync")
+    zeroed = whole[..whole.size - 4096] + List.filled(4096, u8(0))
+    var flipped = copy whole
+    flipped[whole.size - 1] ^= 1
+    cut = copy whole[..copy_at_200.size]
+    for (log, last_commit) in [(zeroed, 220), (flipped, 299), (cut, 200), (copy_at_200, 200)] {
+      write_file("db/marks.log", log)
+      write_file("db/marks.sync", flag)
+      expect_loss_refused(last_commit, 300)
+
+      remove_file("db/marks.sync")
+      result = run_command("db list")
+      expect result.stdout.starts_with("t: began after commit {last_commit}\n")
+      expect result.stderr.contains("discarded an incomplete commit") == (last_commit != 200)
+    }
+  })
+}
