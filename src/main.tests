@@ -531,3 +531,99 @@ test "a store that has lost confirmed commits is refused, until marks.sync is re
     }
   })
 }
+
+type Happening = commit | vacuum | exit | kill
+type Happenings = List<Happening> where it.size <= 8
+
+// A copy of the log, and the last commit that had been reported when it was made.
+data Backup { log: List<u8>, last_commit: Int }
+
+// Makes a store, and returns a backup from each stage of its life.
+fn live_through(happenings: Happenings) -> List<Backup> {
+  var process = start_run("r: begin\nr: abort\n"), last_commit = 0
+  var backups: List<Backup> = [Backup { log: stored_file(), last_commit }]
+  for happening in happenings {
+    if happening is :exit | :kill {
+      if happening is :exit { process.close_input() } else { process.signal(:kill) }
+      _ = process.wait_for_exit(1m)
+      process = start_run("r: begin\nr: abort\n")
+      continue
+    }
+
+    if happening is :commit { last_commit += 1 }
+    input = if happening is :commit {
+      finishing_commits(last_commit, last_commit)
+    } else {
+      "vacuum\n"
+    }
+
+    line_count = process.stdout().lines().size + input.lines().size
+    process.type_text(input)
+    expect becomes_true(1m, () => process.stdout().lines().size == line_count)
+    backups.push(Backup { log: stored_file(), last_commit })
+  }
+
+  process.signal(:kill)
+  _ = process.wait_for_exit(1m)
+  backups
+}
+
+// Each number is a count of bytes from the end.
+type Mishap = cut(u8) | zeroed(u8) | flipped(u8)
+
+fn Mishap.spoil(self, take log: List<u8>) -> List<u8> {
+  size = log.size
+  match self {
+    :cut(count) => log.truncate(size - Int(count) % size)
+    :zeroed(count) => for at in size - Int(count) % size..size { log[at] = 0 }
+    :flipped(count) => log[size - 1 - Int(count) % size] ^= 1
+  }
+
+  log
+}
+
+test "whatever befalls the log, the store opens just if it has every confirmed commit" (
+  happenings: Happenings,
+  mishap: Mishap,
+) with scenarios {
+  with_tool(() => {
+    backups = live_through(happenings)
+    newest = backups[backups.size - 1]
+    for log in backups.map(backup => copy backup.log) + [mishap.spoil(newest.log)] {
+      write_file("db/marks.log", log)
+      found = stored_files()
+      backup = backups.first_where(backup => backup.log == log) else {
+        result = run_command("db list")
+        expect result.exit_code == 3 and result.stdout == "" and stored_files() == found
+        continue
+      }
+
+      if backup.last_commit < newest.last_commit {
+        expect_loss_refused(backup.last_commit, newest.last_commit)
+      } else {
+        expect run_command("db list").stdout
+          .starts_with("t: began after commit {newest.last_commit}\n")
+      }
+    }
+  })
+}
+
+test "whenever a run is killed, a commit that was reported or opened can't be lost unnoticed"
+    with scenarios {
+  with_tool(() => {
+    _ = run_lines(first_commit)
+    without_second = stored_file()
+    _ = run_lines(finishing_commits(2, 2))
+    without_third = stored_file()
+    input = each("", "vacuum\n") + finishing_commits(3, 3)
+    stdout = simulate(only: [:crash], () => run_lines(input)).stdout
+    is_third_confirmed = stdout.contains("committed as commit 3")
+      or (each(false, true) and stored_scripts().contains("s3"))
+
+    write_file("db/marks.log", if is_third_confirmed { without_third } else { without_second })
+    found = stored_files()
+    result = run_command("db list")
+    expect result.exit_code == 3 and result.stderr.contains("was confirmed")
+    expect stored_files() == found
+  })
+}
