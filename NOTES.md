@@ -1,11 +1,11 @@
 # Notes
 
 ## Open questions
-- **Must damage to the end of the log be refused?** The spec only asks that commits survive a kill.
-  Today, if the disk or a bad copy spoils the log's end, it's cut off as a tear and the run goes on:
-  a zeroed last 4 KB can take about 90 confirmed commits. A log that's cut between two commits opens
-  with no warning. marks.sync could record the confirmed length, so that both are refused, but then
-  so would be a restored backup of marks.log alone, until someone removed marks.sync.
+- **Must a log from another history be refused?** A log is judged by the number of its last commit,
+  as the ticket's message is. If the board goes back to commit 200 and marks on to 250, a log of the
+  abandoned history that reached 300 would still open, without the new 201 to 250. So would another
+  store's. Telling these apart across vacuums needs a new format for the log. Until then, README.md
+  says to set such copies aside.
 
 ## Rules that must always hold
 1. A finished script always has marks from at least two different markers.
@@ -15,6 +15,10 @@
 4. A commit that was confirmed is never lost, whenever the process is killed.
 5. A transaction that didn't commit leaves no trace, and no commit is ever half there.
 6. Vacuuming never changes what an open transaction, or a later one, reads.
+7. While marks.sync is sound, a store whose log has lost a confirmed commit is refused, and left as
+   it is. A commit is confirmed once it's reported, or once a later run opens the store with it.
+8. No kill, power cut or failed write, at any moment, makes a store be refused for lost commits: it
+   opens by itself, with every confirmed commit.
 
 ## Other rules
 - The first of two conflicting transactions to commit wins. The other is aborted even if it could
@@ -42,9 +46,10 @@
 - Snapshots end with their run, and old versions stay until someone runs `vacuum`.
 - A commit that was under way at a crash or a disk failure, and wasn't confirmed, may turn out to
   have been saved, but only as a whole. `begin` shows the number of the last commit.
-- A torn last commit is discarded with a message on standard error. Damage to the last commits, with
-  no intact one after it, may be treated as a tear (see the open question). Any other damage stops
-  the store from opening, and the file is left as it is.
+- A torn last commit that was never confirmed is discarded with a message on standard error. Damage
+  with no intact commit after it may be reported as lost commits, or taken for a tear if marks.sync
+  doesn't show them as confirmed. Any other damage stops the store from opening, with or without
+  marks.sync, and the file is left as it is.
 - A folder that has a store's marks.sync but no marks.log doesn't open. To start afresh, remove both.
-- If a run was killed during a sync, or a sync failed, or marks.sync is missing, the next opening
-  copies the log. The store doesn't open, even to be read, until there's room for the copy.
+- If a run was killed during a sync, or a sync failed, or marks.sync is missing or garbled, the next
+  opening copies the log. The store doesn't open, even to be read, until there's room for the copy.

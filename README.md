@@ -60,7 +60,37 @@ would let one person double-mark a script. So use staff IDs as markers' names.
 | 0 | Everything that was asked for was done |
 | 1 | A step was refused, or a transaction was aborted by a conflict or left open |
 | 2 | The arguments or a line made no sense, or the input couldn't be read. The run stops there |
-| 3 | The store is in use or damaged, or the disk or the output failed. The run stops there |
+| 3 | The store is in use, is damaged or has lost commits, or the disk or the output failed. The run stops there |
+
+## Backing up and restoring
+
+**To back up,** copy the whole folder while no run has it open: `cp -R data backup && sync`.
+
+**To restore,** stop any run, move the store's folder aside, and copy the whole backup into its
+place: `mv data spoiled && cp -R backup data && sync`. The store then opens as it was at the backup,
+with no warning about the commits that were made since.
+
+A store whose log ends before its last confirmed commit is refused, and left as it is:
+
+```text
+marks: marks.log ends at commit 220, but commit 300 was confirmed; restore a newer copy, or remove marks.sync to go on without those commits
+```
+
+To be sure of losing nothing, restore marks.log alone. It opens only if it reaches that commit. If
+no copy does, keep a copy of the folder and remove marks.sync. The store then opens with what its
+log has, and cuts off the rest.
+
+The check has these limits:
+- **A power cut.** To keep commits fast, marks.sync is synced when the store is opened, and not at
+  each commit. So after a power cut it may not know of the last commits: those since the system
+  last wrote it out (about 30 seconds on Linux), and at most those since the store was last opened.
+  They are safe in the log, but if the log also loses them before the next opening, that goes
+  unnoticed.
+- **No sound marks.sync.** If it's missing, garbled (as a power cut or a failed write might leave
+  it), or from a version that didn't record commits, the log opens unchecked. The store is protected
+  from that opening on.
+- **Another history.** Commits are only known by their numbers, which are used again if you go back
+  to an earlier commit. So after doing that, take a new backup and set the later copies aside.
 
 ## How it works
 
@@ -71,8 +101,9 @@ would let one person double-mark a script. So use staff IDs as markers' names.
   that wrote nothing always commits, as of the moment when it began.
 - **The file.** STORE/marks.log has the store as the last vacuum left it, and then a checksummed
   frame for each commit. Recovery replays it and cuts off a torn last frame. A vacuum replaces the
-  file atomically. src/frames.stet and src/journals.stet have the layout. STORE/marks.sync says
-  whether the last sync succeeded. If it may not have, recovery saves a fresh copy of the log.
+  file atomically. src/frames.stet and src/journals.stet have the layout. STORE/marks.sync has
+  the number of the last confirmed commit, which the log has to reach. It also says whether the last
+  sync succeeded. If it may not have, recovery saves a fresh copy of the log.
 - **Size.** An open store is held in memory. A million double-marked scripts take about 400 MB, and
   open in under a second. Their file is about 50 MB after a vacuum. A transaction keeps its answers
   until it ends, so each `list` of that many adds about 160 MB. A withdrawal from a finished script

@@ -35,6 +35,9 @@ pub type Journal {
 // `discarded_bytes` is the size of the torn end that a crash left, which has now been cut off.
 pub data Recovered { journal: Journal, store: Store, discarded_bytes: Int }
 
+// The log ends before the last commit that was confirmed, which no crash could have caused.
+pub data LostCommits { last_commit: CommitNumber, last_confirmed: CommitNumber }
+
 // Opens the store in the folder, or creates an empty one.
 pub fn open(path: Path) -> Recovered {
   io.make_folders(path)
@@ -57,9 +60,13 @@ pub fn open(path: Path) -> Recovered {
   if replay.scripts_to_come > 0 { fail Damaged { offset: extent.end } }
   store = take replay.store else fail Damaged { offset: extent.end }
 
+  status = sync_flags.read_status(folder, flag_name)
+  if store.last_commit < status.last_confirmed {
+    fail LostCommits { last_commit: store.last_commit, last_confirmed: status.last_confirmed }
+  }
+
   discarded_bytes = log.size - extent.end
-  flag = SyncFlag.open(folder, flag_name)
-  if flag.is_in_doubt() {
+  if status.is_in_doubt {
     // The last frame may never reach the disk where it is, and would take later commits with it.
     replace_log(folder, edit log, extent.salt, add => add(contents[..extent.end]))
   } else {
@@ -68,7 +75,12 @@ pub fn open(path: Path) -> Recovered {
 
   // A run that was killed may have written a commit and not synced it. Nobody may read that commit
   // while a power cut could still take it away.
-  flag.sync(edit log)
+  flag = SyncFlag.open(folder, flag_name, status)
+  flag.sync(edit log, store.last_commit)
+
+  // If a backup has just been restored, a power cut could otherwise bring back the flag that it
+  // replaced, whose number is too high.
+  flag.make_durable()
   Recovered {
     journal: Journal { lock, path, folder, log, flag, salt: extent.salt },
     store,
@@ -209,7 +221,7 @@ fn Journal.check_not_moved(self) {
   if not is_in_place { fail io.error(@path, :changed) }
 }
 
-// The commit is durable once this returns.
+// The commit is durable, and recorded as confirmed, once this returns.
 pub fn Journal.append(edit self, commit: Commit) {
   claim if succeeds { io.Appender.add returned _ }
   claim before io.Appender.add(log, added) {
@@ -220,7 +232,7 @@ pub fn Journal.append(edit self, commit: Commit) {
 
   @check_not_moved()
   @log.add(frames.frame(@salt, @log.size, bytes.encode(Entry.commit(commit))))
-  @flag.sync(edit @log)
+  @flag.sync(edit @log, commit.number)
 }
 
 // Gives back the space of the versions that the store no longer has.

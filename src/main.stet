@@ -7,7 +7,7 @@ import system
 import ./commands { BadLine }
 import ./engines { Misuse }
 import ./frames { Damaged }
-import ./journals { Recovered }
+import ./journals { LostCommits, Recovered }
 import ./replies { Reply }
 import ./sessions { Session }
 
@@ -35,6 +35,9 @@ fn open_session(folder: Path) -> Session {
       io.Error(problem) => "can't open the store: {problem}"
       Damaged(damage) =>
         "the store's file is damaged at byte {damage.offset}, and was left as it is"
+      LostCommits(lost) =>
+        "marks.log ends at commit {lost.last_commit}, but commit {lost.last_confirmed} was"
+          + " confirmed; restore a newer copy, or remove marks.sync to go on without those commits"
     })
   }
 

@@ -149,8 +149,9 @@ test "a power cut keeps confirmed commits, and unfinished ones never reach the f
 test "a torn commit is discarded whole, and the next one takes its place" with scenarios {
   with_tool(() => {
     _ = run_lines(first_commit)
-    whole = stored_file()
+    (whole, some(flag)) = stored_files() else panic("there's no marks.sync")
     _ = run_lines(second_commit)
+    write_file("db/marks.sync", flag)  // The second commit was torn before it was confirmed.
     kept = each(1, 16, 20)
     write_file("db/marks.log", stored_file()[..whole.size + kept])
     expect run_lines("").stderr

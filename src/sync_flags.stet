@@ -1,24 +1,63 @@
-// A one-byte file that tells the next run whether the log's last sync is known to have succeeded.
+// A small file that tells the next run what it can't tell from the log itself: which commit was
+// the last to be confirmed, and whether the log's last sync is known to have succeeded. What a
+// failed sync should have saved can still read back, and no later sync saves it.
 //
-// What a failed sync should have saved can still read back, and no later sync saves it, so the next
-// run can't tell from the log itself. The flag is never synced, since after a power cut whatever
-// reads back is really on the disk.
+//     file = state (1 byte), last confirmed commit (8), CRC-32C of that number (4)
+//
+// Numbers are little-endian. Older stores have just the state.
+//
+// A commit writes the file but doesn't sync it, so a power cut can leave it out of date. That never
+// shuts a sound store: the number can only be too low, and the state no longer matters, since
+// whatever then reads back is really on the disk.
+import crc
 import io
+import ./history { CommitNumber }
 
 const syncing = "?"
 const synced = "."
 
+pub data SyncStatus { is_in_doubt: Bool, last_confirmed: CommitNumber }
+
+// All that a missing or garbled file says.
+const unknown: SyncStatus = SyncStatus { is_in_doubt: true, last_confirmed: 0 }
+
+fn encode(status: SyncStatus) -> List<u8> {
+  number = u64(status.last_confirmed).le_bytes()
+  concat([
+    if status.is_in_doubt { syncing } else { synced },
+    number,
+    crc.crc32c(0, number).le_bytes(),
+  ])
+}
+
+fn decode(contents: [u8]) -> SyncStatus {
+  if contents == synced.bytes { return SyncStatus { is_in_doubt: false, last_confirmed: 0 } }
+  number = contents.le64(1) else return unknown
+  last_confirmed = CommitNumber.of(number) else return unknown
+  status = SyncStatus { is_in_doubt: not contents.starts_with(synced), last_confirmed }
+  if contents == encode(status) { status } else { unknown }
+}
+
+pub fn read_status(folder: io.Folder, name: Str) -> SyncStatus {
+  decode(folder.read(name) catch io.Error { reason: :missing, .. } { return unknown })
+}
+
 pub type SyncFlag { file: io.File }
 
-pub fn SyncFlag.open(folder: io.Folder, name: Str) -> SyncFlag {
-  SyncFlag { file: folder.open_to_write(name, durable: false) }
+// `status` is what the file has just been found to say.
+pub fn SyncFlag.open(folder: io.Folder, name: Str, status: SyncStatus) -> SyncFlag {
+  // It may be missing or garbled. It's replaced atomically, because a power cut can fill a file
+  // that was never synced with old blocks, such as those of a flag that had a higher number.
+  if status.is_in_doubt { folder.save(name, encode(status)) }
+  SyncFlag { file: folder.open_to_write(name, create: false) }
 }
 
-pub fn SyncFlag.is_in_doubt(self) -> Bool { @file.read_all() != synced.bytes }
-
-// Syncs the log. If that fails, or the run is killed meanwhile, the flag is left in doubt.
-pub fn SyncFlag.sync(self, edit log: io.Appender) {
+// Syncs the log, and records its last commit as confirmed. If the sync fails, or the run is killed
+// meanwhile, the flag is left in doubt, with the number that it had.
+pub fn SyncFlag.sync(self, edit log: io.Appender, last_commit: CommitNumber) {
   @file.write_at(0, syncing)
   log.sync()
-  @file.write_at(0, synced)
+  @file.write_at(0, encode(SyncStatus { is_in_doubt: false, last_confirmed: last_commit }))
 }
+
+pub fn SyncFlag.make_durable(self) { @file.sync() }
