@@ -628,3 +628,93 @@ test "whenever a run is killed, a commit that was reported or opened can't be lo
     expect stored_files() == found
   })
 }
+
+test "a store opens across runs with a garbled, empty or older marks.sync" with scenarios {
+  with_tool(() => {
+    expect_dialogue(0, """
+      t: begin          => t: began after commit 0
+      t: mark s1 ann 61 => t: marked
+      t: mark s1 bob 64 => t: marked
+      t: finish s1      => t: finished
+      t: commit         => t: committed as commit 1
+      t: begin          => t: began after commit 1
+      t: mark s1 ann 62 => t: marked, in place of 61
+      t: commit         => t: committed as commit 2
+      """)
+
+    expect_dialogue(0, """
+      vacuum => vacuum removed 1 version and kept 3
+      """)
+
+    expect_dialogue(0, """
+      t: begin          => t: began after commit 2
+      t: read s1        => t: s1 finished ann=62 bob=64
+      t: mark s2 ann 40 => t: marked
+      t: commit         => t: committed as commit 3
+      """)
+
+    write_file("db/marks.sync", "garbled 99999999 garbled 99999999\n")
+    expect_dialogue(0, """
+      t: begin  => t: began after commit 3
+      t: list   => t: 2 scripts
+                => t: s1 finished ann=62 bob=64
+                => t: s2 unfinished ann=40
+      t: commit => t: committed, with nothing to write
+      """)
+
+    write_file("db/marks.sync", "")
+    expect_dialogue(0, """
+      t: begin                           => t: began after commit 3
+      t: mark s2 bob 9223372036854775807 => t: marked
+      t: commit                          => t: committed as commit 4
+      """)
+
+    write_file("db/marks.sync", ".")
+    expect_dialogue(0, """
+      t: begin   => t: began after commit 4
+      t: read s2 => t: s2 unfinished ann=40 bob=9223372036854775807
+      t: commit  => t: committed, with nothing to write
+      """)
+
+    write_file("db/marks.log", "")
+    emptied = run_lines("t: begin\nt: commit\n")
+    expect emptied.exit_code == 3 and emptied.stdout == ""
+
+    write_file("other/marks.sync", ".")
+    missing = run_command("other", input: "t: begin\nt: commit\n")
+    expect missing.exit_code == 3 and missing.stdout == "" and missing.stderr.contains("marks.log")
+  })
+}
+
+test "a store whose marks.sync has no number is protected from its next opening on" with scenarios {
+  with_tool(() => {
+    _ = run_lines(first_commit)
+    older = stored_file()
+    _ = run_lines(second_commit)
+    if each(none, some(""), some("."), some("?"), some("garbled 99 ".repeat(9))) is some(contents) {
+      write_file("db/marks.sync", contents)
+    } else {
+      remove_file("db/marks.sync")
+    }
+
+    expect stored_scripts() == after_second
+    if each(false, true) { power_loss() }
+    write_file("db/marks.log", older)
+    expect_loss_refused(1, 2)
+  })
+}
+
+test "a backup of the whole folder opens, and so does a newer log beside its marks.sync"
+    with scenarios {
+  with_tool(() => {
+    _ = run_lines(first_commit)
+    (log, some(flag)) = stored_files() else panic("there's no marks.sync")
+    _ = run_lines(second_commit + each("", "vacuum\n"))
+    newer = stored_file()
+    write_file("db/marks.log", log)
+    write_file("db/marks.sync", flag)
+    expect stored_scripts() == after_first
+    write_file("db/marks.log", newer)
+    expect stored_scripts() == after_second
+  })
+}
