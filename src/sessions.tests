@@ -156,3 +156,72 @@ test "a run leaves the store's file alone once something else has changed it" {
 
   expect Fs.files.get("db/marks.log") == found
 }
+
+type Start = new_store | sound_flag | older_flag | garbled_flag | removed_flag
+
+// Returns the last commit that the store has. What's done to its files here isn't synced.
+fn set_up(start: Start) -> Int {
+  if start is :new_store { return 0 }
+  commit_in_a_new_run("s1")
+  commit_in_a_new_run("s2")
+  io.sync("db/marks.sync")
+  match start {
+    :older_flag => overwrite("db/marks.sync", ".")
+    :garbled_flag => overwrite("db/marks.sync", "garbled 99999999 garbled 99999999\n")
+    :removed_flag => io.remove("db/marks.sync", durable: false)
+    else => {}
+  }
+
+  2
+}
+
+fn overwrite(path: Path, contents: [u8]) {
+  file = io.open_to_write(path, durable: false)
+  file.write_at(0, contents)
+  file.resize(contents.size)
+}
+
+// Opens the store, and commits on each side of a vacuum. Returns false if a fault stopped that.
+fn run_until_fault(edit confirmed: Int) -> Bool {
+  {
+    Recovered { journal, store, .. } = journals.open("db")
+    var session = Session(store, journal)
+    commit_mark(edit session, "before")
+    confirmed += 1
+    _ = session.run(:vacuum)
+    commit_mark(edit session, "after")
+    confirmed += 1
+    true
+  } catch io.Error(_) {
+    false
+  }
+}
+
+const last_change = 45
+
+test "no power cut or failed write, at any moment, leaves a store that seems to have lost commits" {
+  set_time_limit(120s)
+  var confirmed = set_up(each(Start.all))
+  Disk.garbles_torn_writes = true
+  change = each(0..=last_change)
+  is_power_cut = each(false, true)
+  if is_power_cut { Disk.power_loss_after = change } else { Disk.failing_changes = [change] }
+  is_finished = run_until_fault(edit confirmed)
+  if change == last_change { expect is_finished }  // So no change was left out.
+
+  Disk.failing_changes = []
+  if is_power_cut or each(false, true) { Disk.restart(each(0..4)) }
+  expect confirmed <= journals.open("db").store.last_commit <= confirmed + 1
+}
+
+test "a power cut doesn't bring back the marks.sync that a backup has replaced" {
+  commit_in_a_new_run("s1")
+  (log, flag) = (io.read("db/marks.log"), io.read("db/marks.sync"))
+  for script in ["s2", "s3"] { commit_in_a_new_run(script) }
+  io.sync("db/marks.sync")
+  overwrite("db/marks.log", log)
+  overwrite("db/marks.sync", flag)
+  commit_in_a_new_run("s4")
+  Disk.restart(each(0..9))
+  expect scripts_in("db") == ["s1", "s4"]
+}

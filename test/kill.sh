@@ -21,8 +21,19 @@ for round in $(seq 1 30); do
   confirmed=$(grep -c 'committed as' out || true)
   confirmed_in_all=$((confirmed_in_all + confirmed))
   last_confirmed=$((stored + confirmed))
+
+  # What the killed run reported is already on record, so the log from before it is refused.
+  if [ "$confirmed" -gt 0 ] && [ -f older.log ]; then
+    rm -rf spoiled && cp -R db spoiled && cp older.log spoiled/marks.log
+    code=0
+    "$PROGRAM" spoiled < /dev/null 2> err || code=$?
+    [ "$code" -eq 3 ]
+    grep -Eq "ends at commit $stored, but commit ($last_confirmed|$((last_confirmed + 1))) was" err
+  fi
+
   printf 't: begin\nt: list\nt: abort\n' | "$PROGRAM" db > found
   stored=$(sed -n 's/^t: began after commit //p' found)
+  cp db/marks.log older.log
 
   # The commit that was under way may have been saved without being confirmed.
   if [ "$stored" -ne "$last_confirmed" ] && [ "$stored" -ne $((last_confirmed + 1)) ]; then
