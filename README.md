@@ -128,6 +128,10 @@ reply (`Session.run`). Reading the line and wording the reply are only tested.
 - **Saving.** A commit is neither visible nor confirmed until a frame with just that commit has been
   written and synced. Only commits and vacuums touch the file of an open store, and the store that
   a vacuum saves has the latest marks.
+- **Lost commits.** A commit's number is written to marks.sync after the log is synced, and before
+  the commit is reported. It reads back as it was written. A store only opens if its log reaches the
+  number that was read, and its last commit is then recorded in the same way. It's only refused for
+  lost commits if it falls short of that number, and then recovery's repairs aren't run.
 - **The parts of recovery, one by one.** A frame reads back as its payload, and a payload as its
   entry. A vacuum makes frames for every script, with all of its versions, and a saved script is
   restored as it was. A replayed commit changes the marks as it did when it was made. A commit's frame
@@ -141,6 +145,9 @@ reply (`Session.run`). Reading the line and wording the reply are only tested.
   Random interleavings are compared with a model (src/model.tests) through the file, reopenings and
   vacuums with snapshots open, and under simulated kills, power cuts and disk faults. test/kill.sh
   uses real kills. Tests also remove the store's files, and replace its folder or log during a run.
+- **Refusing just the right stores.** That a refusal leaves both files byte for byte, that the
+  number outlasts a kill, and that no crash, failed write or garbled marks.sync gets a sound store
+  refused, are tested. So are logs that were cut, zeroed, flipped or put back, across vacuums.
 - **The reason for an abort.** Its kind, its step and the commits that it blames are tested against
   that model, on random interleavings.
 - Checksums, the order of commits and the double-marking rule are checked whenever the store is

@@ -40,6 +40,24 @@ pub data LostCommits { last_commit: CommitNumber, last_confirmed: CommitNumber }
 
 // Opens the store in the folder, or creates an empty one.
 pub fn open(path: Path) -> Recovered {
+  // A store only opens if it reaches the last confirmed commit, and its own last is then recorded.
+  claim if succeeds {
+    (any sync_flags.read_status(_, _) returned status {
+      status.last_confirmed <= result.store.last_commit
+    }) and any SyncFlag.sync(_, _, recorded) returned _ { recorded == result.store.last_commit }
+  }
+
+  // One that's refused for lost commits does end too early, and isn't repaired or recorded.
+  claim if fails LostCommits(lost) {
+    lost.last_commit < lost.last_confirmed
+      and (any sync_flags.read_status(_, _) returned status {
+        status.last_confirmed == lost.last_confirmed
+      })
+      and replace_log never called
+      and io.Appender.cut_to never called
+      and SyncFlag.open never called
+  }
+
   io.make_folders(path)
   folder = io.Folder.open_to_edit(path)
   lock = folder.lock(0s)
@@ -229,6 +247,11 @@ pub fn Journal.append(edit self, commit: Commit) {
   }
 
   claim after io.Appender.add(_, _) returned _ { fails or io.Appender.sync returned _ }
+  claim before SyncFlag.sync(_, _, recorded) {
+    recorded == commit.number and io.Appender.add returned _
+  }
+
+  claim if succeeds { SyncFlag.sync returned _ }
 
   @check_not_moved()
   @log.add(frames.frame(@salt, @log.size, bytes.encode(Entry.commit(commit))))

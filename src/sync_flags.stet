@@ -38,6 +38,8 @@ fn decode(contents: [u8]) -> SyncStatus {
   if contents == encode(status) { status } else { unknown }
 }
 
+claim every status: SyncStatus { decode(encode(status)) == status }
+
 pub fn read_status(folder: io.Folder, name: Str) -> SyncStatus {
   decode(folder.read(name) catch io.Error { reason: :missing, .. } { return unknown })
 }
@@ -55,6 +57,16 @@ pub fn SyncFlag.open(folder: io.Folder, name: Str, status: SyncStatus) -> SyncFl
 // Syncs the log, and records its last commit as confirmed. If the sync fails, or the run is killed
 // meanwhile, the flag is left in doubt, with the number that it had.
 pub fn SyncFlag.sync(self, edit log: io.Appender, last_commit: CommitNumber) {
+  // The number never runs ahead of what's on the disk, and is there before anyone is told.
+  claim before io.File.write_at(_, at, written) {
+    at == 0 and (written == syncing.bytes or io.Appender.sync returned _)
+  }
+
+  claim if succeeds {
+    last io.File.write_at(_, _, written) returned _
+      and decode(written) == SyncStatus { is_in_doubt: false, last_confirmed: last_commit }
+  }
+
   @file.write_at(0, syncing)
   log.sync()
   @file.write_at(0, encode(SyncStatus { is_in_doubt: false, last_confirmed: last_commit }))
