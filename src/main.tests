@@ -615,7 +615,8 @@ test "whenever a run is killed, a commit that was reported or opened can't be lo
     _ = run_lines(first_commit)
     without_second = stored_file()
     _ = run_lines(finishing_commits(2, 2))
-    without_third = stored_file()
+    (without_third, some(flag)) = stored_files() else panic("there's no marks.sync")
+    write_file("db/marks.sync", concat([each(".", "?"), flag[1..]]))  // "?" is left by a kill.
     input = each("", "vacuum\n") + finishing_commits(3, 3)
     stdout = simulate(only: [:crash], () => run_lines(input)).stdout
     is_third_confirmed = stdout.contains("committed as commit 3")
