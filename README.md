@@ -80,6 +80,9 @@ To be sure of losing nothing, restore marks.log alone. It opens only if it reach
 no copy does, keep a copy of the folder and remove marks.sync. The store then opens with what its
 log has, and cuts off the rest.
 
+If the loss reaches into what the last vacuum wrote, the log ends at no commit, and is refused as
+damaged. Removing marks.sync doesn't help then, so restore a backup.
+
 The check has these limits:
 - **A power cut.** To keep commits fast, marks.sync is synced when the store is opened, and not at
   each commit. So after a power cut it may not know of the last commits: those since the system
@@ -129,9 +132,10 @@ reply (`Session.run`). Reading the line and wording the reply are only tested.
   written and synced. Only commits and vacuums touch the file of an open store, and the store that
   a vacuum saves has the latest marks.
 - **Lost commits.** A commit's number is written to marks.sync after the log is synced, and before
-  the commit is reported. It reads back as it was written. A store only opens if its log reaches the
-  number that was read, and its last commit is then recorded in the same way. It's only refused for
-  lost commits if it falls short of that number, and then recovery's repairs aren't run.
+  the commit is reported. Those bytes decode to the same number, but reading them from the file is
+  only tested. A store only opens if its log reaches the number that was read, and its last commit
+  is then recorded in the same way. It's only refused for lost commits if it falls short of that
+  number, and then recovery's repairs aren't run.
 - **The parts of recovery, one by one.** A frame reads back as its payload, and a payload as its
   entry. A vacuum makes frames for every script, with all of its versions, and a saved script is
   restored as it was. A replayed commit changes the marks as it did when it was made. A commit's frame
