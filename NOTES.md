@@ -1,11 +1,10 @@
 # Notes
 
 ## Open questions
-- **Must a log from another history be refused?** A log is judged by the number of its last commit,
-  as the ticket's message is. If the board goes back to commit 200 and marks on to 250, a log of the
-  abandoned history that reached 300 would still open, without the new 201 to 250. So would another
-  store's. Telling these apart across vacuums needs a new format for the log. Until then, README.md
-  says to set such copies aside.
+- **Should an abort name a `decide` on changed marks ahead of an earlier stale step?** The ticket
+  calls it write skew, but says that the step is picked as today. Only a write that would break the
+  double-marking rule goes ahead of earlier steps, so after `result s1` and `decide s1 …`, an abort
+  names `result s1` if its answer has changed too.
 
 ## Rules that must always hold
 1. A finished script always has marks from at least two different markers.
@@ -19,25 +18,41 @@
    it is. A commit is confirmed once it's reported, or once a later run opens the store with it.
 8. No kill, power cut or failed write, at any moment, makes a store be refused for lost commits: it
    opens by itself, with every confirmed commit.
+9. However transactions interleave, a decision stands only on the very marks that its moderator was
+   told, and none of them is that moderator's.
+10. A decision is only replaced or cancelled by a step that was told so.
+11. Decisions and the tolerance are as safe as marks, through snapshots, kills and vacuums.
 
 ## Other rules
 - The first of two conflicting transactions to commit wins. The other is aborted even if it could
-  have been ordered before the first, so `read` and `list` in a transaction that also writes make an
-  abort likelier.
+  have been ordered before the first, so `read`, `list`, `result`, `results` and `disputes` in a
+  transaction that also writes make an abort likelier.
 - Withdrawals of two different marks from a finished script both commit if two markers remain and
   the second didn't read the script.
 - An abort names the first write that would break the double-marking rule, or else the first step
   whose answer has changed. It blames only changes that bear on that step, each by the last commit
-  that wrote the record.
+  that wrote the record. They're given in order of commit, and then of script, with a script's
+  decision after its marks and the tolerance last.
+- A `decide` whose script's marks have changed is write skew, and blames just those marks. Any other
+  write that meets a changed decision or tolerance is a write conflict. A refused `decide` that would
+  now get another answer is a stale read, like any refusal.
+- A changed result is blamed on the first of these that applies: the script's being finished, its
+  decision, or its marks and the tolerance. The tolerance only counts if it makes the old or the new
+  marks agreed in place of disputed, or the reverse. `results` and `disputes` show the tolerance, so
+  they always blame a change to it, and every change to a script that they would newly show.
 - A finished script can't be reopened. Its marks can still be added, changed and withdrawn, as long
   as two markers' marks remain.
-- A score is a whole number from 0 to 9223372036854775807.
+- A score is a whole number from 0 to 9223372036854775807, and so is the tolerance.
+- A script's decision is one record, and so is the tolerance. A vacuum counts and reclaims their
+  versions as it does a mark's, with a cancelling like a withdrawal. The tolerance has no version
+  until it's set, even to 0.
 - A refused step changes nothing, and its transaction stays open.
 - Several writes to one record in one transaction make one version.
 - A script exists once it has a mark. Scripts' and transactions' names are compared exactly, and
-  markers' names are stored and shown in lower case.
-- A `mark` whose marker's name has an invisible character, such as a zero-width space or joiner, ends
-  the run like any line that makes no sense. A mark that's stored under such a name can be withdrawn.
+  markers' and moderators' names are stored and shown in lower case.
+- A `mark` or `decide` whose marker's or moderator's name has an invisible character, such as a
+  zero-width space or joiner, ends the run like any line that makes no sense. A mark that's stored
+  under such a name can be withdrawn.
 - Only one run has a store at a time. Another is turned away at once, and doesn't wait.
 - If something else moves the store's folder, or replaces marks.log, during a run, the next commit or
   vacuum fails and ends the run. A file that's put there just as a vacuum finishes can still be
