@@ -140,8 +140,8 @@ fn changes_since(snapshot: CommitNumber, store: Store, name: Str) -> List<Change
   script = store.script(name)
   var changes = List<Change>()
   for marker, versions in script.marks {
-    score = versions.score_at(latest)
-    if score == versions.score_at(snapshot) { continue }
+    score = versions.value_at(latest)
+    if score == versions.value_at(snapshot) { continue }
     kind: ChangeKind = if score is some(given) { :marked(marker, given) } else { :withdrew(marker) }
     changes.push(Change { commit: versions.last_commit(), script: name, kind })
   }

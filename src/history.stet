@@ -1,4 +1,5 @@
-// The versions of one record: the mark that one marker has given one script.
+// The versions of one record, such as the mark that one marker has given one script.
+import bytes { Bytes }
 
 pub type Score = Int where it >= 0
 
@@ -9,17 +10,19 @@ pub type CommitNumber = Int where it >= 0
 // The snapshot that sees every commit so far.
 pub const latest: CommitNumber = Int.max_value()
 
-// What one commit wrote. The score is none if the commit withdrew the mark.
-pub data Version { commit: CommitNumber, score: Score? }
+// What one commit wrote. The value is none if the commit took it away, as a withdrawal does.
+pub data Version<T> { commit: CommitNumber, value: T? }
 
-pub type History { pub readonly versions: List<Version> = [] }
+pub Version<T: Bytes<For>> is Bytes { value as "score" }  // The first stores only had marks.
+
+pub type History<T: Equal + Copy + Owned> { pub readonly versions: List<Version<T>> = [] }
   // Versions are kept oldest first.
   claim every version in @versions { version.commit > 0 }
   claim every i in 0..@versions.size {
     every j in i + 1..@versions.size { @versions[i].commit < @versions[j].commit }
   }
 
-pub fn History.new() -> History { History {} }
+pub fn History.new() -> History<T> { History {} }
 
 // Whether the version at this index is the newest one that had been committed by the snapshot.
 pub spec fn History.shows(self, index: Int, snapshot: Int) -> Bool {
@@ -28,15 +31,15 @@ pub spec fn History.shows(self, index: Int, snapshot: Int) -> Bool {
     and (index == @versions.size - 1 or snapshot < @versions[index + 1].commit)
 }
 
-pub fn History.score_at(self, snapshot: CommitNumber) -> Score? {
+pub fn History.value_at(self, snapshot: CommitNumber) -> T? {
   claim every index, version in @versions {
-    if @shows(index, snapshot) { result == version.score }
+    if @shows(index, snapshot) { result == version.value }
   }
 
   claim if every version in @versions { snapshot < version.commit } { result is none }
 
   committed = @versions.partition_point(version => version.commit <= snapshot)
-  if committed == 0 { none } else { @versions[committed - 1].score }
+  if committed == 0 { none } else { @versions[committed - 1].value }
 }
 
 // The number of the commit that wrote the newest version, or 0 if there's none.
@@ -46,7 +49,7 @@ pub fn History.last_commit(self) -> CommitNumber {
   @versions.last()?.commit else 0
 }
 
-pub fn History.add(edit self, version: Version) {
+pub fn History.add(edit self, version: Version<T>) {
   require @last_commit() < version.commit
 
   claim @versions == old @versions + [version]
@@ -54,23 +57,23 @@ pub fn History.add(edit self, version: Version) {
 
   // Earlier snapshots don't see the new version, and all others do.
   claim every snapshot: CommitNumber {
-    @score_at(snapshot)
-      == if snapshot < version.commit { (old self).score_at(snapshot) } else { version.score }
+    @value_at(snapshot)
+      == if snapshot < version.commit { (old self).value_at(snapshot) } else { version.value }
   }
 
   @versions.push(version)
 }
 
-pub spec fn are_in_order(versions: [Version]) -> Bool {
+pub spec fn are_in_order<T>(versions: [Version<T>]) -> Bool {
   (every version in versions { version.commit > 0 })
     and every i in 1..versions.size { versions[i - 1].commit < versions[i].commit }
 }
 
-pub fn History.restore(versions: [Version]) -> History? {
+pub fn History.restore(versions: [Version<T>]) -> History<T>? {
   claim (result is not none) == are_in_order(versions)
   claim if result is some(restored) { restored.versions == versions }
 
-  var history = History()
+  var history = History<T>()
   for version in versions {
     if version.commit <= history.last_commit() { return none }
     history.add(version)
@@ -87,16 +90,16 @@ pub fn History.vacuum(edit self, open: Snapshots) {
   claim @last_commit() <= (old self).last_commit()
   claim every snapshot: CommitNumber {
     if open.has(snapshot) or snapshot >= (old self).last_commit() {
-      @score_at(snapshot) == (old self).score_at(snapshot)
+      @value_at(snapshot) == (old self).value_at(snapshot)
     }
   }
 
-  var kept = History()
+  var kept = History<T>()
   for index, version in @versions {
     invariant every snapshot: CommitNumber {
       if (open.has(snapshot) or snapshot >= @last_commit())
           and (index == @versions.size or snapshot < @versions[index].commit) {
-        kept.score_at(snapshot) == @score_at(snapshot)
+        kept.value_at(snapshot) == @value_at(snapshot)
       }
     }
 
@@ -104,7 +107,7 @@ pub fn History.vacuum(edit self, open: Snapshots) {
     is_read = is_newest or has_snapshot_in(open, version.commit, @versions[index + 1].commit)
 
     // A withdrawal with nothing before it reads the same as no version at all.
-    if is_read and (version.score is not none or not kept.versions.is_empty()) { kept.add(version) }
+    if is_read and (version.value is not none or not kept.versions.is_empty()) { kept.add(version) }
   }
 
   self = kept

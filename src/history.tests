@@ -1,20 +1,20 @@
 // A mark that commit 2 gave, commit 4 changed, commit 6 withdrew and commit 8 gave again.
-fn sample() -> History {
-  var history = History()
-  history.add(Version { commit: 2, score: 50 })
-  history.add(Version { commit: 4, score: 55 })
-  history.add(Version { commit: 6, score: none })
-  history.add(Version { commit: 8, score: 0 })
+fn sample() -> History<Score> {
+  var history = History<Score>()
+  history.add(Version { commit: 2, value: 50 })
+  history.add(Version { commit: 4, value: 55 })
+  history.add(Version { commit: 6, value: none })
+  history.add(Version { commit: 8, value: 0 })
   history
 }
 
 test "a snapshot reads the newest version that was committed before it" {
   history = sample()
   expected: List<Score?> = [none, none, 50, 50, 55, 55, none, none, 0, 0]
-  for snapshot, score in expected { expect history.score_at(snapshot) == score }
+  for snapshot, score in expected { expect history.value_at(snapshot) == score }
 }
 
-expect History().score_at(5) is none
+expect History<Score>().value_at(5) is none
 
 fn commits_kept(open: Snapshots) -> List<CommitNumber> {
   var history = sample()
@@ -33,7 +33,7 @@ test "vacuuming keeps the newest version, and the one that each open snapshot re
 test "a withdrawal is only kept while it hides an older mark" {
   expect commits_kept([7]) == [8]
   var history = sample()
-  history.add(Version { commit: 9, score: none })
+  history.add(Version { commit: 9, value: none })
   history.vacuum([])
   expect history.versions.is_empty()
 }

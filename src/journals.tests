@@ -31,7 +31,7 @@ test "recovery refuses a commit that breaks the double-marking rule" {
 
 test "recovery refuses a saved script that's newer than its base" {
   script = SavedScript {
-    marks: Map.of_pairs([("ann", [Version { commit: 5, score: 61 }])]),
+    marks: Map.of_pairs([("ann", [Version { commit: 5, value: 61 }])]),
     finished_by: none,
   }
 

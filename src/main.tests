@@ -1,4 +1,5 @@
 // These tests run the real main on a simulated machine.
+import codec
 import random
 import server/scenarios {
   CommandResult, HostProcess, becomes_true, check_concurrent, main_host, power_loss,
@@ -717,5 +718,18 @@ test "a backup of the whole folder opens, and so does a newer log beside its mar
     expect stored_scripts() == after_first
     write_file("db/marks.log", newer)
     expect stored_scripts() == after_second
+  })
+}
+
+// Written before there were decisions or a tolerance. Its base has s1, and a commit marks s2.
+const older_log = "6d61726b7320310acdcba98414a4d6640b472aa40500000000000000f41c3b0147477d0ec204a901"
+  + "01280000000000000017bf057970acc11ec1d189616242733182faa85fe1016443616e6ea102ba42b7e30a0143626f"
+  + "62a102ba42b7e3185a011900000000000000f3b1ea7432cc15c9c1b7e382333d766b6242733282b3c75fe100624361"
+  + "6e6e0702"
+
+test "a store from before there were decisions opens" with scenarios {
+  with_tool(() => {
+    write_file("db/marks.log", codec.from_hex(older_log) else panic("the log is in hex"))
+    expect stored_scripts() == "s1 finished ann=10 bob=90; s2 unfinished ann=7"
   })
 }

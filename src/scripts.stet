@@ -5,24 +5,24 @@ import ./history { CommitNumber, History, Score, Snapshots, Version, latest }
 pub data Edits { marks: Map<Text, Score?> = Map(), finishes: Bool = false }
 
 pub type Script {
-  pub readonly marks: Map<Text, History> = Map(),  // by marker
-  pub readonly finished_by: CommitNumber? = none,  // A script is only ever finished once.
+  pub readonly marks: Map<Text, History<Score>> = Map(),  // by marker
+  pub readonly finished_by: CommitNumber? = none,         // A script is only ever finished once.
 }
   // A finished script has marks from two different markers.
   claim if @finished_by is not none {
     any first, first_history in @marks {
       any second, second_history in @marks {
         first != second
-          and first_history.score_at(latest) is not none
-          and second_history.score_at(latest) is not none
+          and first_history.value_at(latest) is not none
+          and second_history.value_at(latest) is not none
       }
     }
   }
 
 pub fn Script.new() -> Script { Script {} }
 
-fn score_in(marks: Map<Text, History>, marker: Str, snapshot: CommitNumber) -> Score? {
-  (try marks.get(marker)).score_at(snapshot)
+fn score_in(marks: Map<Text, History<Score>>, marker: Str, snapshot: CommitNumber) -> Score? {
+  (try marks.get(marker)).value_at(snapshot)
 }
 
 pub fn Script.score_at(self, marker: Str, snapshot: CommitNumber) -> Score? {
@@ -116,7 +116,11 @@ pub fn Script.apply(edit self, edits: Edits, commit: CommitNumber) {
   if edits.finishes and @finished_by is none { @finished_by = commit }
 }
 
-fn add_versions(edit marks: Map<Text, History>, scores: Map<Text, Score?>, commit: CommitNumber) {
+fn add_versions(
+  edit marks: Map<Text, History<Score>>,
+  scores: Map<Text, Score?>,
+  commit: CommitNumber,
+) {
   proved require commit > 0 and every _, versions in marks { versions.last_commit() < commit }
 
   claim every _, versions in marks { versions.last_commit() <= commit }
@@ -145,7 +149,7 @@ fn add_versions(edit marks: Map<Text, History>, scores: Map<Text, Score?>, commi
       }
     }
 
-    marks.get_or_insert(marker, History()).add(Version { commit, score })
+    marks.get_or_insert(marker, History()).add(Version { commit, value: score })
   }
 }
 
@@ -168,7 +172,7 @@ pub fn Script.vacuum(edit self, open: Snapshots) {
   vacuum_marks(edit @marks, open)
 }
 
-fn vacuum_marks(edit marks: Map<Text, History>, open: Snapshots) {
+fn vacuum_marks(edit marks: Map<Text, History<Score>>, open: Snapshots) {
   claim every marker, versions in marks {
     (old marks).get(marker) is some(before) and versions.last_commit() <= before.last_commit()
   }
@@ -176,7 +180,7 @@ fn vacuum_marks(edit marks: Map<Text, History>, open: Snapshots) {
   claim every marker, before in old marks {
     every snapshot: CommitNumber {
       if open.has(snapshot) or snapshot >= before.last_commit() {
-        score_in(marks, marker, snapshot) == before.score_at(snapshot)
+        score_in(marks, marker, snapshot) == before.value_at(snapshot)
       }
     }
   }
@@ -186,14 +190,17 @@ fn vacuum_marks(edit marks: Map<Text, History>, open: Snapshots) {
 }
 
 // A script with all of its versions, in the form that's saved.
-pub data SavedScript { marks: Map<Text, List<Version>>, finished_by: CommitNumber? }
+pub data SavedScript { marks: Map<Text, List<Version<Score>>>, finished_by: CommitNumber? }
 
 // Whether the saved form has every version of the script, and nothing else.
 pub spec fn Script.is_saved_as(self, saved: SavedScript) -> Bool {
   saved.finished_by == @finished_by and are_saved_as(@marks, saved.marks)
 }
 
-spec fn are_saved_as(marks: Map<Text, History>, saved: Map<Text, List<Version>>) -> Bool {
+spec fn are_saved_as(
+  marks: Map<Text, History<Score>>,
+  saved: Map<Text, List<Version<Score>>>,
+) -> Bool {
   (every marker, kept in marks {
     saved.get(marker) is some(versions) and versions == kept.versions
   }) and every marker, _ in saved { marks.has(marker) }
@@ -227,11 +234,11 @@ pub fn Script.restore(saved: SavedScript, last_commit: CommitNumber) -> Script? 
   script
 }
 
-fn restore_marks(saved: Map<Text, List<Version>>) -> Map<Text, History>? {
+fn restore_marks(saved: Map<Text, List<Version<Score>>>) -> Map<Text, History<Score>>? {
   claim (result is not none) == every _, versions in saved { history.are_in_order(versions) }
   claim if result is some(restored) { are_saved_as(restored, saved) }
 
-  var marks = Map<Text, History>()
+  var marks = Map<Text, History<Score>>()
   for marker, versions in saved {
     invariant every other, restored in marks {
       saved.get(other) is some(was) and was == restored.versions

@@ -44,6 +44,6 @@ test "a saved script is restored only if it could have been committed" {
   var one_marker = script.saved(), repeated = script.saved()
   one_marker.marks.retain((marker, _) => marker == "ann")
   expect Script.restore(one_marker, 2) is none
-  repeated.marks["ann"].push(Version { commit: 1, score: 5 })
+  repeated.marks["ann"].push(Version { commit: 1, value: 5 })
   expect Script.restore(repeated, 2) is none
 }

@@ -74,7 +74,7 @@ pub proof fn latest_is_double_marked(store: Store, marks: PlainMarks) {
   } by {
     spec script = store.script(name)
     prove every marker, versions in script.marks {
-      versions.score_at(latest) == marks.score(name, marker)
+      versions.value_at(latest) == marks.score(name, marker)
     }
   }
 }
