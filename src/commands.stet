@@ -11,8 +11,9 @@ pub table BadLine | message: Str {
   control_char    | "the line has a control character"
   invisible_char  | "a marker's name has an invisible character"
   unknown_command | "expected `vacuum`, or a transaction's name and a colon, as in `t1: begin`"
-  unknown_request | "expected begin, mark SCRIPT MARKER SCORE, withdraw SCRIPT MARKER, finish SCRIPT, read SCRIPT, list, commit or abort"
+  unknown_request | "expected begin, mark SCRIPT MARKER SCORE, withdraw SCRIPT MARKER, finish SCRIPT, read SCRIPT, list, tolerance N, commit or abort"
   bad_score       | "a score is a whole number from 0 to 9223372036854775807"
+  bad_tolerance   | "the tolerance is a whole number from 0 to 9223372036854775807"
 }
 
 // Returns none for a blank line or a comment.
@@ -46,6 +47,10 @@ fn parse_request(words: [Str]) -> Request {
     ["finish", script] => on_script(script, :finish)
     ["read", script] => on_script(script, :show)
     ["list"] => :take_step(:list)
+    ["tolerance", digits] => {
+      tolerance = parse_score(digits) catch :bad_score { fail BadLine.bad_tolerance }
+      :take_step(:set_tolerance(tolerance))
+    }
     ["commit"] => :commit
     ["abort"] => :abort
     else => fail BadLine.unknown_request

@@ -10,6 +10,7 @@ test request_in {
   "t1: finish s1"                      => on_script("s1", :finish)
   "t1: read s1"                        => on_script("s1", :show)
   "t1: list"                           => :take_step(:list)
+  "t1: tolerance 05"                   => :take_step(:set_tolerance(5))
   "t1: commit"                         => :commit
   "t1: abort"                          => :abort
 }
@@ -58,4 +59,5 @@ test "a line that can't be understood says why" {
   expect parse(
     "t1: mark s1 ann {each("-1", "+1", "6.5", "x", "9223372036854775808")}"
   ) fails :bad_score
+  expect parse("t1: tolerance {each("-1", "6.5", "9223372036854775808")}") fails :bad_tolerance
 }

@@ -4,12 +4,12 @@
 // that it gave before, then the transaction behaves as if all of it had run at this moment, after
 // every earlier commit. So the order of commits is an order in which they could have run alone.
 import ./history { CommitNumber, Score, latest }
-import ./scripts { Edits }
+import ./scripts { Script }
 import ./serial { PlainMarks }
 import ./steps { Answer, Draft, Step, TakenStep }
 import ./stores { Store }
 
-pub type Verdict = serializable(Map<Text, Edits>) | conflict(Conflict)
+pub type Verdict = serializable(Draft) | conflict(Conflict)
 
 // `step` would now be answered differently, because of `changes`, which others have committed.
 pub data Conflict { kind: ConflictKind, step: Step, changes: List<Change> }
@@ -19,20 +19,19 @@ pub type ConflictKind =
   | write_conflict  // The step changes a record that has been changed since.
   | stale_read      // What the step was told is no longer so.
 
-pub data Change { commit: CommitNumber, script: Text, kind: ChangeKind }
-pub type ChangeKind = marked(marker: Text, score: Score) | withdrew(marker: Text) | finished
+pub data Change { commit: CommitNumber, kind: ChangeKind }
+pub type ChangeKind = on_script(name: Text, change: ScriptChange) | set_tolerance(Score)
+pub type ScriptChange = marked(marker: Text, score: Score) | withdrew(marker: Text) | finished
 
 pub fn validate(store: Store, snapshot: CommitNumber, taken: [TakenStep]) -> Verdict {
-  claim if result is :serializable(edits) { Draft { snapshot: latest, edits }.is_permitted(store) }
+  claim if result is :serializable(draft) { draft.snapshot == latest and draft.is_permitted(store) }
 
   // It passes exactly if the steps could have run alone on the latest marks, and then its edits
   // leave the marks just as that would have.
   claim every marks: PlainMarks {
     if store.holds(latest, marks) {
       (result is :serializable(_)) == marks.gives_all(taken)
-        and if result is :serializable(edits) {
-          Draft { snapshot: latest, edits }.sees(store, marks.after(taken))
-        }
+        and if result is :serializable(draft) { draft.sees(store, marks.after(taken)) }
     }
   }
 
@@ -72,7 +71,7 @@ pub fn validate(store: Store, snapshot: CommitNumber, taken: [TakenStep]) -> Ver
     if steps.is_write(each_step.answer) { rerun.write(each_step.step) }
   }
 
-  if first_conflict is some(conflict) { :conflict(conflict) } else { :serializable(rerun.edits) }
+  if first_conflict is some(conflict) { :conflict(conflict) } else { :serializable(rerun) }
 }
 
 fn kind_of_conflict(before: Answer, now: Answer) -> ConflictKind {
@@ -100,33 +99,49 @@ fn explain(
   store: Store,
   snapshot: CommitNumber,
 ) -> Conflict {
-  var changes = match taken.step {
-    :on_script(name, _) => changes_since(snapshot, store, name)
-    :list => store.scripts.keys().flat_map(name => changes_since(snapshot, store, name))
+  names: List<Text> = match taken.step {
+    :on_script(name, _) => [name]
+    :list => store.scripts.keys().sorted()
+    :set_tolerance(_) => []
   }
 
-  changes.retain(change => match cause_of(taken.answer, now) {
-    :any_change => true
-    :same_record => is_same_record(taken.step, change.kind)
-    :withdrawal_or_finish => change.kind is not :marked(_, _) and not is_overwritten(change, rerun)
-    :new_marker => change.kind is :marked(marker, _)
-      and store.script(change.script).score_at(marker, snapshot) is none
-  })
+  var changes = List<Change>()
+  for name in names {
+    script = store.script(name)
+    for (commit, change) in changes_since(snapshot, script) {
+      is_blamed = match cause_of(taken.answer, now) {
+        :any_change => true
+        :same_record => is_same_record(taken.step, change)
+        :withdrawal_or_finish =>
+          change is :withdrew(_) | :finished and not is_overwritten(name, change, rerun)
+        :new_marker => change is :marked(marker, _) and script.score_at(marker, snapshot) is none
+      }
 
-  changes.sort_by(change => (change.commit, change.script[..]))
+      if is_blamed {
+        changes.push(Change { commit, kind: :on_script(name, change) })
+      }
+    }
+  }
+
+  tolerance = store.tolerance_at(latest)
+  if taken.step is :set_tolerance(_) {
+    changes.push(Change { commit: store.tolerance.last_commit(), kind: :set_tolerance(tolerance) })
+  }
+
+  changes.sort_by(change => change.commit)
   Conflict { kind: kind_of_conflict(taken.answer, now), step: taken.step, changes }
 }
 
 // A change makes no difference to the steps that follow the transaction's own write to its record.
-fn is_overwritten(change: Change, rerun: Draft) -> Bool {
-  edits = rerun.edits.get(change.script) else return false
-  match change.kind {
+fn is_overwritten(name: Str, change: ScriptChange, rerun: Draft) -> Bool {
+  edits = rerun.edits.get(name) else return false
+  match change {
     :marked(marker, _) | :withdrew(marker) => edits.marks.has(marker)
     :finished => edits.finishes
   }
 }
 
-fn is_same_record(step: Step, change: ChangeKind) -> Bool {
+fn is_same_record(step: Step, change: ScriptChange) -> Bool {
   :on_script(_, action) = step else return false
   match change {
     :marked(marker, _) | :withdrew(marker) =>
@@ -136,19 +151,20 @@ fn is_same_record(step: Step, change: ChangeKind) -> Bool {
 }
 
 // The last change to each of the script's records that no longer reads as it does in the snapshot.
-fn changes_since(snapshot: CommitNumber, store: Store, name: Str) -> List<Change> {
-  script = store.script(name)
-  var changes = List<Change>()
+fn changes_since(snapshot: CommitNumber, script: Script) -> List<(CommitNumber, ScriptChange)> {
+  var changes = List<(CommitNumber, ScriptChange)>()
   for marker, versions in script.marks {
     score = versions.value_at(latest)
     if score == versions.value_at(snapshot) { continue }
-    kind: ChangeKind = if score is some(given) { :marked(marker, given) } else { :withdrew(marker) }
-    changes.push(Change { commit: versions.last_commit(), script: name, kind })
+    change: ScriptChange = if score is some(given) {
+      :marked(marker, given)
+    } else {
+      :withdrew(marker)
+    }
+
+    changes.push((versions.last_commit(), change))
   }
 
-  if script.finished_by is some(commit) and commit > snapshot {
-    changes.push(Change { commit, script: name, kind: :finished })
-  }
-
+  if script.finished_by is some(commit) and commit > snapshot { changes.push((commit, :finished)) }
   changes
 }

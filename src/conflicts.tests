@@ -1,5 +1,4 @@
 import ./steps { Action }
-import ./stores { Commit }
 
 fn take_steps(store: Store, actions: [Action]) -> List<TakenStep> {
   var draft = Draft { snapshot: store.last_commit }, taken = List<TakenStep>()
@@ -13,8 +12,8 @@ fn take_steps(store: Store, actions: [Action]) -> List<TakenStep> {
 
 fn commit_alone(edit store: Store, actions: [Action]) {
   verdict = validate(store, store.last_commit, take_steps(store, actions))
-  :serializable(edits) = verdict else panic("a transaction that ran alone was aborted")
-  store.apply(Commit { number: store.last_commit + 1, edits })
+  :serializable(draft) = verdict else panic("a transaction that ran alone was aborted")
+  store.apply(draft.into_commit(store.last_commit + 1))
 }
 
 // Commit 1 is `setup`. The others both begin after it, and `first` becomes commit 2. Returns the
@@ -27,8 +26,8 @@ fn race(setup: List<Action>, first: List<Action>, second: List<Action>) -> Confl
   if validate(store, 1, taken) is :conflict(conflict) { conflict } else { none }
 }
 
-fn conflict(kind: ConflictKind, action: Action, cause: ChangeKind) -> Conflict {
-  changes: List<Change> = [Change { commit: 2, script: "s1", kind: cause }]
+fn conflict(kind: ConflictKind, action: Action, cause: ScriptChange) -> Conflict {
+  changes: List<Change> = [Change { commit: 2, kind: :on_script("s1", cause) }]
   Conflict { kind, step: :on_script("s1", action), changes }
 }
 

@@ -3,7 +3,7 @@
 import ./conflicts { Conflict }
 import ./history { CommitNumber, latest }
 import ./serial { PlainMarks }
-import ./steps { Answer, Draft, Step, TakenStep }
+import ./steps { Answer, Draft, Step, TakenStep, draft_of }
 import ./stores { Commit, Store, reads_alike }
 
 pub data Transaction { draft: Draft, taken: List<TakenStep> = [] }
@@ -19,7 +19,7 @@ pub spec fn Transaction.is_isolated(self, store: Store) -> Bool {
 }
 
 pub spec fn Transaction.has_written(self) -> Bool {
-  any taken in @taken { taken.answer is :marked(_) | :withdrawn(_) | :finished }
+  any taken in @taken { serial.tells_of_write(taken.answer) }
 }
 
 pub table Misuse | message: Str {
@@ -35,9 +35,7 @@ pub type Engine {
 }
   claim every _, transaction in @open { transaction.draft.snapshot <= @store.last_commit }
   claim every _, transaction in @open { transaction.is_isolated(@store) }
-  claim every _, transaction in @open {
-    transaction.draft.edits.is_empty() != transaction.has_written()
-  }
+  claim every _, transaction in @open { transaction.draft.is_empty() != transaction.has_written() }
 
   // The double-marking rule holds in what each transaction sees, and not just in the latest marks.
   claim every _, transaction in @open {
@@ -140,10 +138,7 @@ pub fn Engine.prepare(edit self, name: Str) -> Prepared {
       not @store.holds(latest, marks) or match result {
         :read_only => true
         :ready(commit) => marks.gives_all(transaction.taken)
-          and Draft { snapshot: latest, edits: commit.edits }.sees(
-            @store,
-            marks.after(transaction.taken),
-          )
+          and draft_of(commit).sees(@store, marks.after(transaction.taken))
         :aborted(_) => not marks.gives_all(transaction.taken)
       }
     }
@@ -152,9 +147,9 @@ pub fn Engine.prepare(edit self, name: Str) -> Prepared {
   transaction = @open.swap_remove(name) else fail Misuse.not_open
 
   // One that wrote nothing behaves as if it had run all at once when it began.
-  if transaction.draft.edits.is_empty() { return :read_only }
+  if transaction.draft.is_empty() { return :read_only }
   match conflicts.validate(@store, transaction.draft.snapshot, transaction.taken) {
-    :serializable(edits) => :ready(Commit { number: @store.last_commit + 1, edits })
+    :serializable(rerun) => :ready(rerun.into_commit(@store.last_commit + 1))
     :conflict(conflict) => :aborted(conflict)
   }
 }
@@ -166,9 +161,7 @@ pub fn Engine.apply(edit self, commit: Commit) {
 
   // The latest marks become those that were there, with all of the commit's edits on top.
   claim every marks: PlainMarks {
-    if Draft { snapshot: latest, edits: commit.edits }.sees(old @store, marks) {
-      @store.holds(latest, marks)
-    }
+    if draft_of(commit).sees(old @store, marks) { @store.holds(latest, marks) }
   }
 
   @store.apply(commit)

@@ -93,7 +93,11 @@ test "with no transaction open, vacuuming leaves one version of each record" (se
   pair.engine.vacuum()
 
   :sheets(sheets) = pair.board.marks.listing() else panic("a list is answered with sheets")
+  has_tolerance =
+    pair.board.commits.any(own => own.told.any(((step, _)) => step is :set_tolerance(_)))
   expect pair.engine.store.scripts.size == sheets.size
   expect pair.engine.store.version_count()
-    == sheets.sum(sheet => sheet.marks.size) + sheets.count(sheet => sheet.is_finished)
+    == sheets.sum(sheet => sheet.marks.size)
+      + sheets.count(sheet => sheet.is_finished)
+      + if has_tolerance { 1 } else { 0 }
 }

@@ -3,15 +3,19 @@
 import bytes { Bytes }
 import io
 import ./frames { Damaged, Salt }
-import ./history { CommitNumber, latest }
+import ./history { CommitNumber, Score, Version, latest }
 import ./scripts { SavedScript, Script }
 import ./serial { PlainMarks }
-import ./steps { Draft }
+import ./steps { draft_of }
 import ./stores { Commit, Store }
 import ./sync_flags { SyncFlag }
 
+// The start of a base. Its scripts come next.
+data Base { last_commit: CommitNumber, script_count: Size, tolerance: List<Version<Score>> }
+
 type Entry =
-  | base(last_commit: CommitNumber, script_count: Size)  // Its scripts come next.
+  | base(last_commit: CommitNumber, script_count: Size)  // Only older stores have this one.
+  | full_base(Base)
   | scripts(List<(Text, SavedScript)>)
   | commit(Commit)
 
@@ -120,6 +124,14 @@ spec fn has_restored(store: Store, earlier: Store, batch: [(Text, SavedScript)])
     }
 }
 
+fn base_in(entry: Entry) -> Base? {
+  match entry {
+    :base(last_commit, script_count) => Base { last_commit, script_count, tolerance: [] }
+    :full_base(base) => base
+    :scripts(_) | :commit(_) => none
+  }
+}
+
 // Returns false if the payload isn't an entry that could come next.
 fn Replay.accept(edit self, payload: [u8]) -> Bool {
   // A commit that could come next is accepted, and leaves the marks as it did when it was made.
@@ -132,9 +144,7 @@ fn Replay.accept(edit self, payload: [u8]) -> Bool {
       and @store is some(after)
       and after.last_commit == commit.number
       and every marks: PlainMarks {
-        if Draft { snapshot: latest, edits: commit.edits }.sees(before, marks) {
-          after.holds(latest, marks)
-        }
+        if draft_of(commit).sees(before, marks) { after.holds(latest, marks) }
       }
   }
 
@@ -148,8 +158,9 @@ fn Replay.accept(edit self, payload: [u8]) -> Bool {
 
   entry = bytes.try_decode<Entry>(payload) else return false
   edit store = @store else {
-    :base(last_commit, script_count) = entry else return false
-    self = Replay { store: Store(last_commit), scripts_to_come: script_count }
+    base = base_in(entry) else return false
+    started = Store.from_base(base.last_commit, base.tolerance) else return false
+    self = Replay { store: started, scripts_to_come: base.script_count }
     return true
   }
 
@@ -193,7 +204,13 @@ fn write_base(store: Store, salt: Salt, add: fn([u8]) fails io.Error) {
 
   add(frames.file_header(salt))
   var offset: Size = frames.file_header_size
-  add(next_frame(salt, edit offset, :base(store.last_commit, store.scripts.size)))
+  base = Base {
+    last_commit: store.last_commit,
+    script_count: store.scripts.size,
+    tolerance: store.tolerance.versions,
+  }
+
+  add(next_frame(salt, edit offset, :full_base(base)))
   for names in store.scripts.keys().chunks(scripts_per_frame) {
     invariant every name, script in store.scripts {
       is_framed(name, script) or any later in _rest.remaining() { later.has(name) }

@@ -1,4 +1,3 @@
-import ./history { Version }
 import ./scripts { Edits }
 
 // Whether each entry is accepted in turn, as it would be if its checksum were right.
@@ -42,4 +41,17 @@ test "recovery refuses a saved script that's newer than its base" {
 test "recovery refuses a frame that doesn't hold an entry" {
   var replay = Replay {}
   expect not replay.accept("not an entry")
+}
+
+test "recovery refuses a tolerance that's newer than its base, or out of order" {
+  (older, newer) = (Version<Score> { commit: 3, value: 1 }, Version<Score> { commit: 5, value: 2 })
+  expect is_accepted([
+    :full_base(Base { last_commit: 5, script_count: 0, tolerance: [older, newer] }),
+  ])
+  expect not is_accepted([
+    :full_base(Base { last_commit: 4, script_count: 0, tolerance: [older, newer] }),
+  ])
+  expect not is_accepted([
+    :full_base(Base { last_commit: 5, script_count: 0, tolerance: [newer, older] }),
+  ])
 }

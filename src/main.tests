@@ -515,9 +515,11 @@ test "a store that has lost confirmed commits is refused, until marks.sync is re
   with_tool(() => {
     _ = run_lines(finishing_commits(1, 100) + each("", "vacuum\n") + finishing_commits(101, 200))
     copy_at_200 = stored_file()
-    _ = run_lines(finishing_commits(201, 300))
+    _ = run_lines(finishing_commits(201, 220))
+    inside_221 = stored_file().size + 20
+    _ = run_lines(finishing_commits(221, 300))
     (whole, some(flag)) = stored_files() else panic("there's no marks.sync")
-    zeroed = whole[..whole.size - 4096] + List.filled(4096, u8(0))
+    zeroed = whole[..inside_221] + List.filled(whole.size - inside_221, u8(0))
     var flipped = copy whole
     flipped[whole.size - 1] ^= 1
     cut = copy whole[..copy_at_200.size]
@@ -731,5 +733,26 @@ test "a store from before there were decisions opens" with scenarios {
   with_tool(() => {
     write_file("db/marks.log", codec.from_hex(older_log) else panic("the log is in hex"))
     expect stored_scripts() == "s1 finished ann=10 bob=90; s2 unfinished ann=7"
+  })
+}
+
+test "the tolerance is one record, which outlasts a vacuum and the run" with scenarios {
+  with_tool(() => {
+    expect_dialogue(1, """
+      a: begin       => a: began after commit 0
+      b: begin       => b: began after commit 0
+      a: tolerance 5 => a: tolerance set, in place of 0
+      a: tolerance 6 => a: tolerance set, in place of 5
+      b: tolerance 2 => b: tolerance set, in place of 0
+      a: commit      => a: committed as commit 1
+      b: commit      => b: aborted: write conflict: `tolerance 2` changes a record that was changed first, because commit 1 set the tolerance to 6
+      vacuum         => vacuum removed 0 versions and kept 1
+      """)
+    expect_dialogue(0, """
+      t: begin       => t: began after commit 1
+      t: tolerance 0 => t: tolerance set, in place of 6
+      t: commit      => t: committed as commit 2
+      vacuum         => vacuum removed 1 version and kept 1
+      """)
   })
 }

@@ -4,7 +4,7 @@ import random
 import ./commands { Request }
 import ./conflicts { Change, ChangeKind, Conflict }
 import ./replies { Outcome }
-import ./steps { Action, Answer, Sheet, Step }
+import ./steps { Answer, Sheet, Step }
 
 // There are few of each, so that transactions often meet.
 pub type Who = t1 | t2 | t3
@@ -12,7 +12,7 @@ type Paper = s1 | s2
 type Marker = ann | bob | cat
 
 data Row { scores: [Int?; 3] = [none; 3], is_finished: Bool = false }
-pub data Marks { rows: [Row; 2] = [Row {}; 2] }
+pub data Marks { rows: [Row; 2] = [Row {}; 2], tolerance: Int = 0 }
 
 fn Row.marker_count(self) -> Int { @scores.count(score => score is not none) }
 
@@ -30,6 +30,10 @@ fn paper_index(name: Str) -> Int { Int(Paper.from_name(name) else panic("an unkn
 fn marker_index(name: Str) -> Int { Int(Marker.from_name(name) else panic("an unknown marker")) }
 
 pub fn Marks.run(edit self, step: Step) -> Answer {
+  if step is :set_tolerance(tolerance) {
+    return :tolerance_set(replace(edit @tolerance, tolerance))
+  }
+
   :on_script(name, action) = step
     else return :sheets(Paper.all.map(paper => @sheet(paper)).filter(sheet => sheet.marks.size > 0))
 
@@ -53,21 +57,23 @@ pub fn Marks.run(edit self, step: Step) -> Answer {
   :finished
 }
 
-// Makes a step's write, whether or not the rules allow it.
-fn Marks.force(edit self, step: Step) {
-  :on_script(name, action) = step else return
+// Makes a write, whether or not the rules allow it.
+fn Marks.force(edit self, write: ChangeKind) {
+  if write is :set_tolerance(tolerance) { @tolerance = tolerance }
+  :on_script(name, change) = write else return
   edit row = @rows[paper_index(name)]
-  match action {
-    :mark(marker, score) => row.scores[marker_index(marker)] = score
-    :withdraw(marker) => row.scores[marker_index(marker)] = none
-    :finish => row.is_finished = true
-    :show => {}
+  match change {
+    :marked(marker, score) => row.scores[marker_index(marker)] = score
+    :withdrew(marker) => row.scores[marker_index(marker)] = none
+    :finished => row.is_finished = true
   }
 }
 
 fn Marks.breaks_rule(self) -> Bool { @rows.any(row => row.is_finished and row.marker_count() < 2) }
 
-fn has_written(answer: Answer) -> Bool { answer is :marked(_) | :withdrawn(_) | :finished }
+fn has_written(answer: Answer) -> Bool {
+  answer is :marked(_) | :withdrawn(_) | :finished | :tolerance_set(_)
+}
 
 // The marks as a transaction found them, its own copy of them, and what it has been told.
 pub data Copy { snapshot: Int, found: Marks, marks: Marks, told: List<(Step, Answer)> = [] }
@@ -94,7 +100,7 @@ fn Copy.run_alone(self, take marks: Marks) -> Marks? {
 // These marks, with the writes that the transaction made in its first `count` steps.
 fn Copy.written_over(self, take marks: Marks, count: Int) -> Marks {
   for (step, answer) in @told[..count] {
-    if has_written(answer) { marks.force(step) }
+    for (_, write) in writes_of(step, answer) { marks.force(write) }
   }
 
   marks
@@ -140,20 +146,30 @@ fn Copy.expect_true_reason(self, conflict: Conflict, latest: Marks, commits: [Co
   }
 }
 
+type Record = mark(script: Text, marker: Text) | finish(script: Text) | tolerance
+
+// What a step that got this answer wrote.
+fn writes_of(step: Step, answer: Answer) -> List<(Record, ChangeKind)> {
+  if not has_written(answer) { return [] }
+  match step {
+    :on_script(name, :mark(who, score)) => [
+      (:mark(name, who), :on_script(name, :marked(who, score))),
+    ]
+    :on_script(name, :withdraw(who)) => [(:mark(name, who), :on_script(name, :withdrew(who)))]
+    :on_script(name, :finish) => [(:finish(name), :on_script(name, :finished))]
+    :set_tolerance(tolerance) => [(:tolerance, :set_tolerance(tolerance))]
+    else => panic("a read has written")
+  }
+}
+
 // The last write to each record by the commits that came after the transaction began.
 fn Copy.changes_since(self, commits: [Copy]) -> List<Change> {
-  var by_record = Map<(Text, Text?), Change>()
+  var by_record = Map<Record, Change>()
   for index in @snapshot..commits.size {
     for (step, answer) in commits[index].told {
-      :on_script(script, action) = step else continue
-      if not has_written(answer) { continue }
-      (marker, kind): (Text?, ChangeKind) = match action {
-        :mark(who, score) => (who, :marked(who, score))
-        :withdraw(who) => (who, :withdrew(who))
-        else => (none, :finished)
+      for (record, kind) in writes_of(step, answer) {
+        by_record[record] = Change { commit: index + 1, kind }
       }
-
-      by_record[(script, marker)] = Change { commit: index + 1, script, kind }
     }
   }
 
@@ -161,16 +177,7 @@ fn Copy.changes_since(self, commits: [Copy]) -> List<Change> {
 }
 
 fn Marks.with_changes(take self, changes: [Change]) -> Marks {
-  for change in changes {
-    action: Action = match change.kind {
-      :marked(marker, score) => :mark(marker, score)
-      :withdrew(marker) => :withdraw(marker)
-      :finished => :finish
-    }
-
-    @force(:on_script(change.script, action))
-  }
-
+  for change in changes { @force(change.kind) }
   self
 }
 
@@ -244,13 +251,14 @@ fn random_request(edit rng: random.Rng, is_open: Bool) -> Request {
   if not is_open { return :begin }
   paper = Paper.all[rng.below(2)].name
   marker = Marker.all[rng.below(3)].name
-  match rng.below(20) {
+  match rng.below(21) {
     0..=4 => :take_step(:on_script(paper, :mark(marker, rng.below(3))))
     5..=9 => :take_step(:on_script(paper, :withdraw(marker)))
     10 => :take_step(:on_script(paper, :finish))
     11 => :take_step(:on_script(paper, :show))
     12 => :take_step(:list)
     13 => :abort
+    14 => :take_step(:set_tolerance(rng.below(3)))
     else => :commit
   }
 }
@@ -264,6 +272,7 @@ pub fn line_of(who: Who, request: Request) -> Text {
     :take_step(:on_script(name, :finish)) => "finish {name}"
     :take_step(:on_script(name, :show)) => "read {name}"
     :take_step(:list) => "list"
+    :take_step(:set_tolerance(tolerance)) => "tolerance {tolerance}"
     :commit => "commit"
     :abort => "abort"
   }

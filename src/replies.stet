@@ -44,6 +44,7 @@ fn answer_lines(answer: Answer) -> List<Text> {
     :marked(some(score)) => ["marked, in place of {score}"]
     :withdrawn(score) => ["withdrew {score}"]
     :finished => ["finished"]
+    :tolerance_set(replaced) => ["tolerance set, in place of {replaced}"]
     :refused(refusal) => ["refused: {refusal_text(refusal)}"]
     :sheet(sheet) => [sheet_text(sheet)]
     :sheets(sheets) => {
@@ -85,6 +86,7 @@ fn step_text(step: Step) -> Text {
     :on_script(name, :finish) => "finish {name}"
     :on_script(name, :show) => "read {name}"
     :list => "list"
+    :set_tolerance(tolerance) => "tolerance {tolerance}"
   }
 }
 
@@ -101,9 +103,10 @@ fn changes_text(changes: [Change]) -> Text {
 
 fn change_text(change: Change) -> Text {
   action = match change.kind {
-    :marked(marker, score) => "set {marker}'s mark for {change.script} to {score}"
-    :withdrew(marker) => "withdrew {marker}'s mark for {change.script}"
-    :finished => "finished {change.script}"
+    :on_script(name, :marked(marker, score)) => "set {marker}'s mark for {name} to {score}"
+    :on_script(name, :withdrew(marker)) => "withdrew {marker}'s mark for {name}"
+    :on_script(name, :finished) => "finished {name}"
+    :set_tolerance(tolerance) => "set the tolerance to {tolerance}"
   }
 
   "commit {change.commit} {action}"

@@ -7,6 +7,7 @@ import ./steps { Answer, Sheet, Step, TakenStep }
 pub spec data PlainMarks {
   scores: SpecMap<(Text, Text), Score>,  // by script and marker
   finished: SpecSet<Text>,
+  tolerance: Score,
 }
 
 pub spec fn PlainMarks.score(self, name: Text, marker: Text) -> Score? {
@@ -51,6 +52,7 @@ pub spec fn PlainMarks.is_listing(self, sheets: [Sheet]) -> Bool {
 pub spec fn PlainMarks.gives(self, step: Step, answer: Answer) -> Bool {
   match step {
     :list => answer is :sheets(sheets) and @is_listing(sheets)
+    :set_tolerance(_) => answer == :tolerance_set(@tolerance)
     :on_script(name, :show) => answer is :sheet(sheet) and sheet.name == name and @is_sheet(sheet)
     :on_script(name, :mark(marker, _)) => answer == :marked(@score(name, marker))
     :on_script(name, :withdraw(marker)) => {
@@ -78,13 +80,18 @@ pub spec fn PlainMarks.with_write(self, step: Step) -> PlainMarks {
       scores: @scores.without((name, marker)),
     }
     :on_script(name, :finish) => PlainMarks { ..self, finished: @finished.with_key(name) }
+    :set_tolerance(tolerance) => PlainMarks { ..self, tolerance }
     :on_script(_, :show) | :list => self
   }
 }
 
+pub spec fn tells_of_write(answer: Answer) -> Bool {
+  answer is :marked(_) | :withdrawn(_) | :finished | :tolerance_set(_)
+}
+
 // The marks after a step that got this answer. A read or a refused step leaves them as they were.
 pub spec fn PlainMarks.after_step(self, step: Step, answer: Answer) -> PlainMarks {
-  if answer is :marked(_) | :withdrawn(_) | :finished { @with_write(step) } else { self }
+  if tells_of_write(answer) { @with_write(step) } else { self }
 }
 
 pub spec fn PlainMarks.after(self, taken: [TakenStep]) -> PlainMarks {

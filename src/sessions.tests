@@ -22,6 +22,7 @@ fn expect_file_holds(store: Store) {
   reopened = open_session("copy")
   expect reopened.engine.store.last_commit == store.last_commit
   expect reopened.engine.store.scripts == store.scripts
+  expect reopened.engine.store.tolerance == store.tolerance
 }
 
 fn expect_same_marks(store: Store, board: Board) {

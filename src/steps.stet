@@ -2,9 +2,9 @@
 import ./history { CommitNumber, Score, latest }
 import ./scripts { Edits, Script, View }
 import ./serial { PlainMarks }
-import ./stores { Store }
+import ./stores { Commit, Store }
 
-pub type Step = on_script(name: Text, action: Action) | list
+pub type Step = on_script(name: Text, action: Action) | list | set_tolerance(Score)
 pub type Action = mark(marker: Text, score: Score) | withdraw(marker: Text) | finish | show
 
 // A write's answer holds the score that it replaced. That makes it depend on the record, so of two
@@ -13,6 +13,7 @@ pub type Answer =
   | marked(replaced: Score?)
   | withdrawn(Score)
   | finished
+  | tolerance_set(replaced: Score)
   | refused(Refusal)
   | sheet(Sheet)
   | sheets(List<Sheet>)
@@ -24,13 +25,32 @@ pub data TakenStep { step: Step, answer: Answer }
 // A script as it's shown, with its marks in order of marker.
 pub data Sheet { name: Text, is_finished: Bool, marks: List<(Text, Score)> }
 
-// A transaction's snapshot, and the edits that it has made so far, by script.
-pub data Draft { snapshot: CommitNumber, edits: Map<Text, Edits> = Map() }
+// A transaction's snapshot, and what it has written so far.
+pub data Draft {
+  snapshot: CommitNumber,
+  edits: Map<Text, Edits> = Map(),  // by script
+  tolerance: Score? = none,
+}
+
+// The latest marks, with all that the commit writes on top.
+pub spec fn draft_of(commit: Commit) -> Draft {
+  Draft { snapshot: latest, edits: commit.edits, tolerance: commit.tolerance }
+}
+
+pub fn Draft.into_commit(take self, number: CommitNumber) -> Commit {
+  Commit { number, edits: @edits, tolerance: @tolerance }
+}
+
+pub fn Draft.is_empty(self) -> Bool { @edits.is_empty() and @tolerance is none }
 
 const no_edits: Edits = Edits {}
 
 fn Draft.view(self, store: Store, name: Str) -> View {
   View { script: store.script(name), snapshot: @snapshot, edits: @edits.get(name) else no_edits }
+}
+
+fn Draft.seen_tolerance(self, store: Store) -> Score {
+  @tolerance else store.tolerance_at(@snapshot)
 }
 
 // Whether every script keeps the double-marking rule if the edits are committed now.
@@ -46,7 +66,8 @@ spec fn is_view_of(view: View, marks: PlainMarks, name: Text) -> Bool {
 
 // Whether the snapshot, with the edits on top, amounts to these plain marks.
 pub spec fn Draft.sees(self, store: Store, marks: PlainMarks) -> Bool {
-  every name: Text { is_view_of(@view(store, name), marks, name) }
+  @seen_tolerance(store) == marks.tolerance
+    and every name: Text { is_view_of(@view(store, name), marks, name) }
 }
 
 // What the step would be told, without taking it.
@@ -55,8 +76,11 @@ pub fn Draft.answer(self, store: Store, step: Step) -> Answer {
     if @sees(store, marks) { marks.gives(step, result) }
   }
 
-  :on_script(name, action) = step else return :sheets(@sheets(store))
-  answer_to(action, name, @view(store, name))
+  match step {
+    :on_script(name, action) => answer_to(action, name, @view(store, name))
+    :list => :sheets(@sheets(store))
+    :set_tolerance(_) => :tolerance_set(@seen_tolerance(store))
+  }
 }
 
 pub fn Draft.run(edit self, store: Store, step: Step) -> Answer {
@@ -91,6 +115,7 @@ pub fn Draft.write(edit self, step: Step) {
     }
   }
 
+  if step is :set_tolerance(tolerance) { @tolerance = tolerance }
   :on_script(name, action) = step else return
   spec before = @edits.get(name) else no_edits
   make_edit(edit @edits.get_or_insert(name, Edits {}), action)
@@ -109,7 +134,9 @@ pub fn Draft.write(edit self, step: Step) {
   prove every store: Store { store.script(name).permits(no_edits) }
 }
 
-pub fn is_write(answer: Answer) -> Bool { answer is :marked(_) | :withdrawn(_) | :finished }
+pub fn is_write(answer: Answer) -> Bool {
+  answer is :marked(_) | :withdrawn(_) | :finished | :tolerance_set(_)
+}
 
 fn answer_to(action: Action, name: Str, view: View) -> Answer {
   claim every marks: PlainMarks {
