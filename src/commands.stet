@@ -1,19 +1,21 @@
 // Reads one line of input.
 import unicode
 import ./history { Score }
+import ./scripts { Decision }
 import ./steps { Action, Step }
 
 pub type Command = for_transaction(name: Text, request: Request) | vacuum
 pub type Request = begin | take_step(Step) | commit | abort
 
-pub table BadLine | message: Str {
-  not_utf8        | "the line isn't UTF-8"
-  control_char    | "the line has a control character"
-  invisible_char  | "a marker's name has an invisible character"
-  unknown_command | "expected `vacuum`, or a transaction's name and a colon, as in `t1: begin`"
-  unknown_request | "expected begin, mark SCRIPT MARKER SCORE, withdraw SCRIPT MARKER, finish SCRIPT, read SCRIPT, list, tolerance N, commit or abort"
-  bad_score       | "a score is a whole number from 0 to 9223372036854775807"
-  bad_tolerance   | "the tolerance is a whole number from 0 to 9223372036854775807"
+pub table BadLine        | message: Str {
+  not_utf8               | "the line isn't UTF-8"
+  control_char           | "the line has a control character"
+  invisible_char         | "a marker's name has an invisible character"
+  invisible_in_moderator | "a moderator's name has an invisible character"
+  unknown_command        | "expected `vacuum`, or a transaction's name and a colon, as in `t1: begin`"
+  unknown_request        | "expected begin, mark SCRIPT MARKER SCORE, withdraw SCRIPT MARKER, finish SCRIPT, read SCRIPT, list, tolerance N, decide SCRIPT MODERATOR SCORE, commit or abort"
+  bad_score              | "a score is a whole number from 0 to 9223372036854775807"
+  bad_tolerance          | "the tolerance is a whole number from 0 to 9223372036854775807"
 }
 
 // Returns none for a blank line or a comment.
@@ -37,10 +39,7 @@ fn parse_request(words: [Str]) -> Request {
     ["begin"] => :begin
     ["mark", script, marker, score] => {
       // Such a name would pass for another marker's. `withdraw` takes it, as a store may have one.
-      if marker.char_list().any(c => unicode.is_default_ignorable(c)) {
-        fail BadLine.invisible_char
-      }
-
+      if has_invisible_char(marker) { fail BadLine.invisible_char }
       on_script(script, :mark(marker_name(marker), parse_score(score)))
     }
     ["withdraw", script, marker] => on_script(script, :withdraw(marker_name(marker)))
@@ -51,6 +50,11 @@ fn parse_request(words: [Str]) -> Request {
       tolerance = parse_score(digits) catch :bad_score { fail BadLine.bad_tolerance }
       :take_step(:set_tolerance(tolerance))
     }
+    ["decide", script, moderator, score] => {
+      if has_invisible_char(moderator) { fail BadLine.invisible_in_moderator }
+      decision = Decision { moderator: marker_name(moderator), score: parse_score(score) }
+      on_script(script, :decide(decision))
+    }
     ["commit"] => :commit
     ["abort"] => :abort
     else => fail BadLine.unknown_request
@@ -59,7 +63,11 @@ fn parse_request(words: [Str]) -> Request {
 
 fn on_script(script: Str, take action: Action) -> Request { :take_step(:on_script(script, action)) }
 
-// Each marker has one spelling, or one person could count as two markers.
+fn has_invisible_char(name: Str) -> Bool {
+  name.char_list().any(c => unicode.is_default_ignorable(c))
+}
+
+// Each name has one spelling, or one person could count as two markers, or moderate their own mark.
 fn marker_name(typed: Str) -> Text { unicode.name_key(typed) }
 
 fn parse_score(digits: Str) -> Score {

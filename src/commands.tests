@@ -61,3 +61,10 @@ test "a line that can't be understood says why" {
   ) fails :bad_score
   expect parse("t1: tolerance {each("-1", "6.5", "9223372036854775808")}") fails :bad_tolerance
 }
+
+test "a moderator's name follows the rules for a marker's" {
+  expect request_in("t1: decide s1 {each("Zoë", "zoe\u{308}")} 55")
+    == on_script("s1", :decide(Decision { moderator: "zoë", score: 55 }))
+  expect parse("t1: decide s1 ann\u{200b} 55") fails :invisible_in_moderator
+  expect parse("t1: decide s1 cat -1") fails :bad_score
+}

@@ -4,7 +4,7 @@
 // that it gave before, then the transaction behaves as if all of it had run at this moment, after
 // every earlier commit. So the order of commits is an order in which they could have run alone.
 import ./history { CommitNumber, Score, latest }
-import ./scripts { Script }
+import ./scripts { Decision, Script }
 import ./serial { PlainMarks }
 import ./steps { Answer, Draft, Step, TakenStep }
 import ./stores { Store }
@@ -16,12 +16,19 @@ pub data Conflict { kind: ConflictKind, step: Step, changes: List<Change> }
 
 pub type ConflictKind =
   | write_skew      // With the other changes, the step would break the double-marking rule.
+  | outdated_marks  // The step is a decision, and the marks that it rests on have changed.
   | write_conflict  // The step changes a record that has been changed since.
   | stale_read      // What the step was told is no longer so.
 
 pub data Change { commit: CommitNumber, kind: ChangeKind }
 pub type ChangeKind = on_script(name: Text, change: ScriptChange) | set_tolerance(Score)
-pub type ScriptChange = marked(marker: Text, score: Score) | withdrew(marker: Text) | finished
+
+pub type ScriptChange =
+  | marked(marker: Text, score: Score)
+  | withdrew(marker: Text)
+  | finished
+  | decided(Decision)
+  | cancelled
 
 pub fn validate(store: Store, snapshot: CommitNumber, taken: [TakenStep]) -> Verdict {
   claim if result is :serializable(draft) { draft.snapshot == latest and draft.is_permitted(store) }
@@ -41,14 +48,14 @@ pub fn validate(store: Store, snapshot: CommitNumber, taken: [TakenStep]) -> Ver
     invariant rerun.snapshot == latest and (first_conflict is not none or rerun.is_permitted(store))
     invariant every marks: PlainMarks {
       if store.holds(latest, marks) {
-        rerun.sees(store, marks.after(taken[..at]))
-          and (first_conflict is none) == marks.gives_all(taken[..at])
+        (first_conflict is none) == marks.gives_all(taken[..at])
+          and (first_conflict is not none or rerun.sees(store, marks.after(taken[..at])))
       }
     }
 
     answer = rerun.answer(store, each_step.step)
     prove every marks: PlainMarks {
-      if store.holds(latest, marks) {
+      if store.holds(latest, marks) and first_conflict is none {
         marks.after(taken[..at]).gives(each_step.step, each_step.answer)
           == (answer == each_step.answer)
       }
@@ -68,7 +75,7 @@ pub fn validate(store: Store, snapshot: CommitNumber, taken: [TakenStep]) -> Ver
     }
 
     // The first answer decides, so that later steps are judged by the writes that were really made.
-    if steps.is_write(each_step.answer) { rerun.write(each_step.step) }
+    if steps.is_write(each_step.answer) { rerun.write(each_step.step, each_step.answer) }
   }
 
   if first_conflict is some(conflict) { :conflict(conflict) } else { :serializable(rerun) }
@@ -77,17 +84,34 @@ pub fn validate(store: Store, snapshot: CommitNumber, taken: [TakenStep]) -> Ver
 fn kind_of_conflict(before: Answer, now: Answer) -> ConflictKind {
   if not steps.is_write(before) { return :stale_read }
   if now is :refused(:would_leave_one_marker | :too_few_to_finish) { return :write_skew }
+  if before is :decided(told, _) and not (now is :decided(found, _) and found == told) {
+    return :outdated_marks
+  }
+
   :write_conflict
 }
 
 // The sort of change that can turn one answer into another.
-type Cause = any_change | same_record | withdrawal_or_finish | new_marker
+type Cause =
+  | marks
+  | finish
+  | decision
+  | marks_or_finish
+  | same_record
+  | same_record_or_decision
+  | withdrawal_or_finish
+  | new_marker
 
 fn cause_of(before: Answer, now: Answer) -> Cause {
   match before {
-    :sheet(_) | :sheets(_) => :any_change
+    :sheet(_) | :sheets(_) => :marks_or_finish
+    :refused(:not_finished) => :finish
     :refused(:would_leave_one_marker | :too_few_to_finish) if steps.is_write(now) => :new_marker
     _ if kind_of_conflict(before, now) is :write_skew => :withdrawal_or_finish
+    _ if kind_of_conflict(before, now) is :outdated_marks => :marks
+    :decided(_, _) => :decision
+    :marked(_, cancelled) | :withdrawn(_, cancelled) if cancelled != steps.cancelled_by(now) =>
+      :same_record_or_decision
     else => :same_record
   }
 }
@@ -110,8 +134,12 @@ fn explain(
     script = store.script(name)
     for (commit, change) in changes_since(snapshot, script) {
       is_blamed = match cause_of(taken.answer, now) {
-        :any_change => true
+        :marks => change is :marked(_, _) | :withdrew(_)
+        :finish => change is :finished
+        :decision => is_to_decision(change)
+        :marks_or_finish => not is_to_decision(change)
         :same_record => is_same_record(taken.step, change)
+        :same_record_or_decision => is_same_record(taken.step, change) or is_to_decision(change)
         :withdrawal_or_finish =>
           change is :withdrew(_) | :finished and not is_overwritten(name, change, rerun)
         :new_marker => change is :marked(marker, _) and script.score_at(marker, snapshot) is none
@@ -138,15 +166,24 @@ fn is_overwritten(name: Str, change: ScriptChange, rerun: Draft) -> Bool {
   match change {
     :marked(marker, _) | :withdrew(marker) => edits.marks.has(marker)
     :finished => edits.finishes
+    :decided(_) | :cancelled => edits.decision is not none
   }
 }
 
+fn is_to_decision(change: ScriptChange) -> Bool { change is :decided(_) | :cancelled }
+
+// Whether the change is to the mark of the person whom the step names, or to the finish it asks
+// for.
 fn is_same_record(step: Step, change: ScriptChange) -> Bool {
   :on_script(_, action) = step else return false
   match change {
-    :marked(marker, _) | :withdrew(marker) =>
-      action is :mark(written, _) | :withdraw(written) and written == marker
+    :marked(marker, _) | :withdrew(marker) => match action {
+      :mark(named, _) | :withdraw(named) => named == marker
+      :decide(decision) => decision.moderator == marker
+      else => false
+    }
     :finished => action is :finish
+    :decided(_) | :cancelled => false
   }
 }
 
@@ -166,5 +203,12 @@ fn changes_since(snapshot: CommitNumber, script: Script) -> List<(CommitNumber, 
   }
 
   if script.finished_by is some(commit) and commit > snapshot { changes.push((commit, :finished)) }
+
+  decision = script.decision.value_at(latest)
+  if decision != script.decision.value_at(snapshot) {
+    change: ScriptChange = if decision is some(made) { :decided(made) } else { :cancelled }
+    changes.push((script.decision.last_commit(), change))
+  }
+
   changes
 }

@@ -91,3 +91,46 @@ test "changes to different marks both commit if the rule still holds" {
   expect race(finished_with_three + [:mark("dev", 6)], [:withdraw("ann")], [:withdraw("bob")])
     is none
 }
+
+const by_cat: Decision = Decision { moderator: "cat", score: 55 }
+const by_dev: Decision = Decision { moderator: "dev", score: 60 }
+const undecided: List<Action> = two_marks + [:finish]
+const decided: List<Action> = undecided + [:decide(by_dev)]
+
+test "a decision on marks that have changed blames just those marks" {
+  expect race(decided, [:mark("ann", 1)], [:decide(by_cat)])
+    == conflict(:outdated_marks, :decide(by_cat), :marked("ann", 1))
+  expect race(undecided, [:mark("cat", 1), :decide(by_dev)], [:decide(by_cat)])
+    == conflict(:outdated_marks, :decide(by_cat), :marked("cat", 1))
+}
+
+test "a write conflicts with a decision that it wasn't told of" {
+  second = each(Action.mark("cat", 1), :mark("ann", 1), :decide(by_cat))
+  expect race(undecided, [:decide(by_dev)], [second])
+    == conflict(:write_conflict, second, :decided(by_dev))
+  expect race(decided, [:mark("bob", 1)], [:mark("ann", 1)])
+    == conflict(:write_conflict, :mark("ann", 1), :cancelled)
+}
+
+test "a mark that keeps its score neither meets a decision nor is blamed on one" {
+  expect race(undecided, [:decide(by_dev)], [:mark("ann", 61), :show]) is none
+  expect race(decided, [:mark("ann", 1)], [:mark("ann", 61)])
+    == conflict(:write_conflict, :mark("ann", 61), :marked("ann", 1))
+}
+
+test "a refused decision that would now get another answer is a stale read" {
+  expect race(two_marks, [:mark("ann", 1), :finish], [:decide(by_cat), :mark("bob", 1)])
+    == conflict(:stale_read, :decide(by_cat), :finished)
+  expect race(
+    finished_with_three,
+    [:mark("ann", 1), :withdraw("cat")],
+    [:decide(by_cat), :mark("bob", 1)],
+  ) == conflict(:stale_read, :decide(by_cat), :withdrew("cat"))
+}
+
+test "an outdated decision is named in its turn, and a broken rule ahead of it" {
+  expect race(undecided, [:mark("ann", 1)], [:show, :decide(by_cat)])
+    == conflict(:stale_read, :show, :marked("ann", 1))
+  expect race(finished_with_three, [:withdraw("ann")], [:decide(by_dev), :withdraw("bob")])
+    == conflict(:write_skew, :withdraw("bob"), :withdrew("ann"))
+}

@@ -99,5 +99,6 @@ test "with no transaction open, vacuuming leaves one version of each record" (se
   expect pair.engine.store.version_count()
     == sheets.sum(sheet => sheet.marks.size)
       + sheets.count(sheet => sheet.is_finished)
+      + pair.board.marks.decision_count()
       + if has_tolerance { 1 } else { 0 }
 }

@@ -4,6 +4,7 @@ import random
 import ./commands { Request }
 import ./conflicts { Change, ChangeKind, Conflict }
 import ./replies { Outcome }
+import ./scripts { Decision }
 import ./steps { Answer, Sheet, Step }
 
 // There are few of each, so that transactions often meet.
@@ -11,7 +12,7 @@ pub type Who = t1 | t2 | t3
 type Paper = s1 | s2
 type Marker = ann | bob | cat
 
-data Row { scores: [Int?; 3] = [none; 3], is_finished: Bool = false }
+data Row { scores: [Int?; 3] = [none; 3], is_finished: Bool = false, decision: Decision? = none }
 pub data Marks { rows: [Row; 2] = [Row {}; 2], tolerance: Int = 0 }
 
 fn Row.marker_count(self) -> Int { @scores.count(score => score is not none) }
@@ -38,17 +39,28 @@ pub fn Marks.run(edit self, step: Step) -> Answer {
     else return :sheets(Paper.all.map(paper => @sheet(paper)).filter(sheet => sheet.marks.size > 0))
 
   paper = Paper.from_name(name) else panic("an unknown script")
-  if action is :show { return :sheet(@sheet(paper)) }
+  sheet = @sheet(paper)
+  if action is :show { return :sheet(sheet) }
   edit row = @rows[Int(paper)]
   if action is :mark(marker, score) {
-    return :marked(replace(edit row.scores[marker_index(marker)], score))
+    replaced = replace(edit row.scores[marker_index(marker)], score)
+    return :marked(replaced, if replaced == score { none } else { row.decision.take() })
   }
 
   if action is :withdraw(marker) {
     score = row.scores[marker_index(marker)] else return :refused(:no_such_mark)
     if row.is_finished and row.marker_count() == 2 { return :refused(:would_leave_one_marker) }
     row.scores[marker_index(marker)] = none
-    return :withdrawn(score)
+    return :withdrawn(score, row.decision.take())
+  }
+
+  if action is :decide(decision) {
+    if not row.is_finished { return :refused(:not_finished) }
+    if sheet.marks.any(mark => mark.0 == decision.moderator) {
+      return :refused(:moderator_has_mark)
+    }
+
+    return :decided(sheet.marks, replace(edit row.decision, decision))
   }
 
   if row.is_finished { return :refused(:already_finished) }
@@ -66,13 +78,15 @@ fn Marks.force(edit self, write: ChangeKind) {
     :marked(marker, score) => row.scores[marker_index(marker)] = score
     :withdrew(marker) => row.scores[marker_index(marker)] = none
     :finished => row.is_finished = true
+    :decided(decision) => row.decision = decision
+    :cancelled => row.decision = none
   }
 }
 
 fn Marks.breaks_rule(self) -> Bool { @rows.any(row => row.is_finished and row.marker_count() < 2) }
 
 fn has_written(answer: Answer) -> Bool {
-  answer is :marked(_) | :withdrawn(_) | :finished | :tolerance_set(_)
+  answer is :marked(_, _) | :withdrawn(_, _) | :finished | :decided(_, _) | :tolerance_set(_)
 }
 
 // The marks as a transaction found them, its own copy of them, and what it has been told.
@@ -121,6 +135,12 @@ fn Copy.is_outdated(self, marks: Marks, index: Int) -> Bool {
   @answer_on(marks, index) != @told[index].1
 }
 
+// Whether this step is a decision, and its script's marks aren't those that it was told.
+fn Copy.has_other_marks(self, marks: Marks, index: Int) -> Bool {
+  (:on_script(name, _), :decided(told, _)) = @told[index] else return false
+  @written_over(marks, index).sheet(Paper.all[paper_index(name)]).marks != told
+}
+
 // An abort names the first write that would break the rule, or else the first outdated step.
 // `commits` has every transaction that wrote and committed, and `latest` is what they have left.
 fn Copy.expect_true_reason(self, conflict: Conflict, latest: Marks, commits: [Copy]) {
@@ -140,26 +160,44 @@ fn Copy.expect_true_reason(self, conflict: Conflict, latest: Marks, commits: [Co
     // A list that's already outdated by a script's first marks still changes when it's finished.
     expect conflict.kind == :stale_read
     expect_true_blame(conflict.changes, made, @found, marks => @answer_on(marks, index))
+  } else if answer is :decided(_, _) and @has_other_marks(latest, index) {
+    expect conflict.kind == :outdated_marks
+    expect_true_blame(conflict.changes, made, @found, marks => @has_other_marks(marks, index))
+  } else if step is :on_script(_, :mark(_, score)) and answer == :marked(score, none) {
+    // A mark that kept its score, and now wouldn't, also meets the decision that it would cancel.
+    expect conflict.kind == :write_conflict
+    expect_true_blame(conflict.changes, made, @found, marks => @answer_on(marks, index))
   } else {
     expect conflict.kind == if has_written(answer) { :write_conflict } else { :stale_read }
     expect_true_blame(conflict.changes, made, @found, marks => @is_outdated(marks, index))
   }
 }
 
-type Record = mark(script: Text, marker: Text) | finish(script: Text) | tolerance
+type Record =
+  | mark(script: Text, marker: Text)
+  | finish(script: Text)
+  | decision(script: Text)
+  | tolerance
 
 // What a step that got this answer wrote.
 fn writes_of(step: Step, answer: Answer) -> List<(Record, ChangeKind)> {
   if not has_written(answer) { return [] }
-  match step {
+  var writes: List<(Record, ChangeKind)> = match step {
     :on_script(name, :mark(who, score)) => [
       (:mark(name, who), :on_script(name, :marked(who, score))),
     ]
     :on_script(name, :withdraw(who)) => [(:mark(name, who), :on_script(name, :withdrew(who)))]
     :on_script(name, :finish) => [(:finish(name), :on_script(name, :finished))]
+    :on_script(name, :decide(decision)) => [(:decision(name), :on_script(name, :decided(decision)))]
     :set_tolerance(tolerance) => [(:tolerance, :set_tolerance(tolerance))]
     else => panic("a read has written")
   }
+
+  if step is :on_script(name, _) and answer is :marked(_, some(_)) | :withdrawn(_, some(_)) {
+    writes.push((:decision(name), :on_script(name, :cancelled)))
+  }
+
+  writes
 }
 
 // The last write to each record by the commits that came after the transaction began.
@@ -241,6 +279,8 @@ pub fn Marks.listing(self) -> Answer {
   marks.run(:list)
 }
 
+pub fn Marks.decision_count(self) -> Int { @rows.count(row => row.decision is not none) }
+
 pub fn Board.random_move(self, edit rng: random.Rng) -> (Who, Request) {
   who = Who.all[rng.below(3)]
   (who, random_request(edit rng, @open.has(who)))
@@ -251,7 +291,7 @@ fn random_request(edit rng: random.Rng, is_open: Bool) -> Request {
   if not is_open { return :begin }
   paper = Paper.all[rng.below(2)].name
   marker = Marker.all[rng.below(3)].name
-  match rng.below(21) {
+  match rng.below(26) {
     0..=4 => :take_step(:on_script(paper, :mark(marker, rng.below(3))))
     5..=9 => :take_step(:on_script(paper, :withdraw(marker)))
     10 => :take_step(:on_script(paper, :finish))
@@ -259,6 +299,11 @@ fn random_request(edit rng: random.Rng, is_open: Bool) -> Request {
     12 => :take_step(:list)
     13 => :abort
     14 => :take_step(:set_tolerance(rng.below(3)))
+    15..=17 => {
+      // One moderator is also a marker.
+      decision = Decision { moderator: ["cat", "dev", "dev"][rng.below(3)], score: rng.below(2) }
+      :take_step(:on_script(paper, :decide(decision)))
+    }
     else => :commit
   }
 }
@@ -271,6 +316,8 @@ pub fn line_of(who: Who, request: Request) -> Text {
     :take_step(:on_script(name, :withdraw(marker))) => "withdraw {name} {marker}"
     :take_step(:on_script(name, :finish)) => "finish {name}"
     :take_step(:on_script(name, :show)) => "read {name}"
+    :take_step(:on_script(name, :decide(decision))) =>
+      "decide {name} {decision.moderator} {decision.score}"
     :take_step(:list) => "list"
     :take_step(:set_tolerance(tolerance)) => "tolerance {tolerance}"
     :commit => "commit"

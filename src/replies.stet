@@ -1,6 +1,7 @@
 // What the command prints for each line that it runs.
 import ./conflicts { Change, Conflict }
-import ./history { CommitNumber }
+import ./history { CommitNumber, Score }
+import ./scripts { Decision }
 import ./steps { Answer, Refusal, Sheet, Step }
 
 pub type Reply = for_transaction(name: Text, outcome: Outcome) | vacuumed(removed: Int, kept: Int)
@@ -40,10 +41,14 @@ fn outcome_lines(outcome: Outcome) -> List<Text> {
 
 fn answer_lines(answer: Answer) -> List<Text> {
   match answer {
-    :marked(none) => ["marked"]
-    :marked(some(score)) => ["marked, in place of {score}"]
-    :withdrawn(score) => ["withdrew {score}"]
+    :marked(none, cancelled) => ["marked{cancelled_text(cancelled)}"]
+    :marked(some(score), cancelled) => ["marked, in place of {score}{cancelled_text(cancelled)}"]
+    :withdrawn(score, cancelled) => ["withdrew {score}{cancelled_text(cancelled)}"]
     :finished => ["finished"]
+    :decided(marks, none) => [with_marks("decided on", marks)]
+    :decided(marks, some(replaced)) => [
+      "{with_marks("decided on", marks)}, in place of {decision_text(replaced)}",
+    ]
     :tolerance_set(replaced) => ["tolerance set, in place of {replaced}"]
     :refused(refusal) => ["refused: {refusal_text(refusal)}"]
     :sheet(sheet) => [sheet_text(sheet)]
@@ -60,18 +65,35 @@ table refusal_text(refusal: Refusal) -> Str {
   :would_leave_one_marker => "a finished script has to keep marks from two different markers"
   :too_few_to_finish      => "a script needs marks from two different markers to be finished"
   :already_finished       => "the script is already finished"
+  :not_finished           => "only a finished script can be decided"
+  :moderator_has_mark     => "that moderator has a mark on the script"
 }
 
 fn sheet_text(sheet: Sheet) -> Text {
-  var text = "{sheet.name} {if sheet.is_finished { "finished" } else { "unfinished" }}"
-  for (marker, score) in sheet.marks { text.add(" {marker}={score}") }
+  with_marks(
+    "{sheet.name} {if sheet.is_finished { "finished" } else { "unfinished" }}",
+    sheet.marks,
+  )
+}
+
+fn with_marks(take text: Text, marks: [(Text, Score)]) -> Text {
+  for (marker, score) in marks { text.add(" {marker}={score}") }
   text
+}
+
+fn decision_text(decision: Decision) -> Text {
+  "{decision.moderator}'s decision of {decision.score}"
+}
+
+fn cancelled_text(cancelled: Decision?) -> Text {
+  if cancelled is some(decision) { "; cancelled {decision_text(decision)}" } else { "" }
 }
 
 fn conflict_text(conflict: Conflict) -> Text {
   step = "`{step_text(conflict.step)}`"
   problem = match conflict.kind {
     :write_skew => "write skew: {step} would leave a finished script with fewer than two markers"
+    :outdated_marks => "write skew: {step} would rest on marks that have changed"
     :write_conflict => "write conflict: {step} changes a record that was changed first"
     :stale_read => "stale read: {step} would now get a different answer"
   }
@@ -85,6 +107,7 @@ fn step_text(step: Step) -> Text {
     :on_script(name, :withdraw(marker)) => "withdraw {name} {marker}"
     :on_script(name, :finish) => "finish {name}"
     :on_script(name, :show) => "read {name}"
+    :on_script(name, :decide(decision)) => "decide {name} {decision.moderator} {decision.score}"
     :list => "list"
     :set_tolerance(tolerance) => "tolerance {tolerance}"
   }
@@ -106,6 +129,9 @@ fn change_text(change: Change) -> Text {
     :on_script(name, :marked(marker, score)) => "set {marker}'s mark for {name} to {score}"
     :on_script(name, :withdrew(marker)) => "withdrew {marker}'s mark for {name}"
     :on_script(name, :finished) => "finished {name}"
+    :on_script(name, :decided(decision)) =>
+      "decided {name} as {decision.score} by {decision.moderator}"
+    :on_script(name, :cancelled) => "cancelled the decision on {name}"
     :set_tolerance(tolerance) => "set the tolerance to {tolerance}"
   }
 

@@ -1,12 +1,22 @@
-// One exam script: the versions of its marks, and the double-marking rule.
+// One exam script: the versions of its marks and its decision, and the double-marking rule.
 import ./history { CommitNumber, History, Score, Snapshots, Version, latest }
 
+// The result that a moderator has given a script.
+pub data Decision { moderator: Text, score: Score }
+
+pub type DecisionEdit = decided(Decision) | cancelled
+
 // What one transaction writes to one script. A marker's score is none if the mark is withdrawn.
-pub data Edits { marks: Map<Text, Score?> = Map(), finishes: Bool = false }
+pub data Edits {
+  marks: Map<Text, Score?> = Map(),
+  finishes: Bool = false,
+  decision: DecisionEdit? = none,
+}
 
 pub type Script {
   pub readonly marks: Map<Text, History<Score>> = Map(),  // by marker
   pub readonly finished_by: CommitNumber? = none,         // A script is only ever finished once.
+  pub readonly decision: History<Decision> = History(),
 }
   // A finished script has marks from two different markers.
   claim if @finished_by is not none {
@@ -46,6 +56,14 @@ pub fn View.score(self, marker: Str) -> Score? {
 
 pub fn View.is_finished(self) -> Bool { @edits.finishes or @script.is_finished_at(@snapshot) }
 
+pub fn View.decision(self) -> Decision? {
+  match @edits.decision {
+    some(:decided(decision)) => decision
+    some(:cancelled) => none
+    none => @script.decision.value_at(@snapshot)
+  }
+}
+
 inline fn View.any_marker(self, test: fn(Str) -> Bool) -> Bool {
   @edits.marks.any((marker, _) => @score(marker) is not none and test(marker))
     or @script.marks.any((marker, _) => @score(marker) is not none and test(marker))
@@ -79,18 +97,22 @@ pub fn Script.permits(self, edits: Edits) -> Bool {
 pub spec fn Script.is_within(self, commit: Int) -> Bool {
   (every _, versions in @marks { versions.last_commit() <= commit })
     and (@finished_by else 0) <= commit
+    and @decision.last_commit() <= commit
 }
 
 // Whether a snapshot reads the same from both scripts.
 pub spec fn Script.reads_like(self, other: Script, snapshot: CommitNumber) -> Bool {
-  @is_finished_at(snapshot) == other.is_finished_at(snapshot) and every marker: Text {
-    @score_at(marker, snapshot) == other.score_at(marker, snapshot)
-  }
+  @is_finished_at(snapshot) == other.is_finished_at(snapshot)
+    and @decision.value_at(snapshot) == other.decision.value_at(snapshot)
+    and every marker: Text {
+      @score_at(marker, snapshot) == other.score_at(marker, snapshot)
+    }
 }
 
 // Whether a snapshot reads from this script just what the view shows.
 pub spec fn Script.shows(self, view: View, snapshot: CommitNumber) -> Bool {
   @is_finished_at(snapshot) == view.is_finished()
+    and @decision.value_at(snapshot) == view.decision()
     and every marker: Text { @score_at(marker, snapshot) == view.score(marker) }
 }
 
@@ -114,6 +136,11 @@ pub fn Script.apply(edit self, edits: Edits, commit: CommitNumber) {
 
   add_versions(edit @marks, edits.marks, commit)
   if edits.finishes and @finished_by is none { @finished_by = commit }
+  match edits.decision {
+    some(:decided(decision)) => @decision.add(Version { commit, value: decision })
+    some(:cancelled) => @decision.add(Version { commit, value: none })
+    none => {}
+  }
 }
 
 fn add_versions(
@@ -154,7 +181,7 @@ fn add_versions(
 }
 
 pub fn Script.version_count(self) -> Int {
-  var count = if @finished_by is none { 0 } else { 1 }
+  var count = @decision.versions.size + if @finished_by is none { 0 } else { 1 }
   for _, versions in @marks { count += versions.versions.size }
   count
 }
@@ -170,6 +197,7 @@ pub fn Script.vacuum(edit self, open: Snapshots) {
   }
 
   vacuum_marks(edit @marks, open)
+  @decision.vacuum(open)
 }
 
 fn vacuum_marks(edit marks: Map<Text, History<Score>>, open: Snapshots) {
@@ -190,11 +218,17 @@ fn vacuum_marks(edit marks: Map<Text, History<Score>>, open: Snapshots) {
 }
 
 // A script with all of its versions, in the form that's saved.
-pub data SavedScript { marks: Map<Text, List<Version<Score>>>, finished_by: CommitNumber? }
+pub data SavedScript {
+  marks: Map<Text, List<Version<Score>>>,
+  finished_by: CommitNumber?,
+  decision: List<Version<Decision>> = [],
+}
 
 // Whether the saved form has every version of the script, and nothing else.
 pub spec fn Script.is_saved_as(self, saved: SavedScript) -> Bool {
-  saved.finished_by == @finished_by and are_saved_as(@marks, saved.marks)
+  saved.finished_by == @finished_by
+    and saved.decision == @decision.versions
+    and are_saved_as(@marks, saved.marks)
 }
 
 spec fn are_saved_as(
@@ -210,7 +244,7 @@ pub fn Script.saved(self) -> SavedScript {
   claim @is_saved_as(result)
 
   marks = Map.of_pairs(@marks.map((marker, versions) => (copy marker, copy versions.versions)))
-  SavedScript { marks, finished_by: @finished_by }
+  SavedScript { marks, finished_by: @finished_by, decision: @decision.versions }
 }
 
 // Returns none if commits up to `last_commit` couldn't have made such a script.
@@ -225,7 +259,10 @@ pub fn Script.restore(saved: SavedScript, last_commit: CommitNumber) -> Script? 
   marks = try restore_marks(saved.marks)
   if marks.any((_, versions) => versions.last_commit() > last_commit) { return none }
 
-  var script = Script { marks }
+  decision = try History.restore(saved.decision)
+  if decision.last_commit() > last_commit { return none }
+
+  var script = Script { marks, decision }
   if saved.finished_by is some(commit) {
     if commit > last_commit or not script.permits(Edits { finishes: true }) { return none }
     script.finished_by = commit

@@ -47,3 +47,11 @@ test "a saved script is restored only if it could have been committed" {
   repeated.marks["ann"].push(Version { commit: 1, value: 5 })
   expect Script.restore(repeated, 2) is none
 }
+
+test "a decision is restored with its versions, unless one is newer than the store" {
+  var script = finished_with_three_marks()
+  script.apply(Edits { decision: :decided(Decision { moderator: "dev", score: 60 }) }, 3)
+  script.apply(Edits { decision: :cancelled }, 4)
+  expect Script.restore(script.saved(), 4) == script
+  expect Script.restore(script.saved(), 3) is none
+}

@@ -2,11 +2,13 @@
 // snapshots or drafts. The claims compare the engine with this, so it calls none of the engine's
 // code.
 import ./history { Score }
+import ./scripts { Decision }
 import ./steps { Answer, Sheet, Step, TakenStep }
 
 pub spec data PlainMarks {
   scores: SpecMap<(Text, Text), Score>,  // by script and marker
   finished: SpecSet<Text>,
+  decisions: SpecMap<Text, Decision>,  // by script
   tolerance: Score,
 }
 
@@ -27,14 +29,17 @@ pub spec fn PlainMarks.has_two_markers(self, name: Text, leaving_out: Text?) -> 
   }
 }
 
-// Whether the sheet has all of its script's marks and no others, in order of marker.
-pub spec fn PlainMarks.is_sheet(self, sheet: Sheet) -> Bool {
-  sheet.is_finished == @finished.has(sheet.name)
-    and (every mark in sheet.marks { @score(sheet.name, mark.0) == mark.1 })
+// Whether these are all of the script's marks and no others, in order of marker.
+pub spec fn PlainMarks.are_marks_of(self, name: Text, shown: [(Text, Score)]) -> Bool {
+  (every mark in shown { @score(name, mark.0) == mark.1 })
     and (every marker: Text {
-      @score(sheet.name, marker) is none or any mark in sheet.marks { mark.0 == marker }
+      @score(name, marker) is none or any mark in shown { mark.0 == marker }
     })
-    and sheet.marks.strictly_sorted((a, b) => a.0 < b.0)
+    and shown.strictly_sorted((a, b) => a.0 < b.0)
+}
+
+pub spec fn PlainMarks.is_sheet(self, sheet: Sheet) -> Bool {
+  sheet.is_finished == @finished.has(sheet.name) and @are_marks_of(sheet.name, sheet.marks)
 }
 
 // Whether there's a sheet for each script that has marks and for no other, in order of name.
@@ -54,39 +59,55 @@ pub spec fn PlainMarks.gives(self, step: Step, answer: Answer) -> Bool {
     :list => answer is :sheets(sheets) and @is_listing(sheets)
     :set_tolerance(_) => answer == :tolerance_set(@tolerance)
     :on_script(name, :show) => answer is :sheet(sheet) and sheet.name == name and @is_sheet(sheet)
-    :on_script(name, :mark(marker, _)) => answer == :marked(@score(name, marker))
+    :on_script(name, :mark(marker, score)) if @score(name, marker) == score =>
+      answer == :marked(score, none)
+    :on_script(name, :mark(marker, _)) =>
+      answer == :marked(@score(name, marker), @decisions.get(name))
     :on_script(name, :withdraw(marker)) => {
       score = @score(name, marker) else return answer is :refused(:no_such_mark)
       if @finished.has(name) and not @has_two_markers(name, marker) {
         answer is :refused(:would_leave_one_marker)
       } else {
-        answer == :withdrawn(score)
+        answer == :withdrawn(score, @decisions.get(name))
       }
     }
     :on_script(name, :finish) if @finished.has(name) => answer is :refused(:already_finished)
     :on_script(name, :finish) if @has_two_markers(name, none) => answer is :finished
     :on_script(_, :finish) => answer is :refused(:too_few_to_finish)
+    :on_script(name, :decide(_)) if not @finished.has(name) => answer is :refused(:not_finished)
+    :on_script(name, :decide(decision)) if @score(name, decision.moderator) is not none =>
+      answer is :refused(:moderator_has_mark)
+    :on_script(name, :decide(_)) => answer is :decided(told, replaced)
+      and @are_marks_of(name, told)
+      and replaced == @decisions.get(name)
   }
 }
 
 pub spec fn PlainMarks.with_write(self, step: Step) -> PlainMarks {
   match step {
+    :on_script(name, :mark(marker, score)) if @score(name, marker) == score => self
     :on_script(name, :mark(marker, score)) => PlainMarks {
       ..self,
       scores: @scores.with_entry((name, marker), score),
+      decisions: @decisions.without(name),
     }
     :on_script(name, :withdraw(marker)) => PlainMarks {
       ..self,
       scores: @scores.without((name, marker)),
+      decisions: @decisions.without(name),
     }
     :on_script(name, :finish) => PlainMarks { ..self, finished: @finished.with_key(name) }
+    :on_script(name, :decide(decision)) => PlainMarks {
+      ..self,
+      decisions: @decisions.with_entry(name, decision),
+    }
     :set_tolerance(tolerance) => PlainMarks { ..self, tolerance }
     :on_script(_, :show) | :list => self
   }
 }
 
 pub spec fn tells_of_write(answer: Answer) -> Bool {
-  answer is :marked(_) | :withdrawn(_) | :finished | :tolerance_set(_)
+  answer is :marked(_, _) | :withdrawn(_, _) | :finished | :decided(_, _) | :tolerance_set(_)
 }
 
 // The marks after a step that got this answer. A read or a refused step leaves them as they were.
@@ -144,7 +165,8 @@ pub proof fn no_mark_changes_unseen(
     step is :on_script(script, :mark(who, _) | :withdraw(who))
       and script == name
       and who == marker
-      and (answer == :marked(had) or (answer is :withdrawn(score) and had == score))
+      and ((answer is :marked(replaced, _) and had == replaced)
+        or (answer is :withdrawn(score, _) and had == score))
   }
 }
 

@@ -1,24 +1,38 @@
 // The steps that a transaction can take, and what each one answers.
 import ./history { CommitNumber, Score, latest }
-import ./scripts { Edits, Script, View }
+import ./scripts { Decision, Edits, Script, View }
 import ./serial { PlainMarks }
 import ./stores { Commit, Store }
 
 pub type Step = on_script(name: Text, action: Action) | list | set_tolerance(Score)
-pub type Action = mark(marker: Text, score: Score) | withdraw(marker: Text) | finish | show
+
+pub type Action =
+  | mark(marker: Text, score: Score)
+  | withdraw(marker: Text)
+  | finish
+  | show
+  | decide(Decision)
 
 // A write's answer holds the score that it replaced. That makes it depend on the record, so of two
-// transactions that change one mark, the second is aborted and no update is lost.
+// transactions that change one mark, the second is aborted and no update is lost. The same goes
+// for a decision that it replaced or cancelled, and for the marks that a decision rests on.
 pub type Answer =
-  | marked(replaced: Score?)
-  | withdrawn(Score)
+  | marked(replaced: Score?, cancelled: Decision?)
+  | withdrawn(score: Score, cancelled: Decision?)
   | finished
+  | decided(marks: List<(Text, Score)>, replaced: Decision?)
   | tolerance_set(replaced: Score)
   | refused(Refusal)
   | sheet(Sheet)
   | sheets(List<Sheet>)
 
-pub type Refusal = no_such_mark | would_leave_one_marker | too_few_to_finish | already_finished
+pub type Refusal =
+  | no_such_mark
+  | would_leave_one_marker
+  | too_few_to_finish
+  | already_finished
+  | not_finished
+  | moderator_has_mark
 
 pub data TakenStep { step: Step, answer: Answer }
 
@@ -61,6 +75,7 @@ pub spec fn Draft.is_permitted(self, store: Store) -> Bool {
 // Whether the view shows just what the plain marks have for this script.
 spec fn is_view_of(view: View, marks: PlainMarks, name: Text) -> Bool {
   view.is_finished() == marks.finished.has(name)
+    and view.decision() == marks.decisions.get(name)
     and every marker: Text { view.score(marker) == marks.score(name, marker) }
 }
 
@@ -93,16 +108,18 @@ pub fn Draft.run(edit self, store: Store, step: Step) -> Answer {
   }
 
   answer = @answer(store, step)
-  if is_write(answer) { @write(step) }
+  if is_write(answer) { @write(step, answer) }
   answer
 }
 
-// Makes the step's write, whether or not the rules allow it.
-pub fn Draft.write(edit self, step: Step) {
+// Makes the writes of a step that got this answer, whether or not the rules allow them.
+pub fn Draft.write(edit self, step: Step, answer: Answer) {
   claim @snapshot == old @snapshot
   claim every store: Store {
     every marks: PlainMarks {
-      if (old self).sees(store, marks) { @sees(store, marks.with_write(step)) }
+      if (old self).sees(store, marks) and marks.gives(step, answer) and is_write(answer) {
+        @sees(store, marks.with_write(step))
+      }
     }
   }
 
@@ -118,7 +135,7 @@ pub fn Draft.write(edit self, step: Step) {
   if step is :set_tolerance(tolerance) { @tolerance = tolerance }
   :on_script(name, action) = step else return
   spec before = @edits.get(name) else no_edits
-  make_edit(edit @edits.get_or_insert(name, Edits {}), action)
+  make_edit(edit @edits.get_or_insert(name, Edits {}), action, cancelled_by(answer) is not none)
   prove every store: Store {
     if store.script(name).permits(before) and is_write(answer_to(action, name, View {
       script: store.script(name),
@@ -135,7 +152,12 @@ pub fn Draft.write(edit self, step: Step) {
 }
 
 pub fn is_write(answer: Answer) -> Bool {
-  answer is :marked(_) | :withdrawn(_) | :finished | :tolerance_set(_)
+  answer is :marked(_, _) | :withdrawn(_, _) | :finished | :decided(_, _) | :tolerance_set(_)
+}
+
+// The decision that a step with this answer cancelled.
+pub fn cancelled_by(answer: Answer) -> Decision? {
+  if answer is :marked(_, cancelled) | :withdrawn(_, cancelled) { cancelled } else { none }
 }
 
 fn answer_to(action: Action, name: Str, view: View) -> Answer {
@@ -144,22 +166,28 @@ fn answer_to(action: Action, name: Str, view: View) -> Answer {
   }
 
   match action {
-    :mark(marker, _) => :marked(view.score(marker))
+    :mark(marker, score) => {
+      replaced = view.score(marker)
+      :marked(replaced, if replaced == score { none } else { view.decision() })
+    }
     :withdraw(marker) => {
       score = view.score(marker) else return :refused(:no_such_mark)
       if view.is_finished() and not view.has_two_markers(leaving_out: marker) {
         return :refused(:would_leave_one_marker)
       }
 
-      :withdrawn(score)
+      :withdrawn(score, view.decision())
     }
     :finish if view.is_finished() => :refused(:already_finished)
     :finish => if view.has_two_markers() { :finished } else { :refused(:too_few_to_finish) }
     :show => :sheet(sheet_of(name, view))
+    :decide(_) if not view.is_finished() => :refused(:not_finished)
+    :decide(decision) if view.score(decision.moderator) is not none => :refused(:moderator_has_mark)
+    :decide(_) => :decided(sheet_of(name, view).marks, view.decision())
   }
 }
 
-// Whether the action, and nothing else, has been added to the edits.
+// Whether the action, and nothing else, has been added to the edits of the marks and the finish.
 spec fn is_edited(before: Edits, action: Action, after: Edits) -> Bool {
   after.finishes == (before.finishes or action is :finish) and every other: Text {
     match action {
@@ -193,13 +221,15 @@ proof fn writes_keep_the_rule(
   }
 }
 
-fn make_edit(edit edits: Edits, action: Action) {
+fn make_edit(edit edits: Edits, action: Action, cancels: Bool) {
   claim is_edited(old edits, action, edits)
 
+  if cancels { edits.decision = :cancelled }
   match action {
     :mark(marker, score) => edits.marks[marker] = score
     :withdraw(marker) => edits.marks[marker] = none
     :finish => edits.finishes = true
+    :decide(decision) => edits.decision = :decided(decision)
     :show => {}
   }
 }

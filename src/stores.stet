@@ -169,5 +169,7 @@ pub fn Store.vacuum(edit self, open: Snapshots) {
 
   @tolerance.vacuum(open)
   for _, edit script in @scripts { script.vacuum(open) }
-  @scripts.retain((_, script) => not script.marks.is_empty())
+  @scripts.retain(
+    (_, script) => not script.marks.is_empty() or not script.decision.versions.is_empty()
+  )
 }
