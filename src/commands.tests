@@ -11,6 +11,7 @@ test request_in {
   "t1: read s1"                        => on_script("s1", :show)
   "t1: list"                           => :take_step(:list)
   "t1: tolerance 05"                   => :take_step(:set_tolerance(5))
+  "t1: result s1"                      => on_script("s1", :show_result)
   "t1: commit"                         => :commit
   "t1: abort"                          => :abort
 }

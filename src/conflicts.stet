@@ -4,6 +4,7 @@
 // that it gave before, then the transaction behaves as if all of it had run at this moment, after
 // every earlier commit. So the order of commits is an order in which they could have run alone.
 import ./history { CommitNumber, Score, latest }
+import ./results { Standing }
 import ./scripts { Decision, Script }
 import ./serial { PlainMarks }
 import ./steps { Answer, Draft, Step, TakenStep }
@@ -104,6 +105,8 @@ type Cause =
 
 fn cause_of(before: Answer, now: Answer) -> Cause {
   match before {
+    :script_result(told) if now is :script_result(found) =>
+      cause_of_result(told.standing, found.standing)
     :sheet(_) | :sheets(_) => :marks_or_finish
     :refused(:not_finished) => :finish
     :refused(:would_leave_one_marker | :too_few_to_finish) if steps.is_write(now) => :new_marker
@@ -114,6 +117,12 @@ fn cause_of(before: Answer, now: Answer) -> Cause {
       :same_record_or_decision
     else => :same_record
   }
+}
+
+// A result rests on the finish, then on the decision, and only without one on the marks.
+fn cause_of_result(before: Standing, now: Standing) -> Cause {
+  if (before is :unfinished) != (now is :unfinished) { return :finish }
+  if before is :decided(_) or now is :decided(_) { :decision } else { :marks }
 }
 
 fn explain(
@@ -151,13 +160,33 @@ fn explain(
     }
   }
 
-  tolerance = store.tolerance_at(latest)
-  if taken.step is :set_tolerance(_) {
-    changes.push(Change { commit: store.tolerance.last_commit(), kind: :set_tolerance(tolerance) })
+  if is_tolerance_blamed(taken.answer, now, rerun, store, snapshot) {
+    kind = ChangeKind.set_tolerance(store.tolerance_at(latest))
+    changes.push(Change { commit: store.tolerance.last_commit(), kind })
   }
 
   changes.sort_by(change => change.commit)
   Conflict { kind: kind_of_conflict(taken.answer, now), step: taken.step, changes }
+}
+
+fn is_tolerance_blamed(
+  before: Answer,
+  now: Answer,
+  rerun: Draft,
+  store: Store,
+  snapshot: CommitNumber,
+) -> Bool {
+  match before {
+    :tolerance_set(_) => true
+    :script_result(told) if cause_of(before, now) is :marks => {
+      // It has to make a difference to the marks that the step saw, or to the latest ones.
+      first_run = Draft { ..rerun, snapshot }
+      (earlier, later) = (first_run.seen_tolerance(store), rerun.seen_tolerance(store))
+      first_run.standing(store, told.name, later) != told.standing
+        or rerun.standing(store, told.name, earlier) != rerun.standing(store, told.name, later)
+    }
+    else => false
+  }
 }
 
 // A change makes no difference to the steps that follow the transaction's own write to its record.

@@ -1,29 +1,36 @@
 import ./steps { Action }
 
-fn take_steps(store: Store, actions: [Action]) -> List<TakenStep> {
+fn on(name: Str, actions: List<Action>) -> List<Step> {
+  actions.map(action => Step.on_script(name, action))
+}
+
+fn take_steps(store: Store, asked: [Step]) -> List<TakenStep> {
   var draft = Draft { snapshot: store.last_commit }, taken = List<TakenStep>()
-  for action in actions {
-    step = Step.on_script("s1", action)
+  for step in asked {
     taken.push(TakenStep { step, answer: draft.run(store, step) })
   }
 
   taken
 }
 
-fn commit_alone(edit store: Store, actions: [Action]) {
-  verdict = validate(store, store.last_commit, take_steps(store, actions))
+fn commit_alone(edit store: Store, asked: [Step]) {
+  verdict = validate(store, store.last_commit, take_steps(store, asked))
   :serializable(draft) = verdict else panic("a transaction that ran alone was aborted")
   store.apply(draft.into_commit(store.last_commit + 1))
 }
 
 // Commit 1 is `setup`. The others both begin after it, and `first` becomes commit 2. Returns the
 // conflict that keeps `second` from committing.
-fn race(setup: List<Action>, first: List<Action>, second: List<Action>) -> Conflict? {
+fn race_steps(setup: [Step], first: [Step], second: [Step]) -> Conflict? {
   var store = Store()
   commit_alone(edit store, setup)
   taken = take_steps(store, second)
   commit_alone(edit store, first)
   if validate(store, 1, taken) is :conflict(conflict) { conflict } else { none }
+}
+
+fn race(setup: List<Action>, first: List<Action>, second: List<Action>) -> Conflict? {
+  race_steps(on("s1", setup), on("s1", first), on("s1", second))
 }
 
 fn conflict(kind: ConflictKind, action: Action, cause: ScriptChange) -> Conflict {
@@ -133,4 +140,50 @@ test "an outdated decision is named in its turn, and a broken rule ahead of it" 
     == conflict(:stale_read, :show, :marked("ann", 1))
   expect race(finished_with_three, [:withdraw("ann")], [:decide(by_dev), :withdraw("bob")])
     == conflict(:write_skew, :withdraw("bob"), :withdrew("ann"))
+}
+
+// As `race`, with any steps. `second` ends with a write of its own. Returns the changes that it's
+// aborted for.
+fn blamed(setup: List<Step>, first: List<Step>, second: List<Step>) -> List<ChangeKind>? {
+  conflict = try race_steps(setup, first, second + on("s9", [:mark("ann", 1)]))
+  expect conflict.kind == :stale_read
+  conflict.changes.map(change => copy change.kind)
+}
+
+fn to_s1(change: ScriptChange) -> ChangeKind { :on_script("s1", change) }
+
+// s1 is finished, with marks that are 3 apart.
+fn under_tolerance(tolerance: Score) -> List<Step> {
+  on("s1", undecided) + [:set_tolerance(tolerance)]
+}
+
+test "a result isn't stale if it would still be the same" {
+  ask = on("s1", [:show_result])
+  expect blamed(under_tolerance(3), on("s1", [:mark("ann", 62), :mark("bob", 63)]), ask) is none
+  expect blamed(under_tolerance(3), [:set_tolerance(4)], ask) is none
+  expect blamed(on("s1", decided), [:set_tolerance(4)], ask) is none
+  expect blamed(on("s1", two_marks), on("s1", [:mark("ann", 1)]), ask) is none
+}
+
+test "a result blames its marks or the tolerance, or both if both make a difference" {
+  (ask, closer) = (on("s1", [:show_result]), on("s1", [:mark("ann", 62)]))
+  mark = to_s1(:marked("ann", 62))
+  expect blamed(under_tolerance(2), [:set_tolerance(3)], ask) == [:set_tolerance(3)]
+  expect blamed(under_tolerance(0), closer + [:set_tolerance(1)], ask) == [mark]
+  expect blamed(under_tolerance(0), closer + [:set_tolerance(2)], ask) == [mark, :set_tolerance(2)]
+  expect blamed(under_tolerance(2), closer + [:set_tolerance(3)], ask) == [mark, :set_tolerance(3)]
+}
+
+test "a result that's been finished, decided or cancelled blames just that" {
+  (ask, others) = (on("s1", [:show_result]), on("s1", [:mark("ann", 62)]) + [:set_tolerance(9)])
+  expect blamed(on("s1", two_marks), others + on("s1", [:finish]), ask) == [to_s1(:finished)]
+  expect blamed(under_tolerance(0), others + on("s1", [:decide(by_cat)]), ask)
+    == [to_s1(:decided(by_cat))]
+  expect blamed(on("s1", decided), others, ask) == [to_s1(:cancelled)]
+}
+
+test "a read or a list blames neither a decision nor the tolerance" {
+  first = on("s1", [:mark("ann", 62), :decide(by_cat)]) + [:set_tolerance(9)]
+  expect blamed(on("s1", decided), first, each(on("s1", [:show]), [:list]))
+    == [to_s1(:marked("ann", 62))]
 }

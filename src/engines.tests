@@ -56,7 +56,7 @@ fn Pair.expect_same_marks(self) {
 
 fn play(seed: Int) -> Pair {
   var rng = random.new(seed), pair = Pair {}
-  for _ in 0..200 {
+  for _ in 0..320 {
     (who, request) = pair.board.random_move(edit rng)
     pair.make(who, request)
     if rng.below(8) == 0 { pair.engine.vacuum() }

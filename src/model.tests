@@ -4,6 +4,7 @@ import random
 import ./commands { Request }
 import ./conflicts { Change, ChangeKind, Conflict }
 import ./replies { Outcome }
+import ./results { ScriptResult, Standing }
 import ./scripts { Decision }
 import ./steps { Answer, Sheet, Step }
 
@@ -27,6 +28,25 @@ fn Marks.sheet(self, paper: Paper) -> Sheet {
   sheet
 }
 
+fn Marks.result(self, paper: Paper) -> ScriptResult {
+  ScriptResult { name: paper.name, standing: @standing(paper) }
+}
+
+fn Marks.standing(self, paper: Paper) -> Standing {
+  row = @rows[Int(paper)]
+  if not row.is_finished { return :unfinished }
+  if row.decision is some(decision) { return :decided(decision) }
+  scores = row.scores.filter_map(score => score)
+
+  // Trying out some of the changes, and not the others, can leave a finished script with no marks.
+  if scores.is_empty() or scores.any(high => scores.any(low => high - low > @tolerance)) {
+    return :disputed(@sheet(paper).marks)
+  }
+
+  // The scores are small, so a float's mean is exact enough. It rounds halves away from 0.
+  :agreed((F64(scores.sum()) / F64(scores.size)).round().to_int() else panic("a mean is a number"))
+}
+
 fn paper_index(name: Str) -> Int { Int(Paper.from_name(name) else panic("an unknown script")) }
 fn marker_index(name: Str) -> Int { Int(Marker.from_name(name) else panic("an unknown marker")) }
 
@@ -41,6 +61,7 @@ pub fn Marks.run(edit self, step: Step) -> Answer {
   paper = Paper.from_name(name) else panic("an unknown script")
   sheet = @sheet(paper)
   if action is :show { return :sheet(sheet) }
+  if action is :show_result { return :script_result(@result(paper)) }
   edit row = @rows[Int(paper)]
   if action is :mark(marker, score) {
     replaced = replace(edit row.scores[marker_index(marker)], score)
@@ -158,6 +179,9 @@ fn Copy.expect_true_reason(self, conflict: Conflict, latest: Marks, commits: [Co
     expect_true_blame(conflict.changes, made, @found, marks => @is_skewed(marks, index))
   } else if step is :list {
     // A list that's already outdated by a script's first marks still changes when it's finished.
+    expect conflict.kind == :stale_read
+    expect_true_blame(conflict.changes, made, @found, marks => @answer_on(marks, index))
+  } else if step is :on_script(_, :show_result) {
     expect conflict.kind == :stale_read
     expect_true_blame(conflict.changes, made, @found, marks => @answer_on(marks, index))
   } else if answer is :decided(_, _) and @has_other_marks(latest, index) {
@@ -291,10 +315,10 @@ fn random_request(edit rng: random.Rng, is_open: Bool) -> Request {
   if not is_open { return :begin }
   paper = Paper.all[rng.below(2)].name
   marker = Marker.all[rng.below(3)].name
-  match rng.below(26) {
+  match rng.below(30) {
     0..=4 => :take_step(:on_script(paper, :mark(marker, rng.below(3))))
     5..=9 => :take_step(:on_script(paper, :withdraw(marker)))
-    10 => :take_step(:on_script(paper, :finish))
+    10 | 19 => :take_step(:on_script(paper, :finish))
     11 => :take_step(:on_script(paper, :show))
     12 => :take_step(:list)
     13 => :abort
@@ -304,6 +328,7 @@ fn random_request(edit rng: random.Rng, is_open: Bool) -> Request {
       decision = Decision { moderator: ["cat", "dev", "dev"][rng.below(3)], score: rng.below(2) }
       :take_step(:on_script(paper, :decide(decision)))
     }
+    18 => :take_step(:on_script(paper, :show_result))
     else => :commit
   }
 }
@@ -318,6 +343,7 @@ pub fn line_of(who: Who, request: Request) -> Text {
     :take_step(:on_script(name, :show)) => "read {name}"
     :take_step(:on_script(name, :decide(decision))) =>
       "decide {name} {decision.moderator} {decision.score}"
+    :take_step(:on_script(name, :show_result)) => "result {name}"
     :take_step(:list) => "list"
     :take_step(:set_tolerance(tolerance)) => "tolerance {tolerance}"
     :commit => "commit"

@@ -1,6 +1,7 @@
 // What the command prints for each line that it runs.
 import ./conflicts { Change, Conflict }
 import ./history { CommitNumber, Score }
+import ./results { ScriptResult }
 import ./scripts { Decision }
 import ./steps { Answer, Refusal, Sheet, Step }
 
@@ -57,6 +58,7 @@ fn answer_lines(answer: Answer) -> List<Text> {
       for sheet in sheets { lines.push(sheet_text(sheet)) }
       lines
     }
+    :script_result(shown) => [result_text(shown)]
   }
 }
 
@@ -74,6 +76,15 @@ fn sheet_text(sheet: Sheet) -> Text {
     "{sheet.name} {if sheet.is_finished { "finished" } else { "unfinished" }}",
     sheet.marks,
   )
+}
+
+fn result_text(shown: ScriptResult) -> Text {
+  match shown.standing {
+    :unfinished => "{shown.name} unfinished"
+    :decided(decision) => "{shown.name} decided {decision.score} by {decision.moderator}"
+    :agreed(score) => "{shown.name} agreed {score}"
+    :disputed(marks) => with_marks("{shown.name} disputed", marks)
+  }
 }
 
 fn with_marks(take text: Text, marks: [(Text, Score)]) -> Text {
@@ -108,6 +119,7 @@ fn step_text(step: Step) -> Text {
     :on_script(name, :finish) => "finish {name}"
     :on_script(name, :show) => "read {name}"
     :on_script(name, :decide(decision)) => "decide {name} {decision.moderator} {decision.score}"
+    :on_script(name, :show_result) => "result {name}"
     :list => "list"
     :set_tolerance(tolerance) => "tolerance {tolerance}"
   }

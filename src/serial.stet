@@ -2,6 +2,7 @@
 // snapshots or drafts. The claims compare the engine with this, so it calls none of the engine's
 // code.
 import ./history { Score }
+import ./results { ScriptResult }
 import ./scripts { Decision }
 import ./steps { Answer, Sheet, Step, TakenStep }
 
@@ -53,12 +54,43 @@ pub spec fn PlainMarks.is_listing(self, sheets: [Sheet]) -> Bool {
     and sheets.strictly_sorted((a, b) => a.name < b.name)
 }
 
+// Whether no two of the script's marks are further apart than the tolerance.
+pub spec fn PlainMarks.are_close(self, name: Text) -> Bool {
+  every first: Text {
+    every second: Text {
+      if @score(name, first) is some(high) and @score(name, second) is some(low) {
+        high - low <= @tolerance
+      }
+    }
+  }
+}
+
+// Whether the marks' exact mean is from half below the score to just under half above it.
+pub spec fn is_mean(score: Int, marks: [(Text, Score)]) -> Bool {
+  (2 * score - 1) * marks.size <= 2 * marks.sum(mark => mark.1) < (2 * score + 1) * marks.size
+}
+
+pub spec fn PlainMarks.is_result(self, shown: ScriptResult) -> Bool {
+  name = shown.name
+  if not @finished.has(name) { return shown.standing is :unfinished }
+  if @decisions.get(name) is some(decision) { return shown.standing == :decided(decision) }
+  if not @are_close(name) {
+    return shown.standing is :disputed(marks) and @are_marks_of(name, marks)
+  }
+
+  shown.standing is :agreed(score) and any sheet: Sheet {
+    sheet.name == name and @is_sheet(sheet) and is_mean(score, sheet.marks)
+  }
+}
+
 // Whether this is the answer that the step gets from these marks.
 pub spec fn PlainMarks.gives(self, step: Step, answer: Answer) -> Bool {
   match step {
     :list => answer is :sheets(sheets) and @is_listing(sheets)
     :set_tolerance(_) => answer == :tolerance_set(@tolerance)
     :on_script(name, :show) => answer is :sheet(sheet) and sheet.name == name and @is_sheet(sheet)
+    :on_script(name, :show_result) =>
+      answer is :script_result(shown) and shown.name == name and @is_result(shown)
     :on_script(name, :mark(marker, score)) if @score(name, marker) == score =>
       answer == :marked(score, none)
     :on_script(name, :mark(marker, _)) =>
@@ -102,7 +134,7 @@ pub spec fn PlainMarks.with_write(self, step: Step) -> PlainMarks {
       decisions: @decisions.with_entry(name, decision),
     }
     :set_tolerance(tolerance) => PlainMarks { ..self, tolerance }
-    :on_script(_, :show) | :list => self
+    :on_script(_, :show | :show_result) | :list => self
   }
 }
 

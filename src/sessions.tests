@@ -34,7 +34,7 @@ fn expect_same_marks(store: Store, board: Board) {
 fn play_one_run(edit rng: random.Rng, edit board: Board) -> Bool {
   var session = open_session("db"), has_kept_old_version = false
   expect_same_marks(session.engine.store, board)
-  for _ in 0..rng.below(100) {
+  for _ in 0..rng.below(160) {
     (who, request) = board.random_move(edit rng)
     :for_transaction(_, outcome) = session.run(:for_transaction(who.name, request))
       else panic("a request was taken for a vacuum")

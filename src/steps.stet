@@ -1,5 +1,6 @@
 // The steps that a transaction can take, and what each one answers.
 import ./history { CommitNumber, Score, latest }
+import ./results { ScriptResult, Standing, result_of }
 import ./scripts { Decision, Edits, Script, View }
 import ./serial { PlainMarks }
 import ./stores { Commit, Store }
@@ -12,6 +13,7 @@ pub type Action =
   | finish
   | show
   | decide(Decision)
+  | show_result
 
 // A write's answer holds the score that it replaced. That makes it depend on the record, so of two
 // transactions that change one mark, the second is aborted and no update is lost. The same goes
@@ -25,6 +27,7 @@ pub type Answer =
   | refused(Refusal)
   | sheet(Sheet)
   | sheets(List<Sheet>)
+  | script_result(ScriptResult)
 
 pub type Refusal =
   | no_such_mark
@@ -63,7 +66,7 @@ fn Draft.view(self, store: Store, name: Str) -> View {
   View { script: store.script(name), snapshot: @snapshot, edits: @edits.get(name) else no_edits }
 }
 
-fn Draft.seen_tolerance(self, store: Store) -> Score {
+pub fn Draft.seen_tolerance(self, store: Store) -> Score {
   @tolerance else store.tolerance_at(@snapshot)
 }
 
@@ -92,7 +95,7 @@ pub fn Draft.answer(self, store: Store, step: Step) -> Answer {
   }
 
   match step {
-    :on_script(name, action) => answer_to(action, name, @view(store, name))
+    :on_script(name, action) => answer_to(action, name, @view(store, name), @seen_tolerance(store))
     :list => :sheets(@sheets(store))
     :set_tolerance(_) => :tolerance_set(@seen_tolerance(store))
   }
@@ -137,15 +140,26 @@ pub fn Draft.write(edit self, step: Step, answer: Answer) {
   spec before = @edits.get(name) else no_edits
   make_edit(edit @edits.get_or_insert(name, Edits {}), action, cancelled_by(answer) is not none)
   prove every store: Store {
-    if store.script(name).permits(before) and is_write(answer_to(action, name, View {
-      script: store.script(name),
-      snapshot: latest,
-      edits: before,
-    })) {
+    if store.script(name).permits(before)
+        and is_write(
+          answer_to(
+            action,
+            name,
+            View { script: store.script(name), snapshot: latest, edits: before },
+            @seen_tolerance(store),
+          )
+        ) {
       store.script(name).permits(@edits[name])
     }
   } by {
-    writes_keep_the_rule(action, name, store.script(name), before, @edits[name])
+    writes_keep_the_rule(
+      action,
+      name,
+      store.script(name),
+      before,
+      @edits[name],
+      @seen_tolerance(store),
+    )
   }
 
   prove every store: Store { store.script(name).permits(no_edits) }
@@ -160,9 +174,11 @@ pub fn cancelled_by(answer: Answer) -> Decision? {
   if answer is :marked(_, cancelled) | :withdrawn(_, cancelled) { cancelled } else { none }
 }
 
-fn answer_to(action: Action, name: Str, view: View) -> Answer {
+fn answer_to(action: Action, name: Str, view: View, tolerance: Score) -> Answer {
   claim every marks: PlainMarks {
-    if is_view_of(view, marks, name) { marks.gives(:on_script(name, action), result) }
+    if is_view_of(view, marks, name) and tolerance == marks.tolerance {
+      marks.gives(:on_script(name, action), result)
+    }
   }
 
   match action {
@@ -184,6 +200,7 @@ fn answer_to(action: Action, name: Str, view: View) -> Answer {
     :decide(_) if not view.is_finished() => :refused(:not_finished)
     :decide(decision) if view.score(decision.moderator) is not none => :refused(:moderator_has_mark)
     :decide(_) => :decided(sheet_of(name, view).marks, view.decision())
+    :show_result => :script_result(result_of(sheet_of(name, view), view.decision(), tolerance))
   }
 }
 
@@ -205,12 +222,13 @@ proof fn writes_keep_the_rule(
   script: Script,
   before: Edits,
   after: Edits,
+  tolerance: Score,
 ) {
   require is_edited(before, action, after)
 
   spec was = View { script, snapshot: latest, edits: before }
   spec now = View { script, snapshot: latest, edits: after }
-  claim if script.permits(before) and is_write(answer_to(action, name, was)) {
+  claim if script.permits(before) and is_write(answer_to(action, name, was, tolerance)) {
     script.permits(after)
   }
 
@@ -230,7 +248,7 @@ fn make_edit(edit edits: Edits, action: Action, cancels: Bool) {
     :withdraw(marker) => edits.marks[marker] = none
     :finish => edits.finishes = true
     :decide(decision) => edits.decision = :decided(decision)
-    :show => {}
+    :show | :show_result => {}
   }
 }
 
@@ -244,6 +262,12 @@ fn sheet_of(name: Str, view: View) -> Sheet {
   markers = sorted_union(view.script.marks.keys(), view.edits.marks.keys())
   marks = markers.filter_map(marker => (copy marker, try view.score(marker)))
   Sheet { name, is_finished: view.is_finished(), marks }
+}
+
+// How the script would stand under this tolerance.
+pub fn Draft.standing(self, store: Store, name: Str, tolerance: Score) -> Standing {
+  view = @view(store, name)
+  result_of(sheet_of(name, view), view.decision(), tolerance).standing
 }
 
 // The scripts that have any marks, in order of name.
