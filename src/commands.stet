@@ -13,7 +13,7 @@ pub table BadLine        | message: Str {
   invisible_char         | "a marker's name has an invisible character"
   invisible_in_moderator | "a moderator's name has an invisible character"
   unknown_command        | "expected `vacuum`, or a transaction's name and a colon, as in `t1: begin`"
-  unknown_request        | "expected begin, mark SCRIPT MARKER SCORE, withdraw SCRIPT MARKER, finish SCRIPT, read SCRIPT, list, tolerance N, decide SCRIPT MODERATOR SCORE, result SCRIPT, commit or abort"
+  unknown_request        | "expected begin, mark SCRIPT MARKER SCORE, withdraw SCRIPT MARKER, finish SCRIPT, read SCRIPT, list, tolerance N, decide SCRIPT MODERATOR SCORE, result SCRIPT, results, disputes, commit or abort"
   bad_score              | "a score is a whole number from 0 to 9223372036854775807"
   bad_tolerance          | "the tolerance is a whole number from 0 to 9223372036854775807"
 }
@@ -56,6 +56,8 @@ fn parse_request(words: [Str]) -> Request {
       on_script(script, :decide(decision))
     }
     ["result", script] => on_script(script, :show_result)
+    ["results"] => :take_step(:results(:all))
+    ["disputes"] => :take_step(:results(:disputed))
     ["commit"] => :commit
     ["abort"] => :abort
     else => fail BadLine.unknown_request

@@ -12,6 +12,8 @@ test request_in {
   "t1: list"                           => :take_step(:list)
   "t1: tolerance 05"                   => :take_step(:set_tolerance(5))
   "t1: result s1"                      => on_script("s1", :show_result)
+  "t1: results"                        => :take_step(:results(:all))
+  "t1: disputes"                       => :take_step(:results(:disputed))
   "t1: commit"                         => :commit
   "t1: abort"                          => :abort
 }

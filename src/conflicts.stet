@@ -4,7 +4,7 @@
 // that it gave before, then the transaction behaves as if all of it had run at this moment, after
 // every earlier commit. So the order of commits is an order in which they could have run alone.
 import ./history { CommitNumber, Score, latest }
-import ./results { Standing }
+import ./results { ScriptResult, Standing }
 import ./scripts { Decision, Script }
 import ./serial { PlainMarks }
 import ./steps { Answer, Draft, Step, TakenStep }
@@ -94,6 +94,8 @@ fn kind_of_conflict(before: Answer, now: Answer) -> ConflictKind {
 
 // The sort of change that can turn one answer into another.
 type Cause =
+  | no_change
+  | any_change
   | marks
   | finish
   | decision
@@ -125,6 +127,25 @@ fn cause_of_result(before: Standing, now: Standing) -> Cause {
   if before is :decided(_) or now is :decided(_) { :decision } else { :marks }
 }
 
+// The same for one script, in a step that shows many results.
+fn cause_in_results(
+  told: [ScriptResult],
+  found: [ScriptResult],
+  name: Str,
+  rerun: Draft,
+  store: Store,
+) -> Cause {
+  (before, now) = (standing_in(told, name), standing_in(found, name))
+  if before == now { return :no_change }
+  shown = before else return :any_change
+  cause_of_result(shown, rerun.standing(store, name, rerun.seen_tolerance(store)))
+}
+
+fn standing_in(shown: [ScriptResult], name: Str) -> Standing? {
+  line = try shown.get(shown.partition_point(line => line.name < name))
+  if line.name == name { line.standing } else { none }
+}
+
 fn explain(
   taken: TakenStep,
   now: Answer,
@@ -134,15 +155,25 @@ fn explain(
 ) -> Conflict {
   names: List<Text> = match taken.step {
     :on_script(name, _) => [name]
-    :list => store.scripts.keys().sorted()
+    :list | :results(_) => store.scripts.keys().sorted()
     :set_tolerance(_) => []
   }
 
   var changes = List<Change>()
   for name in names {
     script = store.script(name)
-    for (commit, change) in changes_since(snapshot, script) {
-      is_blamed = match cause_of(taken.answer, now) {
+    made = changes_since(snapshot, script)
+    if made.is_empty() { continue }
+    cause = if (taken.answer, now) is (:script_results(_, told), :script_results(_, found)) {
+      cause_in_results(told, found, name, rerun, store)
+    } else {
+      cause_of(taken.answer, now)
+    }
+
+    for (commit, change) in made {
+      is_blamed = match cause {
+        :no_change => false
+        :any_change => true
         :marks => change is :marked(_, _) | :withdrew(_)
         :finish => change is :finished
         :decision => is_to_decision(change)
@@ -178,6 +209,7 @@ fn is_tolerance_blamed(
 ) -> Bool {
   match before {
     :tolerance_set(_) => true
+    :script_results(told, _) => told != rerun.seen_tolerance(store)
     :script_result(told) if cause_of(before, now) is :marks => {
       // It has to make a difference to the marks that the step saw, or to the latest ones.
       first_run = Draft { ..rerun, snapshot }

@@ -187,3 +187,21 @@ test "a read or a list blames neither a decision nor the tolerance" {
   expect blamed(on("s1", decided), first, each(on("s1", [:show]), [:list]))
     == [to_s1(:marked("ann", 62))]
 }
+
+test "results and disputes blame only the scripts whose lines have changed" {
+  setup = under_tolerance(3) + on("s2", [:mark("ann", 1), :mark("bob", 9), :finish])
+  first = on("s1", [:mark("ann", 63)]) + on("s2", [:decide(by_cat)]) + on("s3", [:mark("ann", 1)])
+  settled = ChangeKind.on_script("s2", :decided(by_cat))
+  expect blamed(setup, first, [:results(:disputed)]) == [settled]
+  expect blamed(setup, first, [:results(:all)])
+    == [to_s1(:marked("ann", 63)), settled, :on_script("s3", :marked("ann", 1))]
+  expect blamed(setup, on("s1", [:mark("ann", 63)]), [:results(:disputed)]) is none
+}
+
+test "a new dispute blames all that made it, and the tolerance is always shown" {
+  ask: List<Step> = [:results(:disputed)]
+  expect blamed(under_tolerance(3) + on("s1", [:decide(by_cat)]), on("s1", [:mark("ann", 1)]), ask)
+    == [to_s1(:marked("ann", 1)), to_s1(:cancelled)]
+  expect blamed(under_tolerance(3), on("s1", [:mark("ann", 63)]) + [:set_tolerance(4)], ask)
+    == [:set_tolerance(4)]
+}

@@ -51,6 +51,8 @@ fn Pair.expect_same_marks(self) {
     and sheets.all(sheet => not sheet.is_finished or sheet.marks.size >= 2)
   for who, own in @board.open {
     expect @engine.open[who.name].draft.answer(@engine.store, :list) == own.marks.listing()
+    expect @engine.open[who.name].draft.answer(@engine.store, :results(:all))
+      == own.marks.listing(:results(:all))
   }
 }
 

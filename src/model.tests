@@ -55,6 +55,15 @@ pub fn Marks.run(edit self, step: Step) -> Answer {
     return :tolerance_set(replace(edit @tolerance, tolerance))
   }
 
+  if step is :results(selection) {
+    listed =
+      Paper.all.filter(paper => @rows[Int(paper)].marker_count() > 0).map(paper => @result(paper))
+    return :script_results(
+      @tolerance,
+      listed.filter(line => selection is :all or line.standing is :disputed(_)),
+    )
+  }
+
   :on_script(name, action) = step
     else return :sheets(Paper.all.map(paper => @sheet(paper)).filter(sheet => sheet.marks.size > 0))
 
@@ -177,11 +186,9 @@ fn Copy.expect_true_reason(self, conflict: Conflict, latest: Marks, commits: [Co
   if skewed is not none {
     expect conflict.kind == :write_skew
     expect_true_blame(conflict.changes, made, @found, marks => @is_skewed(marks, index))
-  } else if step is :list {
+  } else if step is :list | :results(_) | :on_script(_, :show_result) {
     // A list that's already outdated by a script's first marks still changes when it's finished.
-    expect conflict.kind == :stale_read
-    expect_true_blame(conflict.changes, made, @found, marks => @answer_on(marks, index))
-  } else if step is :on_script(_, :show_result) {
+    // Results can likewise change in more ways than one.
     expect conflict.kind == :stale_read
     expect_true_blame(conflict.changes, made, @found, marks => @answer_on(marks, index))
   } else if answer is :decided(_, _) and @has_other_marks(latest, index) {
@@ -298,9 +305,9 @@ pub fn Board.expect_outcome(edit self, who: Who, request: Request, outcome: Outc
   }
 }
 
-pub fn Marks.listing(self) -> Answer {
+pub fn Marks.listing(self, step: Step = :list) -> Answer {
   var marks = copy self
-  marks.run(:list)
+  marks.run(step)
 }
 
 pub fn Marks.decision_count(self) -> Int { @rows.count(row => row.decision is not none) }
@@ -315,7 +322,7 @@ fn random_request(edit rng: random.Rng, is_open: Bool) -> Request {
   if not is_open { return :begin }
   paper = Paper.all[rng.below(2)].name
   marker = Marker.all[rng.below(3)].name
-  match rng.below(30) {
+  match rng.below(32) {
     0..=4 => :take_step(:on_script(paper, :mark(marker, rng.below(3))))
     5..=9 => :take_step(:on_script(paper, :withdraw(marker)))
     10 | 19 => :take_step(:on_script(paper, :finish))
@@ -329,6 +336,8 @@ fn random_request(edit rng: random.Rng, is_open: Bool) -> Request {
       :take_step(:on_script(paper, :decide(decision)))
     }
     18 => :take_step(:on_script(paper, :show_result))
+    20 => :take_step(:results(:all))
+    21 => :take_step(:results(:disputed))
     else => :commit
   }
 }
@@ -344,6 +353,8 @@ pub fn line_of(who: Who, request: Request) -> Text {
     :take_step(:on_script(name, :decide(decision))) =>
       "decide {name} {decision.moderator} {decision.score}"
     :take_step(:on_script(name, :show_result)) => "result {name}"
+    :take_step(:results(:all)) => "results"
+    :take_step(:results(:disputed)) => "disputes"
     :take_step(:list) => "list"
     :take_step(:set_tolerance(tolerance)) => "tolerance {tolerance}"
     :commit => "commit"

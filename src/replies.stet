@@ -59,6 +59,11 @@ fn answer_lines(answer: Answer) -> List<Text> {
       lines
     }
     :script_result(shown) => [result_text(shown)]
+    :script_results(tolerance, shown) => {
+      var lines: List<Text> = ["{counted(shown.size, "script")}, tolerance {tolerance}"]
+      for line in shown { lines.push(result_text(line)) }
+      lines
+    }
   }
 }
 
@@ -121,6 +126,8 @@ fn step_text(step: Step) -> Text {
     :on_script(name, :decide(decision)) => "decide {name} {decision.moderator} {decision.score}"
     :on_script(name, :show_result) => "result {name}"
     :list => "list"
+    :results(:all) => "results"
+    :results(:disputed) => "disputes"
     :set_tolerance(tolerance) => "tolerance {tolerance}"
   }
 }

@@ -4,7 +4,7 @@
 import ./history { Score }
 import ./results { ScriptResult }
 import ./scripts { Decision }
-import ./steps { Answer, Sheet, Step, TakenStep }
+import ./steps { Answer, Selection, Sheet, Step, TakenStep }
 
 pub spec data PlainMarks {
   scores: SpecMap<(Text, Text), Score>,  // by script and marker
@@ -83,10 +83,28 @@ pub spec fn PlainMarks.is_result(self, shown: ScriptResult) -> Bool {
   }
 }
 
+pub spec fn PlainMarks.is_selected(self, selection: Selection, name: Text) -> Bool {
+  (any marker: Text { @score(name, marker) is not none })
+    and (selection is :all
+      or (@finished.has(name) and @decisions.get(name) is none and not @are_close(name)))
+}
+
+// Whether there's a result for each selected script and for no other, in order of name.
+pub spec fn PlainMarks.are_results(self, selection: Selection, shown: [ScriptResult]) -> Bool {
+  (every line in shown { @is_result(line) and @is_selected(selection, line.name) })
+    and (every name: Text {
+      not @is_selected(selection, name) or any line in shown { line.name == name }
+    })
+    and shown.strictly_sorted((a, b) => a.name < b.name)
+}
+
 // Whether this is the answer that the step gets from these marks.
 pub spec fn PlainMarks.gives(self, step: Step, answer: Answer) -> Bool {
   match step {
     :list => answer is :sheets(sheets) and @is_listing(sheets)
+    :results(selection) => answer is :script_results(tolerance, shown)
+      and tolerance == @tolerance
+      and @are_results(selection, shown)
     :set_tolerance(_) => answer == :tolerance_set(@tolerance)
     :on_script(name, :show) => answer is :sheet(sheet) and sheet.name == name and @is_sheet(sheet)
     :on_script(name, :show_result) =>
@@ -134,7 +152,7 @@ pub spec fn PlainMarks.with_write(self, step: Step) -> PlainMarks {
       decisions: @decisions.with_entry(name, decision),
     }
     :set_tolerance(tolerance) => PlainMarks { ..self, tolerance }
-    :on_script(_, :show | :show_result) | :list => self
+    :on_script(_, :show | :show_result) | :list | :results(_) => self
   }
 }
 

@@ -28,6 +28,8 @@ fn expect_file_holds(store: Store) {
 fn expect_same_marks(store: Store, board: Board) {
   expect store.last_commit == board.commits.size
   expect Draft { snapshot: store.last_commit }.answer(store, :list) == board.marks.listing()
+  expect Draft { snapshot: store.last_commit }.answer(store, :results(:all))
+    == board.marks.listing(:results(:all))
 }
 
 // Opens the store and makes some moves. Returns whether a vacuum had to write an old version.

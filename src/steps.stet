@@ -5,7 +5,13 @@ import ./scripts { Decision, Edits, Script, View }
 import ./serial { PlainMarks }
 import ./stores { Commit, Store }
 
-pub type Step = on_script(name: Text, action: Action) | list | set_tolerance(Score)
+pub type Step =
+  | on_script(name: Text, action: Action)
+  | list
+  | set_tolerance(Score)
+  | results(Selection)
+
+pub type Selection = all | disputed
 
 pub type Action =
   | mark(marker: Text, score: Score)
@@ -28,6 +34,7 @@ pub type Answer =
   | sheet(Sheet)
   | sheets(List<Sheet>)
   | script_result(ScriptResult)
+  | script_results(tolerance: Score, shown: List<ScriptResult>)
 
 pub type Refusal =
   | no_such_mark
@@ -98,6 +105,7 @@ pub fn Draft.answer(self, store: Store, step: Step) -> Answer {
     :on_script(name, action) => answer_to(action, name, @view(store, name), @seen_tolerance(store))
     :list => :sheets(@sheets(store))
     :set_tolerance(_) => :tolerance_set(@seen_tolerance(store))
+    :results(selection) => :script_results(@seen_tolerance(store), @results(store, selection))
   }
 }
 
@@ -295,6 +303,26 @@ fn Draft.sheets(self, store: Store) -> List<Sheet> {
   }
 
   sheets
+}
+
+// The results of the selected scripts among those that have any marks, in order of name.
+fn Draft.results(self, store: Store, selection: Selection) -> List<ScriptResult> {
+  claim every marks: PlainMarks {
+    if @sees(store, marks) { marks.are_results(selection, result) }
+  }
+
+  names = sorted_union(store.scripts.keys(), @edits.keys())
+  tolerance = @seen_tolerance(store)
+  var shown = List<ScriptResult>()
+  for name in names {
+    view = @view(store, name)
+    sheet = sheet_of(name, view)
+    if sheet.marks.is_empty() { continue }
+    found = result_of(sheet, view.decision(), tolerance)
+    if selection is :all or found.standing is :disputed(_) { shown.push(found) }
+  }
+
+  shown
 }
 
 fn sorted_union(take names: List<Text>, take more: List<Text>) -> List<Text> {
