@@ -9,6 +9,9 @@ type Pair {
   engine: Engine = Engine(Store()),
   board: Board = Board {},
   conflicts_seen: Set<ConflictKind> = Set(),
+  stale_steps: Set<Step> = Set(),
+  // by script, as the last moderator was told
+  decided_on: Map<Text, List<(Text, history.Score)>> = Map(),
 }
 
 fn Pair.make(edit self, who: Who, request: Request) {
@@ -29,14 +32,22 @@ fn Pair.make(edit self, who: Who, request: Request) {
 }
 
 fn Pair.commit(edit self, who: Who) -> Outcome {
+  taken = copy @engine.open[who.name].taken
   match @engine.prepare(who.name) {
     :read_only => :committed_read_only
     :ready(commit) => {
       @engine.apply(commit)
+      for each_step in taken {
+        if (each_step.step, each_step.answer) is (:on_script(name, _), :decided(told, _)) {
+          @decided_on[name] = told
+        }
+      }
+
       :committed(commit.number)
     }
     :aborted(conflict) => {
       @conflicts_seen.add(conflict.kind)
+      if conflict.kind is :stale_read { @stale_steps.add(conflict.step) }
       :aborted(conflict)
     }
   }
@@ -56,6 +67,17 @@ fn Pair.expect_same_marks(self) {
   }
 }
 
+// This goes by what moderators were told, and not by the model's rules.
+fn Pair.expect_sound_decisions(self) {
+  for name, script in @engine.store.scripts {
+    decision = script.decision.value_at(latest) else continue
+    expect Draft { snapshot: latest }.answer(@engine.store, :on_script(name, :show))
+        is :sheet(sheet)
+      and sheet.marks == @decided_on[name]
+      and sheet.marks.all(mark => mark.0 != decision.moderator)
+  }
+}
+
 fn play(seed: Int) -> Pair {
   var rng = random.new(seed), pair = Pair {}
   for _ in 0..320 {
@@ -63,6 +85,7 @@ fn play(seed: Int) -> Pair {
     pair.make(who, request)
     if rng.below(8) == 0 { pair.engine.vacuum() }
     pair.expect_same_marks()
+    pair.expect_sound_decisions()
   }
 
   pair
@@ -76,6 +99,16 @@ test "the random interleavings reach every kind of conflict" {
   var seen = Set<ConflictKind>()
   for seed in 0..30 { seen.add_all(play(seed).conflicts_seen) }
   expect seen == Set.of(ConflictKind.all)
+}
+
+test "the random interleavings reach a stale result, and stale listings of both kinds" {
+  var seen = Set<Step>()
+  for seed in 0..60 { seen.add_all(play(seed).stale_steps) }
+  expect seen.has_all(Set.of([
+    Step.on_script("s1", :show_result),
+    :results(:all),
+    :results(:disputed),
+  ]))
 }
 
 test "a name belongs to one open transaction at a time" {

@@ -954,3 +954,27 @@ test "a store with no scripts keeps its tolerance, which can't be negative" with
     }
   })
 }
+
+test "a crash at any point keeps each confirmed decision, cancelling and tolerance" with scenarios {
+  with_tool(() => {
+    _ = run_lines(first_commit)
+
+    // `old` stays open, so that the vacuum saves more than one version of each record.
+    input = "t: begin\nt: tolerance 1\nt: decide s1 cat 50\nt: commit\nold: begin\n"
+      + "t: begin\nt: tolerance 2\nt: mark s1 ann 70\nt: commit\nvacuum\n"
+      + "t: begin\nt: decide s1 dev 66\nt: commit\nold: abort\nvacuum\n"
+
+    states = [
+      "1 script, tolerance 0; s1 disputed ann=61 bob=64",
+      "1 script, tolerance 1; s1 decided 50 by cat",
+      "1 script, tolerance 2; s1 disputed ann=70 bob=64",
+      "1 script, tolerance 2; s1 decided 66 by dev",
+    ]
+
+    confirmed = simulate(() => run_lines(input)).stdout.count("committed as")
+    recovered = stored_results()
+    expect states[confirmed..].first_items(2).has(recovered)
+    power_loss()
+    expect stored_results() == recovered
+  })
+}
