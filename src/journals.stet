@@ -148,11 +148,19 @@ fn Replay.accept(edit self, payload: [u8]) -> Bool {
       }
   }
 
+  // If a base is accepted, the store starts from its last commit and its versions of the tolerance.
+  claim if result and bytes.try_decode<Entry>(payload) is some(:full_base(base)) {
+    @store is some(after)
+      and after.last_commit == base.last_commit
+      and after.tolerance.versions == base.tolerance
+  }
+
   // If a batch is accepted, all of its scripts are back, and those from earlier batches are kept.
   claim if result and bytes.try_decode<Entry>(payload) is some(:scripts(batch)) {
     old @store is some(before)
       and @store is some(after)
       and after.last_commit == before.last_commit
+      and identical(after.tolerance, before.tolerance)
       and has_restored(after, before, batch)
   }
 
@@ -170,6 +178,7 @@ fn Replay.accept(edit self, payload: [u8]) -> Bool {
       spec earlier = store
       for at, (name, saved) in batch {
         invariant store.last_commit == earlier.last_commit
+          and identical(store.tolerance, earlier.tolerance)
           and has_restored(store, earlier, batch[..at])
 
         if not store.restore(name, saved) { return false }
@@ -200,6 +209,13 @@ fn write_base(store: Store, salt: Salt, add: fn([u8]) fails io.Error) {
   // Every script goes into a frame, with all of its versions.
   claim if succeeds {
     every name, script in store.scripts { is_framed(name, script) }
+  }
+
+  // So does every version of the tolerance.
+  claim if succeeds {
+    any next_frame(_, _, entry) returned _ {
+      entry is :full_base(written) and written.tolerance == store.tolerance.versions
+    }
   }
 
   add(frames.file_header(salt))

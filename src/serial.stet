@@ -220,6 +220,51 @@ pub proof fn no_mark_changes_unseen(
   }
 }
 
+// A decision only changes by a step on its script that's told the decision that stood, if any.
+pub proof fn no_decision_changes_unseen(marks: PlainMarks, step: Step, answer: Answer, name: Text) {
+  require marks.gives(step, answer)
+
+  spec had = marks.decisions.get(name)
+  claim if marks.after_step(step, answer).decisions.get(name) != had {
+    step is :on_script(script, _)
+      and script == name
+      and answer is :marked(_, told) | :withdrawn(_, told) | :decided(_, told)
+      and told == had
+  }
+}
+
+// Whether the step made this decision, and was told just the marks that the script has now.
+spec fn PlainMarks.rests_on(self, taken: TakenStep, name: Text, decision: Decision) -> Bool {
+  taken.step == :on_script(name, :decide(decision))
+    and taken.answer is :decided(told, _)
+    and @are_marks_of(name, told)
+}
+
+// Whatever steps are taken, a decision that then stands is on a finished script, on the very marks
+// that its moderator was told, and none of them is the moderator's. Or else it stood at the start,
+// on the same marks.
+pub proof fn decisions_rest_on_what_was_told(
+  start: PlainMarks,
+  taken: [TakenStep],
+  name: Text,
+  decision: Decision,
+) {
+  require start.gives_all(taken)
+
+  spec end = start.after(taken)
+  claim if end.decisions.get(name) == decision {
+    (end.finished.has(name)
+        and end.score(name, decision.moderator) is none
+        and any deciding in taken { end.rests_on(deciding, name, decision) })
+      or (start.decisions.get(name) == decision
+        and every marker: Text { end.score(name, marker) == start.score(name, marker) })
+  }
+
+  if not taken.is_empty() {
+    decisions_rest_on_what_was_told(start, taken[..taken.size - 1], name, decision)
+  }
+}
+
 // A step has only one right answer, so an answer that differs from a right one is wrong.
 pub proof fn one_answer(marks: PlainMarks, step: Step, a: Answer, b: Answer) {
   require marks.gives(step, a)
@@ -229,7 +274,26 @@ pub proof fn one_answer(marks: PlainMarks, step: Step, a: Answer, b: Answer) {
   if marks.gives(step, b) {
     if a is :sheet(first) and b is :sheet(second) { one_sheet(marks, first, second) }
     if a is :sheets(first) and b is :sheets(second) { one_listing(marks, first, second) }
+    if step is :on_script(name, _) and a is :decided(first, _) and b is :decided(second, _) {
+      one_set_of_marks(marks, name, first, second)
+    }
+
+    if a is :script_result(first) and b is :script_result(second) {
+      one_result(marks, first, second)
+    }
+
+    if step is :results(selection)
+        and a is :script_results(_, first)
+        and b is :script_results(_, second) {
+      one_list_of_results(marks, selection, first, second)
+    }
   }
+}
+
+proof fn one_set_of_marks(marks: PlainMarks, name: Text, a: [(Text, Score)], b: [(Text, Score)]) {
+  require marks.are_marks_of(name, a), marks.are_marks_of(name, b)
+
+  claim a == b
 }
 
 proof fn one_sheet(marks: PlainMarks, a: Sheet, b: Sheet) {
@@ -257,5 +321,72 @@ proof fn is_listed(marks: PlainMarks, sheet: Sheet, sheets: [Sheet]) {
     if other.name == sheet.name { other == sheet }
   } by {
     one_sheet(marks, other, sheet)
+  }
+}
+
+proof fn one_mean(marks: [(Text, Score)], a: Int, b: Int) {
+  require is_mean(a, marks), is_mean(b, marks)
+
+  claim a == b
+}
+
+proof fn one_result(marks: PlainMarks, a: ScriptResult, b: ScriptResult) {
+  require marks.is_result(a), marks.is_result(b), a.name == b.name
+
+  claim a == b
+
+  if a.standing is :disputed(first) and b.standing is :disputed(second) {
+    one_set_of_marks(marks, a.name, first, second)
+  }
+
+  if a.standing is :agreed(first) and b.standing is :agreed(second) {
+    prove every one: Sheet {
+      every other: Sheet {
+        if one.name == a.name
+            and marks.is_sheet(one)
+            and is_mean(first, one.marks)
+            and other.name == a.name
+            and marks.is_sheet(other)
+            and is_mean(second, other.marks) {
+          first == second
+        }
+      }
+    } by {
+      one_sheet(marks, one, other)
+      one_mean(one.marks, first, second)
+    }
+  }
+}
+
+proof fn one_list_of_results(
+  marks: PlainMarks,
+  selection: Selection,
+  a: [ScriptResult],
+  b: [ScriptResult],
+) {
+  require marks.are_results(selection, a), marks.are_results(selection, b)
+
+  claim a == b
+
+  prove every line in a { b.has(line) } by { is_among_results(marks, selection, line, b) }
+  prove every line in b { a.has(line) } by { is_among_results(marks, selection, line, a) }
+}
+
+proof fn is_among_results(
+  marks: PlainMarks,
+  selection: Selection,
+  line: ScriptResult,
+  shown: [ScriptResult],
+) {
+  require marks.is_result(line),
+    marks.is_selected(selection, line.name),
+    marks.are_results(selection, shown)
+
+  claim shown.has(line)
+
+  prove every other in shown {
+    if other.name == line.name { other == line }
+  } by {
+    one_result(marks, other, line)
   }
 }

@@ -148,26 +148,15 @@ pub fn Draft.write(edit self, step: Step, answer: Answer) {
   spec before = @edits.get(name) else no_edits
   make_edit(edit @edits.get_or_insert(name, Edits {}), action, cancelled_by(answer) is not none)
   prove every store: Store {
-    if store.script(name).permits(before)
-        and is_write(
-          answer_to(
-            action,
-            name,
-            View { script: store.script(name), snapshot: latest, edits: before },
-            @seen_tolerance(store),
-          )
-        ) {
+    if store.script(name).permits(before) and leaves_two_markers(action, View {
+      script: store.script(name),
+      snapshot: latest,
+      edits: before,
+    }) {
       store.script(name).permits(@edits[name])
     }
   } by {
-    writes_keep_the_rule(
-      action,
-      name,
-      store.script(name),
-      before,
-      @edits[name],
-      @seen_tolerance(store),
-    )
+    writes_keep_the_rule(action, store.script(name), before, @edits[name])
   }
 
   prove every store: Store { store.script(name).permits(no_edits) }
@@ -182,7 +171,16 @@ pub fn cancelled_by(answer: Answer) -> Decision? {
   if answer is :marked(_, cancelled) | :withdrawn(_, cancelled) { cancelled } else { none }
 }
 
+spec fn leaves_two_markers(action: Action, view: View) -> Bool {
+  match action {
+    :withdraw(marker) => not view.is_finished() or view.has_two_markers(leaving_out: marker)
+    :finish => view.has_two_markers()
+    else => true
+  }
+}
+
 fn answer_to(action: Action, name: Str, view: View, tolerance: Score) -> Answer {
+  claim if is_write(result) { leaves_two_markers(action, view) }
   claim every marks: PlainMarks {
     if is_view_of(view, marks, name) and tolerance == marks.tolerance {
       marks.gives(:on_script(name, action), result)
@@ -224,21 +222,12 @@ spec fn is_edited(before: Edits, action: Action, after: Edits) -> Bool {
   }
 }
 
-proof fn writes_keep_the_rule(
-  action: Action,
-  name: Str,
-  script: Script,
-  before: Edits,
-  after: Edits,
-  tolerance: Score,
-) {
+proof fn writes_keep_the_rule(action: Action, script: Script, before: Edits, after: Edits) {
   require is_edited(before, action, after)
 
   spec was = View { script, snapshot: latest, edits: before }
   spec now = View { script, snapshot: latest, edits: after }
-  claim if script.permits(before) and is_write(answer_to(action, name, was, tolerance)) {
-    script.permits(after)
-  }
+  claim if script.permits(before) and leaves_two_markers(action, was) { script.permits(after) }
 
   prove every marker: Text {
     if was.score(marker) is not none and not (action is :withdraw(gone) and gone == marker) {
@@ -314,15 +303,46 @@ fn Draft.results(self, store: Store, selection: Selection) -> List<ScriptResult>
   names = sorted_union(store.scripts.keys(), @edits.keys())
   tolerance = @seen_tolerance(store)
   var shown = List<ScriptResult>()
-  for name in names {
-    view = @view(store, name)
-    sheet = sheet_of(name, view)
-    if sheet.marks.is_empty() { continue }
-    found = result_of(sheet, view.decision(), tolerance)
-    if selection is :all or found.standing is :disputed(_) { shown.push(found) }
+  for at, name in names {
+    invariant shown.strictly_sorted((a, b) => a.name < b.name)
+    invariant every line in shown {
+      every later in at..names.size { line.name < names[later] }
+    }
+
+    invariant every marks: PlainMarks {
+      if @sees(store, marks) {
+        (every line in shown {
+          marks.is_result(line) and marks.is_selected(selection, line.name)
+        })
+          and every done in 0..at {
+            not marks.is_selected(selection, names[done])
+              or any line in shown { line.name == names[done] }
+          }
+      }
+    }
+
+    if selected_result(selection, name, @view(store, name), tolerance) is some(line) {
+      shown.push(line)
+    }
   }
 
   shown
+}
+
+fn selected_result(selection: Selection, name: Str, view: View, tolerance: Score) -> ScriptResult? {
+  claim if result is some(line) { line.name == name }
+  claim every marks: PlainMarks {
+    if is_view_of(view, marks, name) and tolerance == marks.tolerance {
+      (result is not none) == marks.is_selected(selection, name)
+        and if result is some(line) { marks.is_result(line) }
+    }
+  }
+
+  sheet = sheet_of(name, view)
+  if sheet.marks.is_empty() { return none }
+  prove view.score(sheet.marks[0].0) is not none
+  line = result_of(sheet, view.decision(), tolerance)
+  if selection is :all or line.standing is :disputed(_) { line } else { none }
 }
 
 fn sorted_union(take names: List<Text>, take more: List<Text>) -> List<Text> {

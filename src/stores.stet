@@ -86,9 +86,11 @@ pub spec fn reads_alike(a: Store, b: Store, snapshot: CommitNumber) -> Bool {
 // Whether a snapshot of the store amounts to these plain marks.
 pub spec fn Store.holds(self, snapshot: CommitNumber, marks: PlainMarks) -> Bool {
   @tolerance_at(snapshot) == marks.tolerance and every name: Text {
-    @script(name).is_finished_at(snapshot) == marks.finished.has(name) and every marker: Text {
-      @script(name).score_at(marker, snapshot) == marks.score(name, marker)
-    }
+    @script(name).is_finished_at(snapshot) == marks.finished.has(name)
+      and @script(name).decision.value_at(snapshot) == marks.decisions.get(name)
+      and every marker: Text {
+        @script(name).score_at(marker, snapshot) == marks.score(name, marker)
+      }
   }
 }
 
