@@ -309,6 +309,8 @@ proof fn one_listing(marks: PlainMarks, a: [Sheet], b: [Sheet]) {
 
   // Each has all of the other's sheets, and both are in order.
   prove every sheet in a { b.has(sheet) } by { is_listed(marks, sheet, b) }
+
+  // The reason is the same the other way round.
   prove every sheet in b { a.has(sheet) } by { is_listed(marks, sheet, a) }
 }
 
@@ -322,12 +324,6 @@ proof fn is_listed(marks: PlainMarks, sheet: Sheet, sheets: [Sheet]) {
   } by {
     one_sheet(marks, other, sheet)
   }
-}
-
-proof fn one_mean(marks: [(Text, Score)], a: Int, b: Int) {
-  require is_mean(a, marks), is_mean(b, marks)
-
-  claim a == b
 }
 
 proof fn one_result(marks: PlainMarks, a: ScriptResult, b: ScriptResult) {
@@ -353,7 +349,6 @@ proof fn one_result(marks: PlainMarks, a: ScriptResult, b: ScriptResult) {
       }
     } by {
       one_sheet(marks, one, other)
-      one_mean(one.marks, first, second)
     }
   }
 }
@@ -368,7 +363,10 @@ proof fn one_list_of_results(
 
   claim a == b
 
+  // Each has all of the other's results, and both are in order.
   prove every line in a { b.has(line) } by { is_among_results(marks, selection, line, b) }
+
+  // The reason is the same the other way round.
   prove every line in b { a.has(line) } by { is_among_results(marks, selection, line, a) }
 }
 

@@ -340,7 +340,6 @@ fn selected_result(selection: Selection, name: Str, view: View, tolerance: Score
 
   sheet = sheet_of(name, view)
   if sheet.marks.is_empty() { return none }
-  prove view.score(sheet.marks[0].0) is not none
   line = result_of(sheet, view.decision(), tolerance)
   if selection is :all or line.standing is :disputed(_) { line } else { none }
 }
