@@ -2,7 +2,8 @@
 
 A crash-safe, multiversion store for exam marks. It runs interleaved transactions, each on its own
 snapshot, and aborts one side of any write skew, so a finished script always keeps marks from two
-different markers.
+different markers. It gives each script a result, and lets a moderator settle those whose marks are
+too far apart.
 
 ## Running it
 
@@ -44,6 +45,11 @@ vacuum removed 2 versions and kept 3
 | `T: finish SCRIPT` | Finishes a script, if it has marks from two markers |
 | `T: read SCRIPT` | Shows a script's marks, and whether it's finished |
 | `T: list` | Shows every script that has marks |
+| `T: tolerance N` | Sets how far apart a script's marks may be. The store has one tolerance, 0 until it's set |
+| `T: decide SCRIPT MODERATOR SCORE` | Gives a finished script its result, unless the moderator has a mark on it |
+| `T: result SCRIPT` | Shows a script's result |
+| `T: results` | Shows the tolerance, and the result of every script that has marks |
+| `T: disputes` | Shows the tolerance, and just the disputed scripts |
 | `T: commit` | Commits, or aborts and says why. After an abort, begin again to retry |
 | `T: abort` | Gives the transaction up |
 | `vacuum` | Reclaims the versions that no open or future snapshot can read |
@@ -53,7 +59,8 @@ to be UTF-8, even its comments.
 
 Two markers' names count as one marker if they differ only in case, or in how an accent was typed.
 Any other difference, such as a curly apostrophe or a lookalike letter, makes a second marker, and
-would let one person double-mark a script. So use staff IDs as markers' names.
+would let one person double-mark a script. So use staff IDs as markers' names. Moderators' names
+follow the same rules.
 
 | Exit code | Meaning |
 |-|-|
@@ -61,6 +68,71 @@ would let one person double-mark a script. So use staff IDs as markers' names.
 | 1 | A step was refused, or a transaction was aborted by a conflict or left open |
 | 2 | The arguments or a line made no sense, or the input couldn't be read. The run stops there |
 | 3 | The store is in use, is damaged or has lost commits, or the disk or the output failed. The run stops there |
+
+## Results and disputes
+
+A script's result is the first of these that applies:
+
+| Result | When |
+|-|-|
+| `s1 unfinished` | It isn't finished, or is unknown |
+| `s1 decided 55 by cat` | A moderator has decided it, whatever the tolerance |
+| `s1 agreed 63` | Its highest and lowest marks differ by at most the current tolerance. This is the mean of all its marks, to the nearest whole number, with halves rounded up |
+| `s1 disputed ann=10 bob=90` | Otherwise. It needs a moderator |
+
+Here a dispute is found and settled:
+
+```sh
+out/marks exam <<'END'
+t: begin
+t: tolerance 5
+t: mark s1 ann 10
+t: mark s1 bob 90
+t: finish s1
+t: mark s2 ann 60
+t: mark s2 bob 65
+t: finish s2
+t: commit
+q: begin
+q: disputes
+q: commit
+m: begin
+m: decide s1 cat 55
+m: commit
+q: begin
+q: results
+q: commit
+END
+```
+
+The output ends with:
+
+```text
+q: began after commit 1
+q: 1 script, tolerance 5
+q: s1 disputed ann=10 bob=90
+q: committed, with nothing to write
+m: began after commit 1
+m: decided on ann=10 bob=90
+m: committed as commit 2
+q: began after commit 2
+q: 2 scripts, tolerance 5
+q: s1 decided 55 by cat
+q: s2 agreed 63
+q: committed, with nothing to write
+```
+
+**Run `disputes` in a transaction of its own,** as here. A transaction that writes is aborted if any
+of its answers has changed, so one that lists the disputes and then decides a script is aborted
+whenever another moderator settles any of them first. Without that, moderators who decide different
+scripts don't conflict.
+
+A decision rests on the marks that `decide` answered with. If they change before it commits, it's
+aborted. A later `mark` or `withdraw` that changes them cancels the decision, and says so. Putting the
+marks back doesn't revive it.
+
+A store from before there were results opens with tolerance 0 and no decisions. Once this version
+has created a store, or committed to it or vacuumed it, earlier versions refuse it as damaged.
 
 ## Backing up and restoring
 
@@ -97,8 +169,8 @@ The check has these limits:
 
 ## How it works
 
-- **Versions.** Each marker's mark on a script is a record with its own list of versions. A
-  transaction's writes stay private until it commits.
+- **Versions.** Each marker's mark on a script is a record with its own list of versions. So is a
+  script's decision, and so is the tolerance. A transaction's writes stay private until it commits.
 - **Conflicts.** At commit, the transaction's steps are run again on the latest marks. It commits
   only if every step gets the same answer, so it behaves as if it had run alone at that moment. One
   that wrote nothing always commits, as of the moment when it began.
@@ -107,16 +179,18 @@ The check has these limits:
   file atomically. src/frames.stet and src/journals.stet have the layout. STORE/marks.sync has
   the number of the last confirmed commit, which the log has to reach. It also says whether the last
   sync succeeded. If it may not have, recovery saves a fresh copy of the log.
-- **Size.** An open store is held in memory. A million double-marked scripts take about 400 MB, and
+- **Size.** An open store is held in memory. A million double-marked scripts take about 430 MB, and
   open in under a second. Their file is about 50 MB after a vacuum. A transaction keeps its answers
-  until it ends, so each `list` of that many adds about 160 MB. A withdrawal from a finished script
-  passes over its withdrawn marks, so withdrawing 20,000 markers from one script takes about 20 s.
+  until it ends, so each `list` or `results` of that many adds up to about 160 MB. A withdrawal from
+  a finished script passes over its withdrawn marks, so withdrawing 20,000 markers from one script
+  takes about 20 s.
 
 ## What's proved
 
 src/serial.stet says what each step answers and changes when transactions run one at a time, on
 plain marks with no versions. The engine is proved to agree with it, from a parsed command to its
-reply (`Session.run`). Reading the line and wording the reply are only tested.
+reply (`Session.run`). Reading the line and wording the reply are only tested. Below, "the latest
+marks" and a snapshot's marks take in the decisions and the tolerance.
 
 - **Double marking.** Every finished script has marks under two different markers' names, both in
   the latest marks and in what each open transaction sees.
@@ -125,7 +199,15 @@ reply (`Session.run`). Reading the line and wording the reply are only tested.
   latest marks then become just what those steps would leave, and nothing else changes them. So a
   mark only changes by a step that was told the score that it replaced. A transaction that wrote
   nothing always commits.
-- **Snapshots.** Every step, including `read` and `list`, is answered from the marks as they stood
+- **Decisions.** After any steps that run one at a time, as committed ones in effect do, a decision
+  that they made and that still stands is on a finished script, on the very marks that its moderator
+  was told, and none of them is under that moderator's name. An earlier decision only still stands if
+  its marks are the same. A decision is only replaced or cancelled by a step that was told of it.
+- **Results.** `result`, `results` and `disputes` follow the table above, and the last two show just
+  the scripts that they should, in order. An agreed score is the exact mean, rounded as described,
+  and is never below every mark or above every mark. That the largest scores don't overflow, which
+  would end the run, is only tested.
+- **Snapshots.** Every step, including those that only read, is answered from the marks as they stood
   when its transaction began, plus that transaction's own writes. No commit, vacuum or other
   transaction changes that, and a vacuum doesn't change what a later transaction reads.
 - **Saving.** A commit is neither visible nor confirmed until a frame with just that commit has been
@@ -137,10 +219,10 @@ reply (`Session.run`). Reading the line and wording the reply are only tested.
   is then recorded in the same way. It's only refused for lost commits if it falls short of that
   number, and then recovery's repairs aren't run.
 - **The parts of recovery, one by one.** A frame reads back as its payload, and a payload as its
-  entry. A vacuum makes frames for every script, with all of its versions, and a saved script is
-  restored as it was. A replayed commit changes the marks as it did when it was made. A commit's frame
-  that's cut short, at any byte, counts as torn and not as damaged. A frame never counts as torn if
-  a whole entry follows it.
+  entry. A vacuum makes frames for the tolerance and for every script, with all of their versions,
+  and each is restored as it was. A replayed commit changes the marks as it did when it was made. A
+  commit's frame that's cut short, at any byte, counts as torn and not as damaged. A frame never
+  counts as torn if a whole entry follows it.
 
 ## What's only tested, or checked at run time
 
@@ -156,5 +238,5 @@ reply (`Session.run`). Reading the line and wording the reply are only tested.
   that model, on random interleavings.
 - Checksums, the order of commits and the double-marking rule are checked whenever the store is
   opened.
-- That a vacuum reclaims all that it can, that only one run has a store at a time, the exit codes,
-  and which spellings count as one marker, are tested.
+- That a vacuum reclaims all that it can, that only one run has a store at a time, that older
+  stores open, the exit codes, and which spellings count as one person, are tested.
