@@ -37,9 +37,10 @@
   write that meets a changed decision or tolerance is a write conflict. A refused `decide` that would
   now get another answer is a stale read, like any refusal.
 - A changed result is blamed on the first of these that applies: the script's being finished, its
-  decision, or its marks and the tolerance. The tolerance only counts if it makes the old or the new
-  marks agreed in place of disputed, or the reverse. `results` and `disputes` show the tolerance, so
-  they always blame a change to it, and every change to a script that they would newly show.
+  decision, or its marks and the tolerance. Every changed mark counts then, even if rounding hides
+  its share of the mean. The tolerance only counts if it makes the old or the new marks agreed in
+  place of disputed, or the reverse. `results` and `disputes` show the tolerance, so they always
+  blame a change to it, and every change to a script that they would newly show.
 - A finished script can't be reopened. Its marks can still be added, changed and withdrawn, as long
   as two markers' marks remain.
 - A score is a whole number from 0 to 9223372036854775807, and so is the tolerance.

@@ -174,6 +174,12 @@ test "a result blames its marks or the tolerance, or both if both make a differe
   expect blamed(under_tolerance(2), closer + [:set_tolerance(3)], ask) == [mark, :set_tolerance(3)]
 }
 
+test "a changed mean blames each changed mark, even one whose share is lost in rounding" {
+  first = on("s1", [:mark("ann", 62), :mark("bob", 66)])
+  expect blamed(under_tolerance(9), first, on("s1", [:show_result]))
+    == [to_s1(:marked("ann", 62)), to_s1(:marked("bob", 66))]
+}
+
 test "a result that's been finished, decided or cancelled blames just that" {
   (ask, others) = (on("s1", [:show_result]), on("s1", [:mark("ann", 62)]) + [:set_tolerance(9)])
   expect blamed(on("s1", two_marks), others + on("s1", [:finish]), ask) == [to_s1(:finished)]

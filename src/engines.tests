@@ -95,6 +95,10 @@ test "interleaved transactions behave as though they ran one at a time" (seed: I
   _ = play(seed)
 }
 
+test "an interleaving in which rounding hides one mark's share of a changed mean" {
+  _ = play(469541697513348059)
+}
+
 test "the random interleavings reach every kind of conflict" {
   var seen = Set<ConflictKind>()
   for seed in 0..30 { seen.add_all(play(seed).conflicts_seen) }

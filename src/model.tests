@@ -190,7 +190,18 @@ fn Copy.expect_true_reason(self, conflict: Conflict, latest: Marks, commits: [Co
     // A list that's already outdated by a script's first marks still changes when it's finished.
     // Results can likewise change in more ways than one.
     expect conflict.kind == :stale_read
-    expect_true_blame(conflict.changes, made, @found, marks => @answer_on(marks, index))
+    expect @is_outdated(@found.with_changes(conflict.changes), index)
+
+    // Every mark bears on a mean that has changed, even if rounding hides its own share.
+    averaged = Paper.all.filter(paper => {
+      mean_in(answer, paper) is some(told)
+        and mean_in(@answer_on(latest, index), paper) is some(now)
+        and now != told
+    })
+
+    expect_true_blame(conflict.changes, made, @found, marks => {
+      (@answer_on(marks, index), averaged.map(paper => marks.sheet(paper).marks))
+    })
   } else if answer is :decided(_, _) and @has_other_marks(latest, index) {
     expect conflict.kind == :outdated_marks
     expect_true_blame(conflict.changes, made, @found, marks => @has_other_marks(marks, index))
@@ -202,6 +213,18 @@ fn Copy.expect_true_reason(self, conflict: Conflict, latest: Marks, commits: [Co
     expect conflict.kind == if has_written(answer) { :write_conflict } else { :stale_read }
     expect_true_blame(conflict.changes, made, @found, marks => @is_outdated(marks, index))
   }
+}
+
+// The agreed score that the answer shows for this script.
+fn mean_in(answer: Answer, paper: Paper) -> Int? {
+  shown: List<ScriptResult> = match answer {
+    :script_result(line) => [line]
+    :script_results(_, lines) => lines
+    else => []
+  }
+
+  line = try shown.first_where(line => line.name == paper.name)
+  if line.standing is :agreed(score) { score } else { none }
 }
 
 type Record =
