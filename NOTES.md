@@ -1,10 +1,9 @@
 # Notes
 
 ## Open questions
-- **Should an abort name a `decide` on changed marks ahead of an earlier stale step?** The ticket
-  calls it write skew, but says that the step is picked as today. Only a write that would break the
-  double-marking rule goes ahead of earlier steps, so after `result s1` and `decide s1 …`, an abort
-  names `result s1` if its answer has changed too.
+- **Should a decision outlast a `reassign` that only corrects a name?** The ticket doesn't mention
+  decisions. A moderator is told the markers' names with their scores, so by rule 9 every `reassign`
+  cancels the script's decision, and the script has to be decided again.
 
 ## Rules that must always hold
 1. A finished script always has marks from at least two different markers.
@@ -22,6 +21,8 @@
    told, and none of them is that moderator's.
 10. A decision is only replaced or cancelled by a step that was told so.
 11. Decisions and the tolerance are as safe as marks, through snapshots, kills and vacuums.
+12. A reassigned mark keeps its score. No snapshot, and no store opened after a kill, shows half of
+    the move.
 
 ## Other rules
 - The first of two conflicting transactions to commit wins. The other is aborted even if it could
@@ -32,7 +33,8 @@
 - An abort names the first write that would break the double-marking rule, or else the first step
   whose answer has changed. It blames only changes that bear on that step, each by the last commit
   that wrote the record. They're given in order of commit, and then of script, with a script's
-  decision after its marks and the tolerance last.
+  decision after its marks and the tolerance last. A `decide` on changed marks isn't named ahead of
+  an earlier stale step.
 - A `decide` whose script's marks have changed is write skew, and blames just those marks. Any other
   write that meets a changed decision or tolerance is a write conflict. A refused `decide` that would
   now get another answer is a stale read, like any refusal.
@@ -41,8 +43,15 @@
   its share of the mean. The tolerance only counts if it makes the old or the new marks agreed in
   place of disputed, or the reverse. `results` and `disputes` show the tolerance, so they always
   blame a change to it, and every change to a script that they would newly show.
-- A finished script can't be reopened. Its marks can still be added, changed and withdrawn, as long
-  as two markers' marks remain.
+- A finished script can't be reopened. Its marks can still be added, changed, reassigned and
+  withdrawn, as long as two markers' marks remain.
+- A `reassign` is refused for the first of these that applies: FROM has no mark, both names are one
+  marker, or the script is finished and FROM and TO are its only markers (rule 1). To a vacuum, and
+  in the causes of others' aborts, it's a withdrawal of FROM's mark and a new mark by TO.
+- A `reassign` is a write conflict if either of its two marks was changed first, even if it would now
+  break the double-marking rule too. It's write skew if only other changes make it break the rule. A
+  refused one that would now get another answer is a stale read. That blames FROM's mark if it has
+  come or gone, and otherwise each new marker and a withdrawal of TO's mark.
 - A score is a whole number from 0 to 9223372036854775807, and so is the tolerance.
 - A script's decision is one record, and so is the tolerance. A vacuum counts and reclaims their
   versions as it does a mark's, with a cancelling like a withdrawal. The tolerance has no version
@@ -52,8 +61,8 @@
 - A script exists once it has a mark. Scripts' and transactions' names are compared exactly, and
   markers' and moderators' names are stored and shown in lower case.
 - A `mark` or `decide` whose marker's or moderator's name has an invisible character, such as a
-  zero-width space or joiner, ends the run like any line that makes no sense. A mark that's stored
-  under such a name can be withdrawn.
+  zero-width space or joiner, ends the run like any line that makes no sense. So does a `reassign`
+  to such a name. A mark that's stored under one can be withdrawn or reassigned.
 - Only one run has a store at a time. Another is turned away at once, and doesn't wait.
 - If something else moves the store's folder, or replaces marks.log, during a run, the next commit or
   vacuum fails and ends the run. A file that's put there just as a vacuum finishes can still be
