@@ -13,7 +13,7 @@ pub table BadLine        | message: Str {
   invisible_char         | "a marker's name has an invisible character"
   invisible_in_moderator | "a moderator's name has an invisible character"
   unknown_command        | "expected `vacuum`, or a transaction's name and a colon, as in `t1: begin`"
-  unknown_request        | "expected begin, mark SCRIPT MARKER SCORE, withdraw SCRIPT MARKER, finish SCRIPT, read SCRIPT, list, tolerance N, decide SCRIPT MODERATOR SCORE, result SCRIPT, results, disputes, commit or abort"
+  unknown_request        | "expected begin, mark SCRIPT MARKER SCORE, withdraw SCRIPT MARKER, reassign SCRIPT FROM TO, finish SCRIPT, read SCRIPT, list, tolerance N, decide SCRIPT MODERATOR SCORE, result SCRIPT, results, disputes, commit or abort"
   bad_score              | "a score is a whole number from 0 to 9223372036854775807"
   bad_tolerance          | "the tolerance is a whole number from 0 to 9223372036854775807"
 }
@@ -43,6 +43,10 @@ fn parse_request(words: [Str]) -> Request {
       on_script(script, :mark(marker_name(marker), parse_score(score)))
     }
     ["withdraw", script, marker] => on_script(script, :withdraw(marker_name(marker)))
+    ["reassign", script, from, to] => {
+      if has_invisible_char(to) { fail BadLine.invisible_char }
+      on_script(script, :reassign(marker_name(from), marker_name(to)))
+    }
     ["finish", script] => on_script(script, :finish)
     ["read", script] => on_script(script, :show)
     ["list"] => :take_step(:list)

@@ -71,3 +71,10 @@ test "a moderator's name follows the rules for a marker's" {
   expect parse("t1: decide s1 ann\u{200b} 55") fails :invisible_in_moderator
   expect parse("t1: decide s1 cat -1") fails :bad_score
 }
+
+test "a mark is reassigned from any name that can be withdrawn, to any that can mark" {
+  expect request_in("t1: reassign S1 ANN\u{200b} Zoe\u{308}")
+    == on_script("S1", :reassign("ann\u{200b}", "zoë"))
+  expect parse("t1: reassign s1 bob ann\u{200b}") fails :invisible_char
+  expect parse(each("t1: reassign s1 ann", "t1: reassign s1 ann bob 61")) fails :unknown_request
+}

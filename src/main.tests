@@ -978,3 +978,78 @@ test "a crash at any point keeps each confirmed decision, cancelling and toleran
     expect stored_results() == recovered
   })
 }
+
+test "a mark is put under the right marker's name" with scenarios {
+  with_tool(() => {
+    expect_dialogue(0, """
+      t: begin               => t: began after commit 0
+      t: tolerance 5         => t: tolerance set, in place of 0
+      t: mark s1 anm 61      => t: marked
+      t: mark s1 bob 64      => t: marked
+      t: finish s1           => t: finished
+      t: mark s2 anm 30      => t: marked
+      t: commit              => t: committed as commit 1
+      old: begin             => old: began after commit 1
+      t: begin               => t: began after commit 1
+      t: reassign s1 ANM Ann => t: reassigned 61
+      t: list                => t: 2 scripts
+                             => t: s1 finished ann=61 bob=64
+                             => t: s2 unfinished anm=30
+      t: result s1           => t: s1 agreed 63
+      t: commit              => t: committed as commit 2
+      vacuum                 => vacuum removed 0 versions and kept 7
+      old: read s1           => old: s1 finished anm=61 bob=64
+      old: commit            => old: committed, with nothing to write
+      vacuum                 => vacuum removed 2 versions and kept 5
+      """)
+
+    expect_dialogue(0, """
+      t: begin               => t: began after commit 2
+      t: mark s2 ann 28      => t: marked
+      t: reassign s2 anm ann => t: reassigned 30, in place of 28
+      t: read s2             => t: s2 unfinished ann=30
+      t: mark s3 cat 0       => t: marked
+      t: reassign s3 cat dev => t: reassigned 0
+      t: reassign s3 dev eve => t: reassigned 0
+      t: commit              => t: committed as commit 3
+      t: begin               => t: began after commit 3
+      t: reassign s1 bob cat => t: reassigned 64
+      t: abort               => t: aborted as asked
+      """)
+
+    expect_dialogue(1, """
+      t: begin               => t: began after commit 3
+      t: reassign s1 anm cat => t: refused: that marker has no mark on the script
+      t: reassign s9 ann bob => t: refused: that marker has no mark on the script
+      t: reassign s1 cat cat => t: refused: that marker has no mark on the script
+      t: reassign s2 ann ANN => t: refused: those are the same marker
+      t: list                => t: 3 scripts
+                             => t: s1 finished ann=61 bob=64
+                             => t: s2 unfinished ann=30
+                             => t: s3 unfinished eve=0
+      t: commit              => t: committed, with nothing to write
+      """)
+  })
+}
+
+test "a reassignment leaves a finished script two markers, and cancels its decision"
+    with scenarios {
+  with_tool(() => {
+    _ = run_lines(first_commit)
+    expect_dialogue(1, """
+      t: begin               => t: began after commit 1
+      t: decide s1 cat 62    => t: decided on ann=61 bob=64
+      t: reassign s1 ann bob => t: refused: a finished script has to keep marks from two different markers
+      t: reassign s1 ann ann => t: refused: those are the same marker
+      t: result s1           => t: s1 decided 62 by cat
+      t: reassign s1 ann cat => t: reassigned 61; cancelled cat's decision of 62
+      t: reassign s1 cat ann => t: reassigned 61
+      t: result s1           => t: s1 disputed ann=61 bob=64
+      t: mark s1 dev 64      => t: marked
+      t: decide s1 cat 63    => t: decided on ann=61 bob=64 dev=64
+      t: reassign s1 dev bob => t: reassigned 64, in place of 64; cancelled cat's decision of 63
+      t: commit              => t: committed as commit 2
+      """)
+    expect stored_results() == "1 script, tolerance 0; s1 disputed ann=61 bob=64"
+  })
+}

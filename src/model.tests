@@ -371,6 +371,7 @@ pub fn line_of(who: Who, request: Request) -> Text {
     :begin => "begin"
     :take_step(:on_script(name, :mark(marker, score))) => "mark {name} {marker} {score}"
     :take_step(:on_script(name, :withdraw(marker))) => "withdraw {name} {marker}"
+    :take_step(:on_script(name, :reassign(from, to))) => "reassign {name} {from} {to}"
     :take_step(:on_script(name, :finish)) => "finish {name}"
     :take_step(:on_script(name, :show)) => "read {name}"
     :take_step(:on_script(name, :decide(decision))) =>

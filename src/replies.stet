@@ -45,6 +45,10 @@ fn answer_lines(answer: Answer) -> List<Text> {
     :marked(none, cancelled) => ["marked{cancelled_text(cancelled)}"]
     :marked(some(score), cancelled) => ["marked, in place of {score}{cancelled_text(cancelled)}"]
     :withdrawn(score, cancelled) => ["withdrew {score}{cancelled_text(cancelled)}"]
+    :reassigned(score, none, cancelled) => ["reassigned {score}{cancelled_text(cancelled)}"]
+    :reassigned(score, some(replaced), cancelled) => [
+      "reassigned {score}, in place of {replaced}{cancelled_text(cancelled)}",
+    ]
     :finished => ["finished"]
     :decided(marks, none) => [with_marks("decided on", marks)]
     :decided(marks, some(replaced)) => [
@@ -69,6 +73,7 @@ fn answer_lines(answer: Answer) -> List<Text> {
 
 table refusal_text(refusal: Refusal) -> Str {
   :no_such_mark           => "that marker has no mark on the script"
+  :same_marker            => "those are the same marker"
   :would_leave_one_marker => "a finished script has to keep marks from two different markers"
   :too_few_to_finish      => "a script needs marks from two different markers to be finished"
   :already_finished       => "the script is already finished"
@@ -121,6 +126,7 @@ fn step_text(step: Step) -> Text {
   match step {
     :on_script(name, :mark(marker, score)) => "mark {name} {marker} {score}"
     :on_script(name, :withdraw(marker)) => "withdraw {name} {marker}"
+    :on_script(name, :reassign(from, to)) => "reassign {name} {from} {to}"
     :on_script(name, :finish) => "finish {name}"
     :on_script(name, :show) => "read {name}"
     :on_script(name, :decide(decision)) => "decide {name} {decision.moderator} {decision.score}"

@@ -121,6 +121,15 @@ pub spec fn PlainMarks.gives(self, step: Step, answer: Answer) -> Bool {
         answer == :withdrawn(score, @decisions.get(name))
       }
     }
+    :on_script(name, :reassign(from, to)) => {
+      score = @score(name, from) else return answer is :refused(:no_such_mark)
+      if from == to { return answer is :refused(:same_marker) }
+      if @finished.has(name) and @score(name, to) is not none and not @has_two_markers(name, from) {
+        answer is :refused(:would_leave_one_marker)
+      } else {
+        answer == :reassigned(score, @score(name, to), @decisions.get(name))
+      }
+    }
     :on_script(name, :finish) if @finished.has(name) => answer is :refused(:already_finished)
     :on_script(name, :finish) if @has_two_markers(name, none) => answer is :finished
     :on_script(_, :finish) => answer is :refused(:too_few_to_finish)
@@ -146,6 +155,14 @@ pub spec fn PlainMarks.with_write(self, step: Step) -> PlainMarks {
       scores: @scores.without((name, marker)),
       decisions: @decisions.without(name),
     }
+    :on_script(name, :reassign(from, to)) => {
+      score = @score(name, from) else return self
+      PlainMarks {
+        ..self,
+        scores: @scores.without((name, from)).with_entry((name, to), score),
+        decisions: @decisions.without(name),
+      }
+    }
     :on_script(name, :finish) => PlainMarks { ..self, finished: @finished.with_key(name) }
     :on_script(name, :decide(decision)) => PlainMarks {
       ..self,
@@ -157,7 +174,12 @@ pub spec fn PlainMarks.with_write(self, step: Step) -> PlainMarks {
 }
 
 pub spec fn tells_of_write(answer: Answer) -> Bool {
-  answer is :marked(_, _) | :withdrawn(_, _) | :finished | :decided(_, _) | :tolerance_set(_)
+  answer is :marked(_, _)
+    | :withdrawn(_, _)
+    | :reassigned(_, _, _)
+    | :finished
+    | :decided(_, _)
+    | :tolerance_set(_)
 }
 
 // The marks after a step that got this answer. A read or a refused step leaves them as they were.
@@ -212,11 +234,13 @@ pub proof fn no_mark_changes_unseen(
 
   spec had = marks.score(name, marker)
   claim if marks.after_step(step, answer).score(name, marker) != had {
-    step is :on_script(script, :mark(who, _) | :withdraw(who))
-      and script == name
-      and who == marker
-      and ((answer is :marked(replaced, _) and had == replaced)
-        or (answer is :withdrawn(score, _) and had == score))
+    step is :on_script(script, action) and script == name and match action {
+      :mark(who, _) => who == marker and answer is :marked(replaced, _) and had == replaced
+      :withdraw(who) => who == marker and answer is :withdrawn(score, _) and had == score
+      :reassign(from, to) => answer is :reassigned(score, replaced, _)
+        and ((from == marker and had == score) or (to == marker and had == replaced))
+      else => false
+    }
   }
 }
 
@@ -228,7 +252,10 @@ pub proof fn no_decision_changes_unseen(marks: PlainMarks, step: Step, answer: A
   claim if marks.after_step(step, answer).decisions.get(name) != had {
     step is :on_script(script, _)
       and script == name
-      and answer is :marked(_, told) | :withdrawn(_, told) | :decided(_, told)
+      and answer is :marked(_, told)
+        | :withdrawn(_, told)
+        | :reassigned(_, _, told)
+        | :decided(_, told)
       and told == had
   }
 }

@@ -16,6 +16,7 @@ pub type Selection = all | disputed
 pub type Action =
   | mark(marker: Text, score: Score)
   | withdraw(marker: Text)
+  | reassign(from: Text, to: Text)
   | finish
   | show
   | decide(Decision)
@@ -27,6 +28,7 @@ pub type Action =
 pub type Answer =
   | marked(replaced: Score?, cancelled: Decision?)
   | withdrawn(score: Score, cancelled: Decision?)
+  | reassigned(score: Score, replaced: Score?, cancelled: Decision?)
   | finished
   | decided(marks: List<(Text, Score)>, replaced: Decision?)
   | tolerance_set(replaced: Score)
@@ -38,6 +40,7 @@ pub type Answer =
 
 pub type Refusal =
   | no_such_mark
+  | same_marker
   | would_leave_one_marker
   | too_few_to_finish
   | already_finished
@@ -146,7 +149,7 @@ pub fn Draft.write(edit self, step: Step, answer: Answer) {
   if step is :set_tolerance(tolerance) { @tolerance = tolerance }
   :on_script(name, action) = step else return
   spec before = @edits.get(name) else no_edits
-  make_edit(edit @edits.get_or_insert(name, Edits {}), action, cancelled_by(answer) is not none)
+  make_edit(edit @edits.get_or_insert(name, Edits {}), action, answer)
   prove every store: Store {
     if store.script(name).permits(before) and leaves_two_markers(action, View {
       script: store.script(name),
@@ -156,24 +159,35 @@ pub fn Draft.write(edit self, step: Step, answer: Answer) {
       store.script(name).permits(@edits[name])
     }
   } by {
-    writes_keep_the_rule(action, store.script(name), before, @edits[name])
+    writes_keep_the_rule(action, answer, store.script(name), before, @edits[name])
   }
 
   prove every store: Store { store.script(name).permits(no_edits) }
 }
 
 pub fn is_write(answer: Answer) -> Bool {
-  answer is :marked(_, _) | :withdrawn(_, _) | :finished | :decided(_, _) | :tolerance_set(_)
+  answer is :marked(_, _)
+    | :withdrawn(_, _)
+    | :reassigned(_, _, _)
+    | :finished
+    | :decided(_, _)
+    | :tolerance_set(_)
 }
 
 // The decision that a step with this answer cancelled.
 pub fn cancelled_by(answer: Answer) -> Decision? {
-  if answer is :marked(_, cancelled) | :withdrawn(_, cancelled) { cancelled } else { none }
+  if answer is :marked(_, cancelled) | :withdrawn(_, cancelled) | :reassigned(_, _, cancelled) {
+    cancelled
+  } else {
+    none
+  }
 }
 
 spec fn leaves_two_markers(action: Action, view: View) -> Bool {
   match action {
     :withdraw(marker) => not view.is_finished() or view.has_two_markers(leaving_out: marker)
+    :reassign(from, to) =>
+      not view.is_finished() or view.score(to) is none or view.has_two_markers(leaving_out: from)
     :finish => view.has_two_markers()
     else => true
   }
@@ -200,6 +214,20 @@ fn answer_to(action: Action, name: Str, view: View, tolerance: Score) -> Answer 
 
       :withdrawn(score, view.decision())
     }
+    :reassign(from, to) => {
+      score = view.score(from) else return :refused(:no_such_mark)
+      if from == to { return :refused(:same_marker) }
+
+      // The script only loses a marker if the mark replaces another.
+      replaced = view.score(to)
+      if replaced is not none
+          and view.is_finished()
+          and not view.has_two_markers(leaving_out: from) {
+        return :refused(:would_leave_one_marker)
+      }
+
+      :reassigned(score, replaced, view.decision())
+    }
     :finish if view.is_finished() => :refused(:already_finished)
     :finish => if view.has_two_markers() { :finished } else { :refused(:too_few_to_finish) }
     :show => :sheet(sheet_of(name, view))
@@ -211,19 +239,28 @@ fn answer_to(action: Action, name: Str, view: View, tolerance: Score) -> Answer 
 }
 
 // Whether the action, and nothing else, has been added to the edits of the marks and the finish.
-spec fn is_edited(before: Edits, action: Action, after: Edits) -> Bool {
+spec fn is_edited(before: Edits, action: Action, answer: Answer, after: Edits) -> Bool {
   after.finishes == (before.finishes or action is :finish) and every other: Text {
     match action {
       :mark(marker, score) if marker == other =>
         after.marks.get(other) is some(new) and new == score
       :withdraw(marker) if marker == other => after.marks.get(other) is some(new) and new is none
+      :reassign(_, to) if to == other =>
+        answer is :reassigned(score, _, _) and after.marks.get(other) is some(new) and new == score
+      :reassign(from, _) if from == other => after.marks.get(other) is some(new) and new is none
       else => after.marks.get(other) == before.marks.get(other)
     }
   }
 }
 
-proof fn writes_keep_the_rule(action: Action, script: Script, before: Edits, after: Edits) {
-  require is_edited(before, action, after)
+proof fn writes_keep_the_rule(
+  action: Action,
+  answer: Answer,
+  script: Script,
+  before: Edits,
+  after: Edits,
+) {
+  require is_edited(before, action, answer, after)
 
   spec was = View { script, snapshot: latest, edits: before }
   spec now = View { script, snapshot: latest, edits: after }
@@ -236,13 +273,18 @@ proof fn writes_keep_the_rule(action: Action, script: Script, before: Edits, aft
   }
 }
 
-fn make_edit(edit edits: Edits, action: Action, cancels: Bool) {
-  claim is_edited(old edits, action, edits)
+fn make_edit(edit edits: Edits, action: Action, answer: Answer) {
+  claim is_edited(old edits, action, answer, edits)
 
-  if cancels { edits.decision = :cancelled }
+  if cancelled_by(answer) is not none { edits.decision = :cancelled }
   match action {
     :mark(marker, score) => edits.marks[marker] = score
     :withdraw(marker) => edits.marks[marker] = none
+    :reassign(from, to) => {
+      :reassigned(score, _, _) = answer else panic("a reassignment is told the score that it moves")
+      edits.marks[from] = none
+      edits.marks[to] = score
+    }
     :finish => edits.finishes = true
     :decide(decision) => edits.decision = :decided(decision)
     :show | :show_result => {}
