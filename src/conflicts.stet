@@ -66,7 +66,7 @@ pub fn validate(store: Store, snapshot: CommitNumber, taken: [TakenStep]) -> Ver
 
     if answer != each_step.answer {
       // A broken rule is the most useful reason, even if an earlier read is stale too.
-      if kind_of_conflict(each_step.answer, answer) is :write_skew {
+      if breaks_rule(each_step.answer, answer) {
         return :conflict(explain(each_step, answer, rerun, store, snapshot))
       }
 
@@ -82,9 +82,28 @@ pub fn validate(store: Store, snapshot: CommitNumber, taken: [TakenStep]) -> Ver
   if first_conflict is some(conflict) { :conflict(conflict) } else { :serializable(rerun) }
 }
 
-fn kind_of_conflict(before: Answer, now: Answer) -> ConflictKind {
+fn breaks_rule(before: Answer, now: Answer) -> Bool {
+  steps.is_write(before) and now is :refused(:would_leave_one_marker | :too_few_to_finish)
+}
+
+// Whether the step is a reassignment, and either of its marks has changed since the snapshot.
+fn reassigns_changed_mark(step: Step, store: Store, snapshot: CommitNumber) -> Bool {
+  :on_script(name, :reassign(from, to)) = step else return false
+  script = store.script(name)
+  script.score_at(from, snapshot) != script.score_at(from, latest)
+    or script.score_at(to, snapshot) != script.score_at(to, latest)
+}
+
+fn kind_of_conflict(
+  taken: TakenStep,
+  now: Answer,
+  store: Store,
+  snapshot: CommitNumber,
+) -> ConflictKind {
+  before = taken.answer
   if not steps.is_write(before) { return :stale_read }
-  if now is :refused(:would_leave_one_marker | :too_few_to_finish) { return :write_skew }
+  if reassigns_changed_mark(taken.step, store, snapshot) { return :write_conflict }
+  if breaks_rule(before, now) { return :write_skew }
   if before is :decided(told, _) and not (now is :decided(found, _) and found == told) {
     return :outdated_marks
   }
@@ -103,20 +122,21 @@ type Cause =
   | same_record
   | same_record_or_decision
   | withdrawal_or_finish
-  | new_marker
+  | marker_to_spare
 
-fn cause_of(before: Answer, now: Answer) -> Cause {
+fn cause_of(kind: ConflictKind, before: Answer, now: Answer) -> Cause {
   match before {
     :script_result(told) if now is :script_result(found) =>
       cause_of_result(told.standing, found.standing)
     :sheet(_) | :sheets(_) => :marks_or_finish
     :refused(:not_finished) => :finish
-    :refused(:would_leave_one_marker | :too_few_to_finish) if steps.is_write(now) => :new_marker
-    _ if kind_of_conflict(before, now) is :write_skew => :withdrawal_or_finish
-    _ if kind_of_conflict(before, now) is :outdated_marks => :marks
+    :refused(:would_leave_one_marker | :too_few_to_finish) if steps.is_write(now) =>
+      :marker_to_spare
+    _ if kind is :write_skew => :withdrawal_or_finish
+    _ if kind is :outdated_marks => :marks
     :decided(_, _) => :decision
-    :marked(_, cancelled) | :withdrawn(_, cancelled) if cancelled != steps.cancelled_by(now) =>
-      :same_record_or_decision
+    :marked(_, cancelled) | :withdrawn(_, cancelled) | :reassigned(_, _, cancelled)
+      if cancelled != steps.cancelled_by(now) => :same_record_or_decision
     else => :same_record
   }
 }
@@ -153,6 +173,7 @@ fn explain(
   store: Store,
   snapshot: CommitNumber,
 ) -> Conflict {
+  kind = kind_of_conflict(taken, now, store, snapshot)
   names: List<Text> = match taken.step {
     :on_script(name, _) => [name]
     :list | :results(_) => store.scripts.keys().sorted()
@@ -167,7 +188,7 @@ fn explain(
     cause = if (taken.answer, now) is (:script_results(_, told), :script_results(_, found)) {
       cause_in_results(told, found, name, rerun, store)
     } else {
-      cause_of(taken.answer, now)
+      cause_of(kind, taken.answer, now)
     }
 
     for (commit, change) in made {
@@ -178,11 +199,11 @@ fn explain(
         :finish => change is :finished
         :decision => is_to_decision(change)
         :marks_or_finish => not is_to_decision(change)
-        :same_record => is_same_record(taken.step, change)
-        :same_record_or_decision => is_same_record(taken.step, change) or is_to_decision(change)
+        :same_record => is_same_record(taken, change)
+        :same_record_or_decision => is_same_record(taken, change) or is_to_decision(change)
         :withdrawal_or_finish =>
           change is :withdrew(_) | :finished and not is_overwritten(name, change, rerun)
-        :new_marker => change is :marked(marker, _) and script.score_at(marker, snapshot) is none
+        :marker_to_spare => spares_a_marker(taken.step, change, script, snapshot)
       }
 
       if is_blamed {
@@ -192,12 +213,12 @@ fn explain(
   }
 
   if is_tolerance_blamed(taken.answer, now, rerun, store, snapshot) {
-    kind = ChangeKind.set_tolerance(store.tolerance_at(latest))
-    changes.push(Change { commit: store.tolerance.last_commit(), kind })
+    commit = store.tolerance.last_commit()
+    changes.push(Change { commit, kind: :set_tolerance(store.tolerance_at(latest)) })
   }
 
   changes.sort_by(change => change.commit)
-  Conflict { kind: kind_of_conflict(taken.answer, now), step: taken.step, changes }
+  Conflict { kind, step: taken.step, changes }
 }
 
 fn is_tolerance_blamed(
@@ -210,7 +231,7 @@ fn is_tolerance_blamed(
   match before {
     :tolerance_set(_) => true
     :script_results(told, _) => told != rerun.seen_tolerance(store)
-    :script_result(told) if cause_of(before, now) is :marks => {
+    :script_result(told) if cause_of(:stale_read, before, now) is :marks => {
       // It has to make a difference to the marks that the step saw, or to the latest ones.
       first_run = Draft { ..rerun, snapshot }
       (earlier, later) = (first_run.seen_tolerance(store), rerun.seen_tolerance(store))
@@ -233,13 +254,28 @@ fn is_overwritten(name: Str, change: ScriptChange, rerun: Draft) -> Bool {
 
 fn is_to_decision(change: ScriptChange) -> Bool { change is :decided(_) | :cancelled }
 
-// Whether the change is to the mark of the person whom the step names, or to the finish it asks
-// for.
-fn is_same_record(step: Step, change: ScriptChange) -> Bool {
-  :on_script(_, action) = step else return false
+// Whether the change adds a marker, or takes away the mark that a reassignment would replace.
+fn spares_a_marker(
+  step: Step,
+  change: ScriptChange,
+  script: Script,
+  snapshot: CommitNumber,
+) -> Bool {
+  match change {
+    :marked(marker, _) => script.score_at(marker, snapshot) is none
+    :withdrew(marker) => step is :on_script(_, :reassign(_, to)) and to == marker
+    else => false
+  }
+}
+
+// Whether the change is to the mark of a person whom the step names, or to the finish it asks for.
+// A refused reassignment wasn't told of the mark that it would have replaced.
+fn is_same_record(taken: TakenStep, change: ScriptChange) -> Bool {
+  :on_script(_, action) = taken.step else return false
   match change {
     :marked(marker, _) | :withdrew(marker) => match action {
       :mark(named, _) | :withdraw(named) => named == marker
+      :reassign(from, to) => from == marker or (to == marker and steps.is_write(taken.answer))
       :decide(decision) => decision.moderator == marker
       else => false
     }

@@ -211,3 +211,57 @@ test "a new dispute blames all that made it, and the tolerance is always shown" 
   expect blamed(under_tolerance(3), on("s1", [:mark("ann", 63)]) + [:set_tolerance(4)], ask)
     == [:set_tolerance(4)]
 }
+
+test "a reassignment conflicts with a change to either of its marks, and to no other" {
+  (move, other) = (Action.reassign("ann", "cat"), Action.mark("bob", 1))
+  expect race(two_marks, [other], [move]) is none
+  marker = each("ann", "cat")
+  expect race(two_marks, [other, :mark(marker, 5)], [move])
+    == conflict(:write_conflict, move, :marked(marker, 5))
+  expect race(finished_with_three, [other, :withdraw(marker)], [move])
+    == conflict(:write_conflict, move, :withdrew(marker))
+}
+
+test "a reassignment that would now leave one marker is write skew, and can cause it" {
+  merge = Action.reassign("ann", "bob")
+  expect race(two_marks, [:finish], [merge]) == conflict(:write_skew, merge, :finished)
+  expect race(two_marks, [merge], [:finish]) == conflict(:write_skew, :finish, :withdrew("ann"))
+  expect race(finished_with_three, [:withdraw("cat")], [:show, merge])
+    == conflict(:write_skew, merge, :withdrew("cat"))
+  expect race(finished_with_three, [merge], [:withdraw("cat")])
+    == conflict(:write_skew, :withdraw("cat"), :withdrew("ann"))
+}
+
+test "a reassignment of a changed mark is a write conflict, even if it would break the rule too" {
+  move = Action.reassign("ann", "cat")
+  expect race(undecided, [:reassign("bob", "cat")], [move])
+    == conflict(:write_conflict, move, :marked("cat", 64))
+}
+
+test "of a reassignment and a decision, the second to commit is aborted" {
+  move = Action.reassign("ann", "cat")
+  expect race(undecided, [:decide(by_cat)], [move])
+    == conflict(:write_conflict, move, :decided(by_cat))
+  expect race(undecided, [move], [:decide(by_cat)]) is some(found)
+    and found.kind == :outdated_marks
+    and found == race(undecided, [:mark("cat", 61), :withdraw("ann")], [:decide(by_cat)])
+}
+
+test "a refused reassignment blames just what it was refused for" {
+  setup = on("s1", undecided)
+  expect blamed(
+    setup,
+    on("s1", [:mark("cat", 1), :mark("bob", 2)]),
+    on("s1", [:reassign("cat", "bob")]),
+  ) == [to_s1(:marked("cat", 1))]
+  expect blamed(
+    setup,
+    on("s1", [:reassign("ann", "cat")]),
+    on("s1", [:reassign("ann", each("ann", "bob"))]),
+  ) == [to_s1(:withdrew("ann"))]
+  expect blamed(
+    setup,
+    on("s1", [:mark("ann", 1), :reassign("bob", "cat")]),
+    on("s1", [:reassign("ann", "bob")]),
+  ) == [to_s1(:withdrew("bob")), to_s1(:marked("cat", 64))]
+}

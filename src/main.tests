@@ -1029,6 +1029,45 @@ test "a mark is put under the right marker's name" with scenarios {
                              => t: s3 unfinished eve=0
       t: commit              => t: committed, with nothing to write
       """)
+
+    expect_dialogue(1, """
+      a: begin               => a: began after commit 3
+      b: begin               => b: began after commit 3
+      c: begin               => c: began after commit 3
+      a: reassign s2 ann bob => a: reassigned 30
+      b: reassign s3 eve fay => b: reassigned 0
+      c: mark s2 ann 35      => c: marked, in place of 30
+      c: mark s3 fay 9       => c: marked
+      c: commit              => c: committed as commit 4
+      a: commit              => a: aborted: write conflict: `reassign s2 ann bob` changes a record that was changed first, because commit 4 set ann's mark for s2 to 35
+      b: commit              => b: aborted: write conflict: `reassign s3 eve fay` changes a record that was changed first, because commit 4 set fay's mark for s3 to 9
+      """)
+
+    expect_dialogue(1, """
+      a: begin               => a: began after commit 4
+      b: begin               => b: began after commit 4
+      c: begin               => c: began after commit 4
+      d: begin               => d: began after commit 4
+      a: reassign s2 ann bob => a: reassigned 35
+      b: mark s2 ann 36      => b: marked, in place of 35
+      c: mark s2 bob 40      => c: marked
+      d: mark s2 cat 33      => d: marked
+      d: commit              => d: committed as commit 5
+      a: commit              => a: committed as commit 6
+      b: commit              => b: aborted: write conflict: `mark s2 ann 36` changes a record that was changed first, because commit 6 withdrew ann's mark for s2
+      c: commit              => c: aborted: write conflict: `mark s2 bob 40` changes a record that was changed first, because commit 6 set bob's mark for s2 to 35
+      """)
+
+    expect run_lines("t: begin\nt: read s2\nt: reassign s2 bob de\u{200b}v\n") == CommandResult {
+      exit_code: 2,
+      stdout: "t: began after commit 6\nt: s2 unfinished bob=35 cat=33\n",
+      stderr: "marks: line 3: a marker's name has an invisible character\n",
+    }
+
+    short = run_lines("t: begin\nt: reassign s2 bob\n")
+    expect short.exit_code == 2 and short.stdout == "t: began after commit 6\n"
+    expect short.stderr.starts_with("marks: line 2: ")
+      and short.stderr.contains("reassign SCRIPT FROM TO")
   })
 }
 
