@@ -51,7 +51,7 @@
 - A `reassign` is a write conflict if either of its two marks was changed first, even if it would now
   break the double-marking rule too. It's write skew if only other changes make it break the rule. A
   refused one that would now get another answer is a stale read. That blames FROM's mark if it has
-  come or gone, and otherwise each new marker and a withdrawal of TO's mark.
+  come or gone, and otherwise each new marker.
 - A score is a whole number from 0 to 9223372036854775807, and so is the tolerance.
 - A script's decision is one record, and so is the tolerance. A vacuum counts and reclaims their
   versions as it does a mark's, with a cancelling like a withdrawal. The tolerance has no version

@@ -122,7 +122,7 @@ type Cause =
   | same_record
   | same_record_or_decision
   | withdrawal_or_finish
-  | marker_to_spare
+  | new_marker
 
 fn cause_of(kind: ConflictKind, before: Answer, now: Answer) -> Cause {
   match before {
@@ -130,8 +130,7 @@ fn cause_of(kind: ConflictKind, before: Answer, now: Answer) -> Cause {
       cause_of_result(told.standing, found.standing)
     :sheet(_) | :sheets(_) => :marks_or_finish
     :refused(:not_finished) => :finish
-    :refused(:would_leave_one_marker | :too_few_to_finish) if steps.is_write(now) =>
-      :marker_to_spare
+    :refused(:would_leave_one_marker | :too_few_to_finish) if steps.is_write(now) => :new_marker
     _ if kind is :write_skew => :withdrawal_or_finish
     _ if kind is :outdated_marks => :marks
     :decided(_, _) => :decision
@@ -203,7 +202,7 @@ fn explain(
         :same_record_or_decision => is_same_record(taken, change) or is_to_decision(change)
         :withdrawal_or_finish =>
           change is :withdrew(_) | :finished and not is_overwritten(name, change, rerun)
-        :marker_to_spare => spares_a_marker(taken.step, change, script, snapshot)
+        :new_marker => change is :marked(marker, _) and script.score_at(marker, snapshot) is none
       }
 
       if is_blamed {
@@ -253,20 +252,6 @@ fn is_overwritten(name: Str, change: ScriptChange, rerun: Draft) -> Bool {
 }
 
 fn is_to_decision(change: ScriptChange) -> Bool { change is :decided(_) | :cancelled }
-
-// Whether the change adds a marker, or takes away the mark that a reassignment would replace.
-fn spares_a_marker(
-  step: Step,
-  change: ScriptChange,
-  script: Script,
-  snapshot: CommitNumber,
-) -> Bool {
-  match change {
-    :marked(marker, _) => script.score_at(marker, snapshot) is none
-    :withdrew(marker) => step is :on_script(_, :reassign(_, to)) and to == marker
-    else => false
-  }
-}
 
 // Whether the change is to the mark of a person whom the step names, or to the finish it asks for.
 // A refused reassignment wasn't told of the mark that it would have replaced.

@@ -263,5 +263,5 @@ test "a refused reassignment blames just what it was refused for" {
     setup,
     on("s1", [:mark("ann", 1), :reassign("bob", "cat")]),
     on("s1", [:reassign("ann", "bob")]),
-  ) == [to_s1(:withdrew("bob")), to_s1(:marked("cat", 64))]
+  ) == [to_s1(:marked("cat", 64))]
 }

@@ -10,6 +10,7 @@ type Pair {
   board: Board = Board {},
   conflicts_seen: Set<ConflictKind> = Set(),
   stale_steps: Set<Step> = Set(),
+  reassign_conflicts: Set<ConflictKind> = Set(),
   // by script, as the last moderator was told
   decided_on: Map<Text, List<(Text, history.Score)>> = Map(),
 }
@@ -48,6 +49,7 @@ fn Pair.commit(edit self, who: Who) -> Outcome {
     :aborted(conflict) => {
       @conflicts_seen.add(conflict.kind)
       if conflict.kind is :stale_read { @stale_steps.add(conflict.step) }
+      if conflict.step is :on_script(_, :reassign(_, _)) { @reassign_conflicts.add(conflict.kind) }
       :aborted(conflict)
     }
   }
@@ -78,10 +80,10 @@ fn Pair.expect_sound_decisions(self) {
   }
 }
 
-fn play(seed: Int) -> Pair {
+fn play(seed: Int, may_reassign: Bool = true) -> Pair {
   var rng = random.new(seed), pair = Pair {}
   for _ in 0..320 {
-    (who, request) = pair.board.random_move(edit rng)
+    (who, request) = pair.board.random_move(edit rng, may_reassign)
     pair.make(who, request)
     if rng.below(8) == 0 { pair.engine.vacuum() }
     pair.expect_same_marks()
@@ -96,7 +98,7 @@ test "interleaved transactions behave as though they ran one at a time" (seed: I
 }
 
 test "an interleaving in which rounding hides one mark's share of a changed mean" {
-  _ = play(469541697513348059)
+  _ = play(469541697513348059, may_reassign: false)
 }
 
 test "the random interleavings reach every kind of conflict" {
@@ -113,6 +115,12 @@ test "the random interleavings reach a stale result, and stale listings of both 
     :results(:all),
     :results(:disputed),
   ]))
+}
+
+test "the random interleavings reach each way that a reassignment is aborted" {
+  var seen = Set<ConflictKind>()
+  for seed in 0..200 { seen.add_all(play(seed).reassign_conflicts) }
+  expect seen == Set.of([ConflictKind.write_skew, :write_conflict, :stale_read])
 }
 
 test "a name belongs to one open transaction at a time" {

@@ -84,6 +84,16 @@ pub fn Marks.run(edit self, step: Step) -> Answer {
     return :withdrawn(score, row.decision.take())
   }
 
+  if action is :reassign(from, to) {
+    var moved = copy row
+    score = moved.scores[marker_index(from)].take() else return :refused(:no_such_mark)
+    if from == to { return :refused(:same_marker) }
+    replaced = replace(edit moved.scores[marker_index(to)], score)
+    if moved.is_finished and moved.marker_count() < 2 { return :refused(:would_leave_one_marker) }
+    row = moved
+    return :reassigned(score, replaced, row.decision.take())
+  }
+
   if action is :decide(decision) {
     if not row.is_finished { return :refused(:not_finished) }
     if sheet.marks.any(mark => mark.0 == decision.moderator) {
@@ -116,7 +126,12 @@ fn Marks.force(edit self, write: ChangeKind) {
 fn Marks.breaks_rule(self) -> Bool { @rows.any(row => row.is_finished and row.marker_count() < 2) }
 
 fn has_written(answer: Answer) -> Bool {
-  answer is :marked(_, _) | :withdrawn(_, _) | :finished | :decided(_, _) | :tolerance_set(_)
+  answer is :marked(_, _)
+    | :withdrawn(_, _)
+    | :reassigned(_, _, _)
+    | :finished
+    | :decided(_, _)
+    | :tolerance_set(_)
 }
 
 // The marks as a transaction found them, its own copy of them, and what it has been told.
@@ -171,6 +186,13 @@ fn Copy.has_other_marks(self, marks: Marks, index: Int) -> Bool {
   @written_over(marks, index).sheet(Paper.all[paper_index(name)]).marks != told
 }
 
+// The scores of the two marks that a reassignment names, or none for any other step.
+fn Marks.reassigned_pair(self, step: Step) -> (Int?, Int?)? {
+  :on_script(name, :reassign(from, to)) = step else return none
+  scores = @rows[paper_index(name)].scores
+  (scores[marker_index(from)], scores[marker_index(to)])
+}
+
 // An abort names the first write that would break the rule, or else the first outdated step.
 // `commits` has every transaction that wrote and committed, and `latest` is what they have left.
 fn Copy.expect_true_reason(self, conflict: Conflict, latest: Marks, commits: [Copy]) {
@@ -183,7 +205,16 @@ fn Copy.expect_true_reason(self, conflict: Conflict, latest: Marks, commits: [Co
   (step, answer) = @told[index]
   expect conflict.step == step
   made = @changes_since(commits)
-  if skewed is not none {
+  if (step, answer) is (:on_script(name, _), :reassigned(_, _, _))
+      and @found.reassigned_pair(step) != latest.reassigned_pair(step) {
+    // Each of the two marks is blamed if it has changed, and nothing else but the decision.
+    expect conflict.kind == :write_conflict
+    expect @found.with_changes(conflict.changes).reassigned_pair(step)
+      == latest.reassigned_pair(step)
+    expect_true_blame(conflict.changes, made, @found, marks => {
+      (marks.reassigned_pair(step), copy marks.rows[paper_index(name)].decision)
+    })
+  } else if skewed is not none {
     expect conflict.kind == :write_skew
     expect_true_blame(conflict.changes, made, @found, marks => @is_skewed(marks, index))
   } else if step is :list | :results(_) | :on_script(_, :show_result) {
@@ -241,13 +272,18 @@ fn writes_of(step: Step, answer: Answer) -> List<(Record, ChangeKind)> {
       (:mark(name, who), :on_script(name, :marked(who, score))),
     ]
     :on_script(name, :withdraw(who)) => [(:mark(name, who), :on_script(name, :withdrew(who)))]
+    :on_script(name, :reassign(from, to)) if answer is :reassigned(score, _, _) => [
+      (:mark(name, from), :on_script(name, :withdrew(from))),
+      (:mark(name, to), :on_script(name, :marked(to, score))),
+    ]
     :on_script(name, :finish) => [(:finish(name), :on_script(name, :finished))]
     :on_script(name, :decide(decision)) => [(:decision(name), :on_script(name, :decided(decision)))]
     :set_tolerance(tolerance) => [(:tolerance, :set_tolerance(tolerance))]
     else => panic("a read has written")
   }
 
-  if step is :on_script(name, _) and answer is :marked(_, some(_)) | :withdrawn(_, some(_)) {
+  if step is :on_script(name, _)
+      and answer is :marked(_, some(_)) | :withdrawn(_, some(_)) | :reassigned(_, _, some(_)) {
     writes.push((:decision(name), :on_script(name, :cancelled)))
   }
 
@@ -335,17 +371,17 @@ pub fn Marks.listing(self, step: Step = :list) -> Answer {
 
 pub fn Marks.decision_count(self) -> Int { @rows.count(row => row.decision is not none) }
 
-pub fn Board.random_move(self, edit rng: random.Rng) -> (Who, Request) {
+pub fn Board.random_move(self, edit rng: random.Rng, may_reassign: Bool = true) -> (Who, Request) {
   who = Who.all[rng.below(3)]
-  (who, random_request(edit rng, @open.has(who)))
+  (who, random_request(edit rng, @open.has(who), may_reassign))
 }
 
 // A request that a transaction may make, depending on whether it's open.
-fn random_request(edit rng: random.Rng, is_open: Bool) -> Request {
+fn random_request(edit rng: random.Rng, is_open: Bool, may_reassign: Bool) -> Request {
   if not is_open { return :begin }
   paper = Paper.all[rng.below(2)].name
   marker = Marker.all[rng.below(3)].name
-  match rng.below(32) {
+  match rng.below(if may_reassign { 35 } else { 32 }) {
     0..=4 => :take_step(:on_script(paper, :mark(marker, rng.below(3))))
     5..=9 => :take_step(:on_script(paper, :withdraw(marker)))
     10 | 19 => :take_step(:on_script(paper, :finish))
@@ -361,6 +397,7 @@ fn random_request(edit rng: random.Rng, is_open: Bool) -> Request {
     18 => :take_step(:on_script(paper, :show_result))
     20 => :take_step(:results(:all))
     21 => :take_step(:results(:disputed))
+    32..=34 => :take_step(:on_script(paper, :reassign(marker, Marker.all[rng.below(3)].name)))
     else => :commit
   }
 }
