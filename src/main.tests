@@ -1092,3 +1092,20 @@ test "a reassignment leaves a finished script two markers, and cancels its decis
     expect stored_results() == "1 script, tolerance 0; s1 disputed ann=61 bob=64"
   })
 }
+
+test "a crash at any point leaves all of a reassignment or none of it" with scenarios {
+  with_tool(() => {
+    _ = run_lines(first_commit)
+
+    // `old` stays open, so that the vacuum saves the marks from both sides of the first move.
+    input = "old: begin\nt: begin\nt: reassign s1 ann cat\nt: commit\nvacuum\n"
+      + "t: begin\nt: reassign s1 bob ann\nt: commit\nold: abort\nvacuum\n"
+
+    states = [after_first, "s1 finished bob=64 cat=61", "s1 finished ann=64 cat=61"]
+    confirmed = simulate(() => run_lines(input)).stdout.count("committed as")
+    recovered = stored_scripts()
+    expect states[confirmed..].first_items(2).has(recovered)
+    power_loss()
+    expect stored_scripts() == recovered
+  })
+}
