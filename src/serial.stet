@@ -244,6 +244,34 @@ pub proof fn no_mark_changes_unseen(
   }
 }
 
+// A reassignment is refused and changes nothing, or else it moves the mark whole, with its score,
+// and leaves every other mark alone.
+pub proof fn a_reassigned_mark_keeps_its_score(
+  marks: PlainMarks,
+  name: Text,
+  from: Text,
+  to: Text,
+  answer: Answer,
+) {
+  require marks.gives(:on_script(name, :reassign(from, to)), answer)
+
+  spec end = marks.after_step(:on_script(name, :reassign(from, to)), answer)
+  claim if answer is :reassigned(score, _, _) {
+    marks.score(name, from) == score
+      and end.score(name, to) == score
+      and end.score(name, from) is none
+  } else {
+    answer is :refused(_) and identical(end, marks)
+  }
+
+  claim every script: Text {
+    every marker: Text {
+      (script == name and (marker == from or marker == to))
+        or end.score(script, marker) == marks.score(script, marker)
+    }
+  }
+}
+
 // A decision only changes by a step on its script that's told the decision that stood, if any.
 pub proof fn no_decision_changes_unseen(marks: PlainMarks, step: Step, answer: Answer, name: Text) {
   require marks.gives(step, answer)

@@ -267,10 +267,13 @@ proof fn writes_keep_the_rule(
   claim if script.permits(before) and leaves_two_markers(action, was) { script.permits(after) }
 
   prove every marker: Text {
-    if was.score(marker) is not none and not (action is :withdraw(gone) and gone == marker) {
+    if was.score(marker) is not none
+        and not (action is :withdraw(gone) | :reassign(gone, _) and gone == marker) {
       now.score(marker) is not none
     }
   }
+
+  prove if action is :reassign(_, to) { now.score(to) is not none }
 }
 
 fn make_edit(edit edits: Edits, action: Action, answer: Answer) {
