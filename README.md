@@ -42,6 +42,7 @@ vacuum removed 2 versions and kept 3
 | `T: begin` | Opens a transaction called T, on a snapshot of all that's committed |
 | `T: mark SCRIPT MARKER SCORE` | Gives or changes a mark |
 | `T: withdraw SCRIPT MARKER` | Withdraws a mark, unless a finished script would be left with one marker |
+| `T: reassign SCRIPT FROM TO` | Moves FROM's mark to TO with the same score, in place of any that TO has, unless a finished script would be left with one marker |
 | `T: finish SCRIPT` | Finishes a script, if it has marks from two markers |
 | `T: read SCRIPT` | Shows a script's marks, and whether it's finished |
 | `T: list` | Shows every script that has marks |
@@ -128,8 +129,8 @@ whenever another moderator settles any of them first. Without that, moderators w
 scripts don't conflict.
 
 A decision rests on the marks that `decide` answered with. If they change before it commits, it's
-aborted. A later `mark` or `withdraw` that changes them cancels the decision, and says so. Putting the
-marks back doesn't revive it.
+aborted. A later `mark` or `withdraw` that changes them cancels the decision, and says so. So does a
+`reassign`, even if it only corrects a name. Putting the marks back doesn't revive it.
 
 A store from before there were results opens with tolerance 0 and no decisions. Once this version
 has created a store, or committed to it or vacuumed it, earlier versions refuse it as damaged.
@@ -183,7 +184,7 @@ The check has these limits:
   open in under a second. Their file is about 50 MB after a vacuum. A transaction keeps its answers
   until it ends, so each `list` or `results` of that many adds up to about 160 MB. A withdrawal from
   a finished script passes over its withdrawn marks, so withdrawing 20,000 markers from one script
-  takes about 20 s.
+  takes about 20 s. A `reassign` that replaces a mark passes over them too.
 
 ## What's proved
 
@@ -199,6 +200,9 @@ marks" and a snapshot's marks take in the decisions and the tolerance.
   latest marks then become just what those steps would leave, and nothing else changes them. So a
   mark only changes by a step that was told the score that it replaced. A transaction that wrote
   nothing always commits.
+- **Reassigning.** A `reassign` is refused and changes nothing, or else TO gets the score that FROM
+  had, FROM has no mark, and no other mark changes. No snapshot shows half of the move. That a store
+  opened after a kill doesn't is only tested, with the rest of recovery.
 - **Decisions.** After any steps that run one at a time, as committed ones in effect do, a decision
   that they made and that still stands is on a finished script, on the very marks that its moderator
   was told, and none of them is under that moderator's name. An earlier decision only still stands if
