@@ -59,9 +59,9 @@ Names are single words. Blank lines, and lines that start with `#`, are skipped.
 to be UTF-8, even its comments.
 
 Two markers' names count as one marker if they differ only in case, or in how an accent was typed.
-Any other difference, such as a curly apostrophe or a lookalike letter, makes a second marker, and
-would let one person double-mark a script. So use staff IDs as markers' names. Moderators' names
-follow the same rules.
+Turkish ı and İ are an exception, so `Yılmaz` and `YILMAZ` are two markers. Any other difference, such
+as a curly apostrophe or a lookalike letter, also makes a second marker, and would let one person
+double-mark a script. So use staff IDs as markers' names. Moderators' names follow the same rules.
 
 | Exit code | Meaning |
 |-|-|
@@ -188,45 +188,51 @@ The check has these limits:
 
 ## What's proved
 
-src/serial.stet says what each step answers and changes when transactions run one at a time, on
-plain marks with no versions. The engine is proved to agree with it, from a parsed command to its
-reply (`Session.run`). Reading the line and wording the reply are only tested. Below, "the latest
-marks" and a snapshot's marks take in the decisions and the tolerance.
+src/serial.stet says what each step answers and changes when transactions run one at a time. The
+engine is proved to agree with it. Below, a store's "marks" include its decisions and its tolerance.
 
+These gaps apply to every rule:
+- The proofs run from a parsed command to its reply (`Session.run`). Reading the line and wording the
+  reply are only tested.
+- They know people only by name, so one person with two names counts as two.
+- They don't rule out a panic, which would end the run. That none happens, even with the largest
+  scores, is only tested.
+- That the rules still hold after the store is reopened rests on recovery, which as a whole is only
+  tested.
+
+The rules:
 - **Double marking.** Every finished script has marks under two different markers' names, both in
   the latest marks and in what each open transaction sees.
-- **One at a time.** A transaction that wrote commits exactly if all of its steps would get the same
-  answers running alone on the latest marks, and is otherwise aborted, unless the disk fails. The
-  latest marks then become just what those steps would leave, and nothing else changes them. So a
-  mark only changes by a step that was told the score that it replaced. A transaction that wrote
-  nothing always commits.
-- **Reassigning.** A `reassign` is refused and changes nothing, or else TO gets the score that FROM
-  had, FROM has no mark, and no other mark changes. No snapshot shows half of the move. That a store
-  opened after a kill doesn't is only tested, with the rest of recovery.
-- **Decisions.** After any steps that run one at a time, as committed ones in effect do, a decision
-  that they made and that still stands is on a finished script, on the very marks that its moderator
-  was told, and none of them is under that moderator's name. An earlier decision only still stands if
-  its marks are the same. A decision is only replaced or cancelled by a step that was told of it.
-- **Results.** `result`, `results` and `disputes` follow the table above, and the last two show just
-  the scripts that they should, in order. An agreed score is the exact mean, rounded as described,
-  and is never below every mark or above every mark. That the largest scores don't overflow, which
-  would end the run, is only tested.
+- **One at a time.** Unless the disk fails, a transaction that wrote commits if all of its steps
+  would get the same answers running alone on the latest marks, and is aborted if not. A commit
+  leaves the marks just as those steps would, and nothing else changes them. So a mark only changes
+  by a step that was told its old score. A transaction that wrote nothing always commits.
 - **Snapshots.** Every step, including those that only read, is answered from the marks as they stood
   when its transaction began, plus that transaction's own writes. No commit, vacuum or other
   transaction changes that, and a vacuum doesn't change what a later transaction reads.
-- **Saving.** A commit is neither visible nor confirmed until a frame with just that commit has been
-  written and synced. Only commits and vacuums touch the file of an open store, and the store that
-  a vacuum saves has the latest marks.
+- **Reassigning.** A `reassign` that's refused changes nothing. Otherwise TO gets the score that FROM
+  had, FROM has no mark, and no other marker's score changes. No snapshot shows half of the move.
+- **Decisions.** A script is only decided if it's finished, and has no mark under the moderator's
+  name. The decision only stands while the marks are the very ones that the moderator was told. It's
+  only replaced or cancelled by a step that was told of it.
+- **Results.** `result`, `results` and `disputes` follow the table above, and the last two show just
+  the scripts that they should, in order. An agreed score is the exact mean, rounded as described,
+  and lies within the range of the script's marks.
+- **Saving.** A commit is neither visible nor confirmed until it has been written to the log and
+  synced. Only commits and vacuums touch the log of an open store. A vacuum sets out to save the
+  latest marks, but that they all reach the new log is only tested.
 - **Lost commits.** A commit's number is written to marks.sync after the log is synced, and before
-  the commit is reported. Those bytes decode to the same number, but reading them from the file is
-  only tested. A store only opens if its log reaches the number that was read, and its last commit
-  is then recorded in the same way. It's only refused for lost commits if it falls short of that
-  number, and then recovery's repairs aren't run.
-- **The parts of recovery, one by one.** A frame reads back as its payload, and a payload as its
-  entry. A vacuum makes frames for the tolerance and for every script, with all of their versions,
-  and each is restored as it was. A replayed commit changes the marks as it did when it was made. A
-  commit's frame that's cut short, at any byte, counts as torn and not as damaged. A frame never
-  counts as torn if a whole entry follows it.
+  the commit is reported. A store only opens if its log reaches the number read from there, and its
+  last commit is then recorded in the same way. It's only refused for lost commits if it falls short,
+  and then its log isn't repaired. That the number is read from the file as it was written is only
+  tested.
+- **The parts of recovery, one by one.** A frame decodes to what was put in it. A vacuum makes frames
+  for the tolerance and for every script, with all of their versions, and those that recovery accepts
+  are restored as they were. A replayed commit changes the marks as it did when it was made.
+- **Torn commits.** A commit that's cut short, at any byte, counts as torn and not as damaged.
+  Recovery never cuts off a later commit that's whole and still at its own place in the log. If bytes
+  are lost or added in the middle of the log, later commits are out of place, and only marks.sync
+  keeps them from being cut off.
 
 ## What's only tested, or checked at run time
 
