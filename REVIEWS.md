@@ -88,3 +88,83 @@ printf 'q: begin\nq: read s2\nq: commit\n' | marks data
 
 Harmless, as far as I can see: a `reassign` commits if others changed its mark and then changed it
 back, and withdrawing 20,000 markers from one script takes 23 s.
+
+## 2027-01-06, second review, at e1cdf37
+
+Three more bugs, which all need an unusual input or event. I found none in transactions, `reassign`,
+results or recovery from a failing disk. The code hasn't changed, so the bugs above are still open.
+
+### What I tried, on the built program
+- A kill, EIO, ENOSPC or EINTR, injected by strace at each call that opens, reads, writes, syncs, locks
+  or renames a file. That's 4,752 runs of three commits and a vacuum, on stores that were new, sound,
+  torn, in doubt or without marks.sync. Each store reopened with every confirmed commit and no half of
+  one. So did a store whose commit and vacuum ran into a limit on a file's size.
+- Stores from three earlier versions, built from this history, and those versions on today's commits.
+  Marking a million scripts gives the same output as before `reassign`, and is no slower.
+- 144,273 characters in a marker's name, in each case and in composed and decomposed form. Only the
+  known ı made two markers, and each mark could be withdrawn by the name that `list` showed.
+- Other line endings, odd paths, FILE as a pipe or inside the store, output sent to the store's own
+  files, and eight runs that create one store at once, 100 times.
+- A log of 4.3 GB, 100,000 versions of one mark, 300,000 transactions on one mark, 300,000 markers
+  with the highest score, and an abort with a million causes. None was slow for its size.
+
+I caused no real power cut, and the disk's faults were injected.
+
+### Bugs, worst first
+`put` is as above.
+
+**4. A comment that ends in a lone CR swallows the commands after it, and the run reports success.**
+Text with old Mac line endings is like that.
+
+```sh
+printf '# marks\rt: begin\rt: mark s1 ann 61\rt: commit\r' | marks data
+printf 't: begin\nt: mark s1 ann 61\n# second\rt: mark s1 bob 64\nt: commit\n' | marks data
+```
+
+- Right: run the commands, or stop with exit 2, as the first input does without its comment. Exit 0
+  means that "everything that was asked for was done".
+- Seen: the first prints nothing, stores nothing and exits with 0. The second is `committed as commit
+  1`, without bob's mark. So it is with U+0085 or U+2028 in place of the CR.
+
+**5. Some invisible characters still let one person double-mark a script, and then decide it.**
+
+```sh
+b=$(printf '\342\240\200')  # U+2800, the blank Braille pattern
+printf 't: %s\n' begin 'mark s1 ann 61' "mark s1 ann$b 61" 'finish s1' \
+  "decide s1 ann$b$b 90" commit | marks data
+```
+
+- Right: exit 2 at line 3, as with a zero-width space. NOTES.md says that a name with "an invisible
+  character" ends the run. The owner has accepted lookalike letters, but this shows as a blank.
+- Seen: `finished`, `decided on ann=61 ann⠀=61` and `committed as commit 1`. So it is with the format
+  characters U+FFF9 to U+FFFB, and with U+1D159.
+
+**6. If marks.sync is replaced during a run, later commits aren't recorded in it, and their loss goes
+unnoticed.** Even an exact copy does it, such as a tool that syncs files might put there. The log has
+to be spoiled as well, before the next opening, so this will be rare.
+
+```sh
+put data s1 61; cp data/marks.log old.log
+{ sleep 1; cp data/marks.sync same; mv same data/marks.sync
+  printf 't: begin\nt: mark s2 ann 75\nt: commit\n'
+} | marks data
+cp old.log data/marks.log
+printf 'q: begin\nq: list\nq: commit\n' | marks data
+```
+
+- Right: either the second commit fails, or the last run is refused, by rule 7 of NOTES.md. marks.sync
+  was sound and up to date when it was put there, and none of README.md's three limits applies.
+- Seen: `committed as commit 2`, with marks.sync still at 1. The last run answers `began after commit
+  1`, without s2, with no warning and exit 0.
+
+### Gaps that could hurt, for the owner to decide
+- **A FILE that's rewritten during its run can commit a mark that nobody gave.** One transaction gave
+  200,000 scripts `ann 11`. While it ran, I wrote the file again by `>`, with `bob 99` on each line.
+  The run committed part of each file, and `s006588 ann=99` where they met, with exit 0. README.md does
+  say that lines are answered as they arrive, but not that FILE has to be left alone.
+- **The race at the end of a vacuum is real,** as NOTES.md says. With the vacuum's rename delayed, a log
+  that I moved into place was overwritten, with exit 0 and no warning then or at the next opening.
+- **A transaction called `#1` is skipped whole,** with exit 0, since each of its lines is a comment.
+
+Harmless, as far as I can see: a killed vacuum leaves one hidden copy of the log until the next vacuum,
+opening takes as much memory as the unvacuumed log, and Cherokee names are shown in upper case.
