@@ -137,11 +137,20 @@ has created a store, or committed to it or vacuumed it, earlier versions refuse 
 
 ## Backing up and restoring
 
-**To back up,** copy the whole folder while no run has it open: `cp -R data backup && sync`.
+**To back up,** copy the whole folder while no run has it open:
+
+```sh
+cp -R data backup && sync
+```
 
 **To restore,** stop any run, move the store's folder aside, and copy the whole backup into its
-place: `mv data spoiled && cp -R backup data && sync`. The store then opens as it was at the backup,
-with no warning about the commits that were made since.
+place:
+
+```sh
+mv data spoiled && cp -R backup data && sync
+```
+
+The store then opens as it was at the backup, with no warning about the commits that were made since.
 
 A store whose log ends before its last confirmed commit is refused, and left as it is:
 
