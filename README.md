@@ -137,20 +137,35 @@ has created a store, or committed to it or vacuumed it, earlier versions refuse 
 
 ## Backing up and restoring
 
-**To back up,** copy the whole folder while no run has it open:
+These commands are for a store called `data`, which may be a link. Stop any run before you use them.
+Each makes a copy and checks that it opens, and only then puts it in place. If a step fails, they
+stop with a message and a nonzero exit code, and can be run again.
+
+**To back up,** copy the store to the folder `backup`:
 
 ```sh
-cp -R data backup && sync
+rm -rf backup.new && cp -RH data backup.new &&
+  cmp data/marks.log backup.new/marks.log && out/marks backup.new < /dev/null && sync &&
+  if [ -e backup ]; then rm -rf backup.old && mv backup backup.old; fi &&
+  mv backup.new backup && sync
 ```
 
-**To restore,** stop any run, move the store's folder aside, and copy the whole backup into its
-place:
+The previous backup stays in `backup` until the new one is whole, and is then kept as `backup.old`.
+To back up to another disk, write its path in place of each `backup`, and don't make `backup` a link.
+
+**To restore,** put a copy of the backup in the store's place:
 
 ```sh
-mv data spoiled && cp -R backup data && sync
+store=$(realpath data) && aside=$(mktemp -d "$store.restore.XXXXXX") &&
+  cp -RH backup "$aside/new" &&
+  cmp backup/marks.log "$aside/new/marks.log" && out/marks "$aside/new" < /dev/null && sync &&
+  if [ -e "$store" ]; then mv "$store" "$aside/spoiled"; fi &&
+  mv "$aside/new" "$store" && sync
 ```
 
 The store then opens as it was at the backup, with no warning about the commits that were made since.
+What it replaced is kept in a new folder beside it, as in `data.restore.x7Kq2M/spoiled`. If `data`
+is a link, it stays one, and the folder that it leads to is restored.
 
 A store whose log ends before its last confirmed commit is refused, and left as it is:
 
