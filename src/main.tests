@@ -1109,3 +1109,31 @@ test "a crash at any point leaves all of a reassignment or none of it" with scen
     expect stored_scripts() == recovered
   })
 }
+
+test "a log that has lost or gained bytes in the middle is refused as damaged" with scenarios {
+  set_time_limit(120s)
+  with_tool(() => {
+    var input = ""
+    for number in 1..=1000 { input.add("t: begin\nt: mark s{number} ann 61\nt: commit\n") }
+    _ = run_lines(input)
+    (whole, some(flag)) = stored_files() else panic("there's no marks.sync")
+    for log in [
+      whole[..4096] + whole[8192..],
+      whole[..4096] + whole[4097..],
+      concat([whole[..4096], "x", whole[4096..]]),
+    ] {
+      write_file("db/marks.log", log)
+      write_file("db/marks.sync", flag)
+      for has_flag in [true, false] {
+        if not has_flag { remove_file("db/marks.sync") }
+        found = stored_files()
+        expect run_command("db list") == CommandResult {
+          exit_code: 3,
+          stderr: "marks: the store's file is damaged at byte 4067, and was left as it is\n",
+        }
+
+        expect stored_files() == found
+      }
+    }
+  })
+}
