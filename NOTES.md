@@ -72,9 +72,10 @@
 - A commit that was under way at a crash or a disk failure, and wasn't confirmed, may turn out to
   have been saved, but only as a whole. `begin` shows the number of the last commit.
 - A torn last commit that was never confirmed is discarded with a message on standard error. Damage
-  with no intact commit after it may be reported as lost commits, or taken for a tear if marks.sync
-  doesn't show them as confirmed. Any other damage stops the store from opening, with or without
-  marks.sync, and the file is left as it is.
+  with no intact commit after it, or that README.md lists as looking like a crash, may be reported as
+  lost commits, or taken for a tear if marks.sync doesn't show them as confirmed. Any other damage,
+  including lost or added bytes, stops the store from opening, with or without marks.sync, and the
+  file is left as it is.
 - A folder that has a store's marks.sync but no marks.log doesn't open. To start afresh, remove both.
 - If a run was killed during a sync, or a sync failed, or marks.sync is missing or garbled, the next
   opening copies the log. The store doesn't open, even to be read, until there's room for the copy.

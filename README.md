@@ -180,7 +180,7 @@ log has, and cuts off the rest.
 If the loss reaches into what the last vacuum wrote, the log ends at no commit, and is refused as
 damaged. Removing marks.sync doesn't help then, so restore a backup.
 
-The check has these limits:
+The check for lost commits has these limits:
 - **A power cut.** To keep commits fast, marks.sync is synced when the store is opened, and not at
   each commit. So after a power cut it may not know of the last commits: those since the system
   last wrote it out (about 30 seconds on Linux), and at most those since the store was last opened.
@@ -191,6 +191,18 @@ The check has these limits:
   from that opening on.
 - **Another history.** Commits are only known by their numbers, which are used again if you go back
   to an earlier commit. So after doing that, take a new backup and set the later copies aside.
+
+**A log that breaks off, and has a whole later commit of its own after the break,** is refused as
+damaged, with or without marks.sync, and left as it is. That holds even if lost or added bytes have
+moved the commit. But a crash could leave the same bytes in these cases, so they're taken for a
+tear, and only marks.sync protects the commits:
+- One commit has lost at least as many bytes as are left after it, and still has its header.
+- The loss is 1 MiB or more larger than what's left from the next whole commit on.
+- A multiple of 512 bytes was added just before the last commit.
+
+On a file system that shows old blocks after a power cut, a tear can pass for such damage if the
+blocks have later commits. They'd have to come from a copy of this store that you went back from, or
+from another store. Another store's pass one time in 4,096, or more often if the torn commit is large.
 
 ## How it works
 
@@ -254,9 +266,8 @@ The rules:
   for the tolerance and for every script, with all of their versions, and those that recovery accepts
   are restored as they were. A replayed commit changes the marks as it did when it was made.
 - **Torn commits.** A commit that's cut short, at any byte, counts as torn and not as damaged.
-  Recovery never cuts off a later commit that's whole and still at its own place in the log. If bytes
-  are lost or added in the middle of the log, later commits are out of place, and only marks.sync
-  keeps them from being cut off.
+  Recovery never cuts off a later commit that's whole and still at its own place in the log. Finding
+  one that lost or added bytes have moved is only tested.
 
 ## What's only tested, or checked at run time
 

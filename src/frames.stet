@@ -10,6 +10,10 @@ import crc
 const magic = "marks 1\n"
 pub const file_header_size = 20
 const frame_header_size = 16
+const crc32c_polynomial: u32 = 0x82f6_3b78
+
+// A disk's blocks are a multiple of this size.
+const sector_size = 512
 
 // Chosen at random for each new file.
 pub type Salt = u64
@@ -102,10 +106,9 @@ pub fn read(file: [u8], accept: fn([u8]) -> Bool) -> Extent {
 // Among the millions of offsets in a large frame, one may well pass as a header by chance. So a
 // header only counts if it's known to lie outside the torn frame.
 fn is_torn_end(file: [u8], salt: Salt, end: Size) -> Bool {
+  if ends_in_frame(file, salt, end) { return true }
   if header_at(file, salt, end) is some(torn) {
-    payload_start = end + frame_header_size
-    if torn.payload_size >= u64(file.size - payload_start) { return true }
-    for later in payload_start + Int(torn.payload_size)..file.size {
+    for later in end + frame_header_size + Int(torn.payload_size)..file.size {
       if header_at(file, salt, later) is not none { return false }
     }
   } else {
@@ -118,6 +121,63 @@ fn is_torn_end(file: [u8], salt: Salt, end: Size) -> Bool {
   true
 }
 
+// Whether the file is known to stop within the frame at this offset, or just at its end.
+fn ends_in_frame(file: [u8], salt: Salt, offset: Size) -> Bool {
+  rest = file.size - offset - frame_header_size
+  rest < 0 or (header_at(file, salt, offset) is some(header) and u64(rest) <= header.payload_size)
+}
+
+// Another file's header passes as this one's at one offset in every 2^32, so a moved frame only
+// counts if its offset is less than this far past the file's end.
+const moved_frame_reach = 1 << 20
+
+// Whether what seems a torn end has a whole frame that was written for that part of the file, and
+// whose payload `is_later`. Bytes that are lost or added move the frames after them, so `read`
+// doesn't find those.
+pub fn has_moved_frame(file: [u8], extent: Extent, is_later: fn([u8]) -> Bool) -> Bool {
+  claim if ends_in_frame(file, extent.salt, extent.end) { not result }
+
+  if ends_in_frame(file, extent.salt, extent.end) { return false }
+  for found_at in extent.end..file.size - frame_header_size {
+    (header, rest) = (file[found_at..][..frame_header_size], file[found_at + frame_header_size..])
+    size = header.le64(0) else panic("a header begins with a size")
+    if size == 0 or size > u64(rest.size) { continue }
+    written_at = offset_of(header, extent.salt, from: extent.end)
+    if written_at >= file.size + moved_frame_reach { continue }
+
+    // An old block may hold an earlier try at the torn frame, which was cut off as its sync failed.
+    if written_at == extent.end and (found_at - written_at) % sector_size == 0 { continue }
+
+    // The checksum comes last, since it reads all of a size that may be nonsense.
+    payload = rest[..Int(size)]
+    if is_later(payload) and header.le32(8) == crc.crc32c(0, payload) { return true }
+  }
+
+  false
+}
+
+// The first offset, starting at `from`, at which the header's checksum is right.
+fn offset_of(header: [u8], salt: Salt, from: Size) -> Int {
+  checksum = header.le32(12) else panic("a header ends with a checksum")
+  var high = from - from % (1 << 32)
+  loop {
+    // A CRC is linear, so this difference is the offset's low half, shifted through 20 bytes.
+    low = unshift_crc(checksum ^ header_checksum(salt, high, header[..12]), 20)
+    if high + Int(low) >= from { return high + Int(low) }
+    high += 1 << 32
+  }
+}
+
+// What a CRC-32C's register held before it took in this many zero bytes.
+fn unshift_crc(take register: u32, byte_count: Size) -> u32 {
+  for _ in 0..8 * byte_count {
+    carry = register >> 31
+    register = ((register ^ (carry * crc32c_polynomial)) <<% 1) | carry
+  }
+
+  register
+}
+
 // What a kill leaves of a frame is never taken for damage, whatever the frame holds.
 pub proof fn cut_frame_is_torn(file: [u8], salt: Salt, offset: Size, payload: [u8]) {
   require offset <= file.size <= Size.max_items()
@@ -125,6 +185,8 @@ pub proof fn cut_frame_is_torn(file: [u8], salt: Salt, offset: Size, payload: [u
   claim if frame(salt, offset, payload) returns framed
       and file.size - offset < framed.size
       and appears_at(framed, file[offset..], 0) {
-    payload_at(file, salt, offset) is none and is_torn_end(file, salt, offset)
+    payload_at(file, salt, offset) is none
+      and is_torn_end(file, salt, offset)
+      and ends_in_frame(file, salt, offset)
   }
 }

@@ -86,3 +86,31 @@ test "a crash in a frame is never taken for damage, whatever looks like a header
     expect payloads_in(concat([whole, List.filled(lost, u8(0)), torn[lost..]])) == words
   }
 }
+
+test "a header gives away the offset that it was written for" (
+  salt: u64,
+  from: u32,
+  distance: u32,
+) {
+  start = each(0, 5 << 32) + Int(from)
+  offset = start + Int(distance)
+  framed = frame(salt, offset, "one")
+  found = offset_of(framed, salt, from: start)
+
+  // It's just as right at one offset in each earlier 4 GiB.
+  expect found == offset or (start <= found and found >> 32 < offset >> 32)
+  expect frame(salt, found, "one") == framed
+}
+
+test "a moved frame counts if it's whole, and belongs less than 1 MiB past the file's end" {
+  start = file_of(7, words)
+  extent = Extent { salt: 7, end: whole_size }
+  limit = whole_size + 19 + 1_048_576
+  expect not has_moved_frame(start + frame(7, limit, "ten"), extent, _ => true)
+
+  var file = start + frame(7, limit - 1, "ten")
+  expect has_moved_frame(file, extent, payload => payload == "ten".bytes)
+  expect not has_moved_frame(file, extent, _ => false)
+  file[file.size - 1] ^= 1
+  expect not has_moved_frame(file, extent, _ => true)
+}

@@ -82,6 +82,15 @@ pub fn open(path: Path) -> Recovered {
   if replay.scripts_to_come > 0 { fail Damaged { offset: extent.end } }
   store = take replay.store else fail Damaged { offset: extent.end }
 
+  // Old blocks from this store's earlier logs only have commits that it already has.
+  if frames.has_moved_frame(
+    contents,
+    extent,
+    payload => is_commit_after(store.last_commit, payload),
+  ) {
+    fail Damaged { offset: extent.end }
+  }
+
   status = sync_flags.read_status(folder, flag_name)
   if store.last_commit < status.last_confirmed {
     fail LostCommits { last_commit: store.last_commit, last_confirmed: status.last_confirmed }
@@ -108,6 +117,10 @@ pub fn open(path: Path) -> Recovered {
     store,
     discarded_bytes,
   }
+}
+
+fn is_commit_after(number: CommitNumber, payload: [u8]) -> Bool {
+  bytes.try_decode<Entry>(payload) is some(:commit(commit)) and commit.number > number
 }
 
 // A store as far as its file has been read. It's none until the base has begun.
