@@ -1137,3 +1137,28 @@ test "a log that has lost or gained bytes in the middle is refused as damaged" w
     }
   })
 }
+
+test "a comment that hides a command behind another kind of line break ends the run"
+    with scenarios {
+  with_tool(() => {
+    problem = "a comment goes on after a line break; end each line with LF or CR LF\n"
+    expect run_lines("t: begin\nt: mark s1 ann 61\n# second\rt: mark s1 bob 64\nt: commit\n")
+      == CommandResult {
+        exit_code: 2,
+        stdout: "t: began after commit 0\nt: marked\n",
+        stderr: "marks: line 3: {problem}",
+      }
+
+    expect run_lines("# marks\rt: begin\rt: mark s1 ann 61\rt: commit\r")
+      == CommandResult { exit_code: 2, stderr: "marks: line 1: {problem}" }
+
+    input = "# first\tbatch\r\nt: begin\r\n# nothing follows\r \r\nt: mark s1 ann 61\r\n"
+      + "t: commit\r\n# second\u{2028}vacuum\nvacuum\n"
+
+    expect run_lines(input) == CommandResult {
+      exit_code: 2,
+      stdout: "t: began after commit 0\nt: marked\nt: committed as commit 1\n",
+      stderr: "marks: line 6: {problem}",
+    }
+  })
+}
