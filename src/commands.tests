@@ -78,3 +78,21 @@ test "a mark is reassigned from any name that can be withdrawn, to any that can 
   expect parse("t1: reassign s1 bob ann\u{200b}") fails :invisible_char
   expect parse(each("t1: reassign s1 ann", "t1: reassign s1 ann bob 61")) fails :unknown_request
 }
+
+test "a comment is skipped just if nothing in it would show on a later line" {
+  breaks: List<Str> = ["\r", "\u{b}", "\u{c}", "\u{85}", "\u{2028}", "\u{2029}"]
+  blanks = breaks + ["", " ", "\t", "\u{a0}", "\u{3000}"]
+  pieces = blanks + ["vacuum", "#", "\u{1c}", "\u{200b}"]
+  for before in blanks {
+    for middle in pieces {
+      for after in pieces {
+        line = "{before}#{middle} {after}{before}"
+        if breaks.has(middle) and not blanks.has(after) {
+          expect parse(line) fails BadLine(_)
+        } else {
+          expect parse(line) is none
+        }
+      }
+    }
+  }
+}
