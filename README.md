@@ -56,7 +56,9 @@ vacuum removed 2 versions and kept 3
 | `vacuum` | Reclaims the versions that no open or future snapshot can read |
 
 Names are single words. Blank lines, and lines that start with `#`, are skipped. All of the input has
-to be UTF-8, even its comments.
+to be UTF-8, even its comments. Lines end with LF or CR LF. A comment that goes on after any other
+line break (a lone CR, a vertical tab, a form feed, U+0085, U+2028 or U+2029) might hide a command,
+so it ends the run with exit 2.
 
 Two markers' names count as one marker if they differ only in case, or in how an accent was typed.
 Turkish ı and İ are an exception, so `Yılmaz` and `YILMAZ` are two markers. Any other difference, such

@@ -10,6 +10,7 @@ pub type Request = begin | take_step(Step) | commit | abort
 pub table BadLine        | message: Str {
   not_utf8               | "the line isn't UTF-8"
   control_char           | "the line has a control character"
+  break_in_comment       | "a comment goes on after a line break; end each line with LF or CR LF"
   invisible_char         | "a marker's name has an invisible character"
   invisible_in_moderator | "a moderator's name has an invisible character"
   unknown_command        | "expected `vacuum`, or a transaction's name and a colon, as in `t1: begin`"
@@ -23,7 +24,12 @@ pub fn parse(line: [u8]) -> Command? {
   text = line.utf8() else fail BadLine.not_utf8
   words = unicode.words(text)
   first = try words.first()
-  if first.starts_with("#") { return none }
+  if first.starts_with("#") {
+    // What follows a break looks like a line of its own, so it mustn't be skipped too.
+    if unicode.trim(text).chars.any(is_line_break) { fail BadLine.break_in_comment }
+    return none
+  }
+
   if words.any(word => word.char_list().any(c => c.is_unsafe_to_print())) {
     fail BadLine.control_char
   }
@@ -32,6 +38,10 @@ pub fn parse(line: [u8]) -> Command? {
   name = first.strip_suffix(":") else fail BadLine.unknown_command
   if name.is_empty() { fail BadLine.unknown_command }
   :for_transaction(name, parse_request(words[1..]))
+}
+
+fn is_line_break(c: Char) -> Bool {
+  c is '\r' | '\u{b}' | '\u{c}' | '\u{85}' | '\u{2028}' | '\u{2029}'
 }
 
 fn parse_request(words: [Str]) -> Request {
