@@ -1162,3 +1162,17 @@ test "a comment that hides a command behind another kind of line break ends the 
     }
   })
 }
+
+test "a commit or a vacuum ends the run if an exact copy has replaced marks.sync" with scenarios {
+  with_tool(() => {
+    process = start_run(first_commit)
+    (_, some(flag)) = stored_files() else panic("there's no marks.sync")
+    write_file("same", flag)
+    rename("same", "db/marks.sync")
+    process.type_text(each(second_commit, "vacuum\n"))
+    process.close_input()
+    expect process.wait_for_exit(1m) == 3
+    expect process.stderr().contains("marks.sync") and not process.stdout().contains("commit 2")
+    expect stored_scripts() == after_first
+  })
+}
