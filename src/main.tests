@@ -1176,3 +1176,30 @@ test "a commit or a vacuum ends the run if an exact copy has replaced marks.sync
     expect stored_scripts() == after_first
   })
 }
+
+test "whenever marks.sync is meddled with, a commit that's then confirmed is recorded in it"
+    with scenarios {
+  set_time_limit(120s)
+  with_tool(() => {
+    _ = run_lines(first_commit)
+    (without_second, some(older_flag)) = stored_files() else panic("there's no marks.sync")
+    is_removed = each(false, true)
+    stdout = run_with_meddling("vacuum\n" + second_commit, _ => {
+      // Once it has commit 2, losing it is no different from losing it after the run.
+      flag = read_file_bytes("db/marks.sync") else panic("there's no marks.sync")
+      if is_removed and flag[1..] == older_flag[1..] {
+        remove_file("db/marks.sync")
+      } else {
+        write_file("same", flag)
+        rename("same", "db/marks.sync")
+      }
+    }) else return
+
+    if stdout.contains("committed as") {
+      write_file("db/marks.log", without_second)
+      expect_loss_refused(1, 2)
+    } else {
+      expect [after_first, after_second].has(stored_scripts())
+    }
+  })
+}

@@ -160,6 +160,31 @@ test "a run leaves the store's file alone once something else has changed it" {
   expect Fs.files.get("db/marks.log") == found
 }
 
+type FlagMeddling = replace | remove | put_older_back | add_to | empty
+
+test "a run leaves both files alone once something else has changed marks.sync" {
+  var session = open_session("db")
+  older = io.read("db/marks.sync")
+  commit_mark(edit session, "s1")
+  if each(false, true) { _ = session.run(:vacuum) }
+  match each(FlagMeddling.all) {
+    :replace => io.save("db/marks.sync", io.read("db/marks.sync"))
+    :remove => io.remove("db/marks.sync")
+    :put_older_back => overwrite("db/marks.sync", older)
+    :add_to => io.open_to_write("db/marks.sync").add("more")
+    :empty => overwrite("db/marks.sync", "")
+  }
+
+  found = copy Fs.files
+  if each(false, true) {
+    expect session.run(:vacuum) fails io.Error { reason: :changed, .. }
+  } else {
+    expect commit_mark(edit session, "s2") fails io.Error { reason: :changed, .. }
+  }
+
+  expect Fs.files == found
+}
+
 type Start = new_store | sound_flag | older_flag | garbled_flag | removed_flag
 
 // Returns the last commit that the store has. What's done to its files here isn't synced.
