@@ -64,8 +64,10 @@
   zero-width space or joiner, ends the run like any line that makes no sense. So does a `reassign`
   to such a name. A mark that's stored under one can be withdrawn or reassigned.
 - Only one run has a store at a time. Another is turned away at once, and doesn't wait.
-- If something else moves the store's folder, or replaces marks.log, during a run, the next commit or
-  vacuum fails and ends the run. A file that's put there just as a vacuum finishes can still be
+- If something else moves the store's folder, or replaces or removes marks.log or marks.sync, during
+  a run, the next commit that writes, or vacuum, fails and ends the run. So it does if marks.sync is
+  overwritten with other bytes. A log that's overwritten in place by one of the same size may go
+  unnoticed, as the owner accepts. One that's put there just as a vacuum finishes can still be
   overwritten, so stop the run before restoring a backup.
 - STORE may be a link, but the files in it may not.
 - Snapshots end with their run, and old versions stay until someone runs `vacuum`.

@@ -277,7 +277,8 @@ The rules:
   and no part of any other, isn't proved, and nor is anything about what a crash does to the disk.
   Random interleavings are compared with a model (src/model.tests) through the file, reopenings and
   vacuums with snapshots open, and under simulated kills, power cuts and disk faults. test/kill.sh
-  uses real kills. Tests also remove the store's files, and replace its folder or log during a run.
+  uses real kills. Tests also remove the store's files, and replace its folder or either file during
+  a run.
 - **Refusing just the right stores.** That a refusal leaves both files byte for byte, that the
   number outlasts a kill, and that no crash, failed write or garbled marks.sync gets a sound store
   refused, are tested. So are logs that were cut, zeroed, flipped or put back, across vacuums.

@@ -300,8 +300,12 @@ pub fn Journal.append(edit self, commit: Commit) {
   claim if succeeds { SyncFlag.sync returned _ }
 
   @check_not_moved()
+  @flag.check_unchanged(@folder, flag_name, commit.number - 1)
   @log.add(frames.frame(@salt, @log.size, bytes.encode(Entry.commit(commit))))
   @flag.sync(edit @log, commit.number)
+
+  // If it was replaced during the sync, the number went to a file that nobody will read.
+  @flag.check_unchanged(@folder, flag_name, commit.number)
 }
 
 // Gives back the space of the versions that the store no longer has.
@@ -310,6 +314,7 @@ pub fn Journal.rewrite(edit self, store: Store) {
   claim if succeeds { write_base returned _ }
 
   @check_not_moved()
+  @flag.check_unchanged(@folder, flag_name, store.last_commit)
   salt = new_salt()
   replace_log(@folder, edit @log, salt, add => write_base(store, salt, add))
   @salt = salt

@@ -73,3 +73,14 @@ pub fn SyncFlag.sync(self, edit log: io.Appender, last_commit: CommitNumber) {
 }
 
 pub fn SyncFlag.make_durable(self) { @file.sync() }
+
+// Fails unless the name still leads to this file, and that's as the sync of this commit left it.
+pub fn SyncFlag.check_unchanged(self, folder: io.Folder, name: Str, last_confirmed: CommitNumber) {
+  written = encode(SyncStatus { is_in_doubt: false, last_confirmed })
+  is_unchanged = folder.stat(name) is some(named)
+    and named.is_same_file(@file.stat())
+    and named.size == written.size
+    and @file.read_exact(0, written.size) == written
+
+  if not is_unchanged { fail folder.error(name, :changed) }
+}
