@@ -1203,3 +1203,31 @@ test "whenever marks.sync is meddled with, a commit that's then confirmed is rec
     }
   })
 }
+
+test "a blank character makes no second marker, and no moderator" with scenarios {
+  with_tool(() => {
+    _ = run_lines("t: begin\nt: mark s1 ann 61\nt: commit\n")
+    expect run_lines("t: begin\nt: mark s1 ann\u{2800} 61\nt: finish s1\nt: commit\n")
+      == CommandResult {
+        exit_code: 2,
+        stdout: "t: began after commit 1\n",
+        stderr: "marks: line 2: a marker's name has an invisible character\n",
+      }
+
+    finishing = "t: begin\nt: mark s1 bob 90\nt: finish s1\nt: commit\n"
+    expect run_lines(finishing + "t: begin\nt: decide s1 ann\u{fff9} 61\nt: commit\n")
+      == CommandResult {
+        exit_code: 2,
+        stdout: "t: began after commit 1\nt: marked\nt: finished\nt: committed as commit 2\n"
+          + "t: began after commit 2\n",
+        stderr: "marks: line 6: a moderator's name has an invisible character\n",
+      }
+
+    expect run_lines("t: begin\nt: result s1\nt: reassign s1 bob ann\u{1d159}\nt: commit\n")
+      == CommandResult {
+        exit_code: 2,
+        stdout: "t: began after commit 2\nt: s1 disputed ann=61 bob=90\n",
+        stderr: "marks: line 3: a marker's name has an invisible character\n",
+      }
+  })
+}
