@@ -32,15 +32,9 @@ fn marker_given(typed: Str) -> Text? {
 }
 
 test "no character that can't be seen makes a second marker" {
-  ranges = unicode.property_ranges(each("Default_Ignorable_Code_Point", "White_Space", "Cc"))
-    else panic("Unicode has these properties")
-
-  for range in ranges.chunks(2) {
-    for code in range[0]..=range[1] {
-      unseen = Char.of(u32(code)) else panic("none of them is a surrogate")
-      for typed in ["{unseen}", "{unseen}ann", "a{unseen}nn", "ann{unseen}"] {
-        if marker_given(typed) is some(marker) { expect marker == "ann" }
-      }
+  for unseen in chars_with(each("Default_Ignorable_Code_Point", "White_Space", "Cc")) {
+    for typed in ["{unseen}", "{unseen}ann", "a{unseen}nn", "ann{unseen}"] {
+      if marker_given(typed) is some(marker) { expect marker == "ann" }
     }
   }
 }
@@ -93,6 +87,35 @@ test "a comment is skipped just if nothing in it would show on a later line" {
           expect parse(line) is none
         }
       }
+    }
+  }
+}
+
+fn chars_with(property: Str) -> List<Char> {
+  ranges = unicode.property_ranges(property) else panic("Unicode has this property")
+  var chars = List<Char>()
+  for range in ranges.chunks(2) {
+    for code in range[0]..=range[1] {
+      chars.push(Char.of(u32(code)) else panic("none of them is a surrogate"))
+    }
+  }
+
+  chars
+}
+
+test "each format character that doesn't show, and each blank symbol, is like a zero-width space" {
+  signs = chars_with("Prepended_Concatenation_Mark")  // These are the format characters that show.
+  for sign in signs { expect marker_given("{sign}42") == "{sign}42" }
+
+  for unseen in chars_with("Cf") + ['\u{2800}', '\u{1d159}'] {
+    // Those that change the direction of text are refused on any line, as control characters.
+    if signs.has(unseen) or unseen.is_unsafe_to_print() { continue }
+    for name in ["{unseen}", "{unseen}ann", "a{unseen}nn", "ann{unseen}"] {
+      expect parse("t1: mark s1 {name} 61") fails :invisible_char
+      expect parse("t1: reassign s1 bob {name}") fails :invisible_char
+      expect parse("t1: decide s1 {name} 61") fails :invisible_in_moderator
+      expect request_in("t1: withdraw s1 {name}") == on_script("s1", :withdraw(name))
+      expect request_in("t1: reassign s1 {name} bob") == on_script("s1", :reassign(name, "bob"))
     }
   }
 }
