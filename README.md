@@ -65,6 +65,12 @@ Turkish ı and İ are an exception, so `Yılmaz` and `YILMAZ` are two markers. A
 as a curly apostrophe or a lookalike letter, also makes a second marker, and would let one person
 double-mark a script. So use staff IDs as markers' names. Moderators' names follow the same rules.
 
+A name with an invisible character can't be given a mark, or decide a script. A mark that's already
+stored under one can still be withdrawn or reassigned. The invisible characters are those that Unicode
+calls default-ignorable, such as a zero-width space, its other format characters that don't show
+(U+FFF9 to U+FFFB, and U+13430 to U+1343F), and the blanks U+2800 and U+1D159. Any other character is
+taken to be visible, even if a font shows it as a blank.
+
 | Exit code | Meaning |
 |-|-|
 | 0 | Everything that was asked for was done |

@@ -80,8 +80,14 @@ fn parse_request(words: [Str]) -> Request {
 
 fn on_script(script: Str, take action: Action) -> Request { :take_step(:on_script(script, action)) }
 
-fn has_invisible_char(name: Str) -> Bool {
-  name.char_list().any(c => unicode.is_default_ignorable(c))
+fn has_invisible_char(name: Str) -> Bool { name.chars.any(is_invisible) }
+
+fn is_invisible(c: Char) -> Bool {
+  match c {
+    '\u{2800}' | '\u{1d159}' => true  // the blank Braille pattern and the null notehead
+    '\u{fff9}'..='\u{fffb}' | '\u{13430}'..='\u{1343f}' => true  // format characters
+    else => unicode.is_default_ignorable(c)
+  }
 }
 
 // Each name has one spelling, or one person could count as two markers, or moderate their own mark.
