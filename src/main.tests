@@ -1231,3 +1231,54 @@ test "a blank character makes no second marker, and no moderator" with scenarios
       }
   })
 }
+
+test "a commit that gives a mark and takes it away again isn't blamed for its withdrawal"
+    with scenarios {
+  with_tool(() => expect_dialogue(1, """
+    t: begin              => t: began after commit 0
+    t: mark s ann 1       => t: marked
+    t: commit             => t: committed as commit 1
+    b: begin              => b: began after commit 1
+    b: mark s ann 2       => b: marked, in place of 1
+    c: begin              => c: began after commit 1
+    c: mark s ann 4       => c: marked, in place of 1
+    t: begin              => t: began after commit 1
+    t: withdraw s ann     => t: withdrew 1
+    t: commit             => t: committed as commit 2
+    t: begin              => t: began after commit 2
+    t: mark s ann 3       => t: marked
+    t: withdraw s ann     => t: withdrew 3
+    t: commit             => t: committed as commit 3
+    b: commit             => b: aborted: write conflict: `mark s ann 2` changes a record that was changed first, because commit 2 withdrew ann's mark for s
+    t: begin              => t: began after commit 3
+    t: mark s ann 5       => t: marked
+    t: reassign s ann bob => t: reassigned 5
+    t: commit             => t: committed as commit 4
+    vacuum                => vacuum removed 0 versions and kept 3
+    c: commit             => c: aborted: write conflict: `mark s ann 4` changes a record that was changed first, because commit 2 withdrew ann's mark for s
+    vacuum                => vacuum removed 2 versions and kept 1
+    """))
+}
+
+test "a commit that decides and cancels again isn't blamed for an earlier cancelling"
+    with scenarios {
+  with_tool(() => expect_dialogue(1, """
+    t: begin           => t: began after commit 0
+    t: mark s ann 10   => t: marked
+    t: mark s bob 90   => t: marked
+    t: finish s        => t: finished
+    t: decide s cat 50 => t: decided on ann=10 bob=90
+    t: commit          => t: committed as commit 1
+    b: begin           => b: began after commit 1
+    b: mark s bob 80   => b: marked, in place of 90; cancelled cat's decision of 50
+    t: begin           => t: began after commit 1
+    t: mark s ann 20   => t: marked, in place of 10; cancelled cat's decision of 50
+    t: commit          => t: committed as commit 2
+    t: begin           => t: began after commit 2
+    t: decide s dev 60 => t: decided on ann=20 bob=90
+    t: mark s ann 30   => t: marked, in place of 20; cancelled dev's decision of 60
+    t: commit          => t: committed as commit 3
+    b: commit          => b: aborted: write conflict: `mark s bob 80` changes a record that was changed first, because commit 2 cancelled the decision on s
+    vacuum             => vacuum removed 4 versions and kept 3
+    """))
+}
