@@ -149,3 +149,16 @@ test "with no transaction open, vacuuming leaves one version of each record" (se
       + pair.board.marks.decision_count()
       + if has_tolerance { 1 } else { 0 }
 }
+
+test "a commit makes one version of each record that it writes, unless that stays absent" (
+  seed: Int,
+) {
+  var rng = random.new(seed), pair = Pair {}
+  for _ in 0..1000 {
+    (who, request) = pair.board.random_move(edit rng)
+    pair.make(who, request)
+  }
+
+  expect pair.engine.store.version_count()
+    == pair.board.commits.sum(own => own.versions_made().size)
+}

@@ -49,6 +49,11 @@ pub fn History.last_commit(self) -> CommitNumber {
   @versions.last()?.commit else 0
 }
 
+// Whether the newest version says that this commit took the value away.
+pub spec fn History.is_removed_by(self, commit: CommitNumber) -> Bool {
+  @last_commit() == commit and @value_at(latest) is none
+}
+
 pub fn History.add(edit self, version: Version<T>) {
   require @last_commit() < version.commit
 

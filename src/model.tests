@@ -258,7 +258,7 @@ fn mean_in(answer: Answer, paper: Paper) -> Int? {
   if line.standing is :agreed(score) { score } else { none }
 }
 
-type Record =
+pub type Record =
   | mark(script: Text, marker: Text)
   | finish(script: Text)
   | decision(script: Text)
@@ -290,14 +290,25 @@ fn writes_of(step: Step, answer: Answer) -> List<(Record, ChangeKind)> {
   writes
 }
 
+// A committed transaction's last write to each record, unless it found that absent and left it so.
+pub fn Copy.versions_made(self) -> Map<Record, ChangeKind> {
+  var writes = Map.of_pairs(@told.flat_map(((step, answer)) => writes_of(step, answer)))
+  writes.retain((_, write) => match write {
+    :on_script(name, :withdrew(marker)) =>
+      @found.rows[paper_index(name)].scores[marker_index(marker)] is not none
+    :on_script(name, :cancelled) => @found.rows[paper_index(name)].decision is not none
+    else => true
+  })
+
+  writes
+}
+
 // The last write to each record by the commits that came after the transaction began.
 fn Copy.changes_since(self, commits: [Copy]) -> List<Change> {
   var by_record = Map<Record, Change>()
   for index in @snapshot..commits.size {
-    for (step, answer) in commits[index].told {
-      for (record, kind) in writes_of(step, answer) {
-        by_record[record] = Change { commit: index + 1, kind }
-      }
+    for record, kind in commits[index].versions_made() {
+      by_record[record] = Change { commit: index + 1, kind }
     }
   }
 
@@ -332,7 +343,8 @@ fn expect_true_blame<T: Equal>(
   }
 }
 
-// The committed marks, the transactions that made them, and those that are open.
+// The committed marks, the transactions that made them as if each had run alone, and those that are
+// open.
 pub data Board { marks: Marks = Marks {}, commits: List<Copy> = [], open: Map<Who, Copy> = Map() }
 
 // Returns none if the transaction has to be aborted by a conflict.
@@ -349,8 +361,9 @@ pub fn Board.serve(edit self, who: Who, request: Request) -> Outcome? {
 
   // A transaction that wrote commits exactly when it could have run alone after all earlier
   // commits.
-  @marks = try own.run_alone(@marks)
-  @commits.push(own)
+  left = try own.run_alone(@marks)
+  @commits.push(Copy { snapshot: @commits.size, found: @marks, marks: left, told: own.told })
+  @marks = left
   :committed(@commits.size)
 }
 

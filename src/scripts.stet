@@ -134,6 +134,14 @@ pub fn Script.apply(edit self, edits: Edits, commit: CommitNumber) {
   claim @is_within(commit)
   claim @follows(old self, edits, commit)
 
+  // An abort blames a record's last version, so a commit only makes an empty one if it really
+  // removes a mark or a decision.
+  claim every marker, versions in @marks {
+    if versions.is_removed_by(commit) { (old self).score_at(marker, latest) is not none }
+  }
+
+  claim if @decision.is_removed_by(commit) { (old @decision).value_at(latest) is not none }
+
   add_versions(edit @marks, edits.marks, commit)
   if edits.finishes and @finished_by is none { @finished_by = commit }
   match edits.decision {
