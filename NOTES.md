@@ -23,6 +23,8 @@
 11. Decisions and the tolerance are as safe as marks, through snapshots, kills and vacuums.
 12. A reassigned mark keeps its score. No snapshot, and no store opened after a kill, shows half of
     the move.
+13. A commit that's blamed for a withdrawal or a cancelling really removed that mark or decision from
+    the store.
 
 ## Other rules
 - The first of two conflicting transactions to commit wins. The other is aborted even if it could
@@ -32,9 +34,9 @@
   the second didn't read the script.
 - An abort names the first write that would break the double-marking rule, or else the first step
   whose answer has changed. It blames only changes that bear on that step, each by the last commit
-  that wrote the record. They're given in order of commit, and then of script, with a script's
-  decision after its marks and the tolerance last. A `decide` on changed marks isn't named ahead of
-  an earlier stale step.
+  that made a version of the record. They're given in order of commit, and then of script, with a
+  script's decision after its marks and the tolerance last. A `decide` on changed marks isn't named
+  ahead of an earlier stale step.
 - A `decide` whose script's marks have changed is write skew, and blames just those marks. Any other
   write that meets a changed decision or tolerance is a write conflict. A refused `decide` that would
   now get another answer is a stale read, like any refusal.
@@ -57,7 +59,9 @@
   versions as it does a mark's, with a cancelling like a withdrawal. The tolerance has no version
   until it's set, even to 0.
 - A refused step changes nothing, and its transaction stays open.
-- Several writes to one record in one transaction make one version.
+- Several writes to one record in one transaction make one version. A commit that finds a mark or
+  decision absent, and leaves it absent, makes no version of it, and is never blamed for it. It still
+  gets its number.
 - A script exists once it has a mark. Scripts' and transactions' names are compared exactly, and
   markers' and moderators' names are stored and shown in lower case.
 - A `mark` or `decide` whose marker's or moderator's name has an invisible character, such as a

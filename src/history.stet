@@ -69,6 +69,13 @@ pub fn History.add(edit self, version: Version<T>) {
   @versions.push(version)
 }
 
+// Records what a commit wrote. If it finds no value and leaves none, that makes no version.
+pub fn History.write(edit self, version: Version<T>) {
+  require @last_commit() < version.commit
+
+  if version.value is not none or @value_at(latest) is not none { @add(version) }
+}
+
 pub spec fn are_in_order<T>(versions: [Version<T>]) -> Bool {
   (every version in versions { version.commit > 0 })
     and every i in 1..versions.size { versions[i - 1].commit < versions[i].commit }

@@ -145,8 +145,8 @@ pub fn Script.apply(edit self, edits: Edits, commit: CommitNumber) {
   add_versions(edit @marks, edits.marks, commit)
   if edits.finishes and @finished_by is none { @finished_by = commit }
   match edits.decision {
-    some(:decided(decision)) => @decision.add(Version { commit, value: decision })
-    some(:cancelled) => @decision.add(Version { commit, value: none })
+    some(:decided(decision)) => @decision.write(Version { commit, value: decision })
+    some(:cancelled) => @decision.write(Version { commit, value: none })
     none => {}
   }
 }
@@ -159,6 +159,10 @@ fn add_versions(
   proved require commit > 0 and every _, versions in marks { versions.last_commit() < commit }
 
   claim every _, versions in marks { versions.last_commit() <= commit }
+  claim every marker, versions in marks {
+    if versions.is_removed_by(commit) { score_in(old marks, marker, latest) is not none }
+  }
+
   claim every marker: Text {
     every snapshot: CommitNumber {
       score_in(marks, marker, snapshot)
@@ -184,7 +188,7 @@ fn add_versions(
       }
     }
 
-    marks.get_or_insert(marker, History()).add(Version { commit, value: score })
+    marks.get_or_insert(marker, History()).write(Version { commit, value: score })
   }
 }
 
