@@ -1,9 +1,10 @@
 # Notes
 
 ## Open questions
-- **Should a decision outlast a `reassign` that only corrects a name?** The ticket doesn't mention
-  decisions. A moderator is told the markers' names with their scores, so by rule 9 every `reassign`
-  cancels the script's decision, and the script has to be decided again.
+- **Should a torn end that shows another log's later commits be refused?** On a file system that
+  shows old blocks after a power cut, it can have the very bytes of a log that has lost a block.
+  README.md says when. Such a store is refused as damaged, despite rule 8, since opening it would
+  also mean cutting whole commits off a damaged one.
 
 ## Rules that must always hold
 1. A finished script always has marks from at least two different markers.
@@ -15,8 +16,8 @@
 6. Vacuuming never changes what an open transaction, or a later one, reads.
 7. While marks.sync is sound, a store whose log has lost a confirmed commit is refused, and left as
    it is. A commit is confirmed once it's reported, or once a later run opens the store with it.
-8. No kill, power cut or failed write, at any moment, makes a store be refused for lost commits: it
-   opens by itself, with every confirmed commit.
+8. No kill, power cut or failed write, at any moment, gets a sound store refused: it opens by
+   itself, with every confirmed commit.
 9. However transactions interleave, a decision stands only on the very marks that its moderator was
    told, and none of them is that moderator's.
 10. A decision is only replaced or cancelled by a step that was told so.
@@ -47,6 +48,8 @@
   blame a change to it, and every change to a script that they would newly show.
 - A finished script can't be reopened. Its marks can still be added, changed, reassigned and
   withdrawn, as long as two markers' marks remain.
+- Every `reassign` cancels the script's decision, since the store can't tell a corrected name from
+  another person.
 - A `reassign` is refused for the first of these that applies: FROM has no mark, both names are one
   marker, or the script is finished and FROM and TO are its only markers (rule 1). To a vacuum, and
   in the causes of others' aborts, it's a withdrawal of FROM's mark and a new mark by TO.

@@ -205,7 +205,7 @@ damaged, with or without marks.sync, and left as it is. That holds even if lost 
 moved the commit. But a crash could leave the same bytes in these cases, so they're taken for a
 tear, and only marks.sync protects the commits:
 - One commit has lost at least as many bytes as are left after it, and still has its header.
-- The loss is 1 MiB or more larger than what's left from the next whole commit on.
+- The bytes that were lost outnumber those of the commits after them by 1 MiB or more.
 - A multiple of 512 bytes was added just before the last commit.
 
 On a file system that shows old blocks after a power cut, a tear can pass for such damage if the
@@ -262,6 +262,8 @@ The rules:
 - **Results.** `result`, `results` and `disputes` follow the table above, and the last two show just
   the scripts that they should, in order. An agreed score is the exact mean, rounded as described,
   and lies within the range of the script's marks.
+- **Removals.** A commit only makes a version that withdraws a mark, or cancels a decision, if the
+  store had that mark or decision. That an abort blames the right version is only tested.
 - **Saving.** A commit is neither visible nor confirmed until it has been written to the log and
   synced. Only commits and vacuums touch the log of an open store. A vacuum sets out to save the
   latest marks, but that they all reach the new log is only tested.
@@ -287,10 +289,14 @@ The rules:
   a run.
 - **Refusing just the right stores.** That a refusal leaves both files byte for byte, that the
   number outlasts a kill, and that no crash, failed write or garbled marks.sync gets a sound store
-  refused, are tested. So are logs that were cut, zeroed, flipped or put back, across vacuums.
+  refused, are tested. So are logs that were cut, zeroed, flipped or put back, across vacuums, and
+  logs that lost or gained bytes in the middle.
+- **Backups.** test/backup.sh runs the commands above as they're shown: again and again, on a folder
+  and on a link, and with a failure at each step. It cuts no power.
 - **The reason for an abort.** Its kind, its step and the commits that it blames are tested against
   that model, on random interleavings.
 - Checksums, the order of commits and the double-marking rule are checked whenever the store is
   opened.
 - That a vacuum reclaims all that it can, that only one run has a store at a time, that older
-  stores open, the exit codes, and which spellings count as one person, are tested.
+  stores open, the exit codes, which comments are skipped, and which spellings count as one person,
+  are tested.
