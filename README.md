@@ -66,10 +66,10 @@ as a curly apostrophe or a lookalike letter, also makes a second marker, and wou
 double-mark a script. So use staff IDs as markers' names. Moderators' names follow the same rules.
 
 A name with an invisible character can't be given a mark, or decide a script. A mark that's already
-stored under one can still be withdrawn or reassigned. The invisible characters are those that Unicode
-calls default-ignorable, such as a zero-width space, its other format characters that don't show
-(U+FFF9 to U+FFFB, and U+13430 to U+1343F), and the blanks U+2800 and U+1D159. Any other character is
-taken to be visible, even if a font shows it as a blank.
+stored under one can still be withdrawn or reassigned. The invisible characters are those that
+Unicode calls default-ignorable, such as a zero-width space, its other format characters that don't
+show (U+FFF9 to U+FFFB, and U+13430 to U+1343F), and the blanks U+2800 and U+1D159. Any other
+character is taken to be visible, even if a font shows it as a blank.
 
 | Exit code | Meaning |
 |-|-|
@@ -159,7 +159,8 @@ rm -rf backup.new && cp -RH data backup.new &&
 ```
 
 The previous backup stays in `backup` until the new one is whole, and is then kept as `backup.old`.
-To back up to another disk, write its path in place of each `backup`, and don't make `backup` a link.
+To back up to another disk, write its path in place of each `backup`, and don't make `backup` a
+link.
 
 **To restore,** put a copy of the backup in the store's place:
 
@@ -171,9 +172,9 @@ store=$(realpath data) && aside=$(mktemp -d "$store.restore.XXXXXX") &&
   mv "$aside/new" "$store" && sync
 ```
 
-The store then opens as it was at the backup, with no warning about the commits that were made since.
-What it replaced is kept in a new folder beside it, as in `data.restore.x7Kq2M/spoiled`. If `data`
-is a link, it stays one, and the folder that it leads to is restored.
+The store then opens as it was at the backup, with no warning about the commits that were made
+since. What it replaced is kept in a new folder beside it, as in `data.restore.x7Kq2M/spoiled`. If
+`data` is a link, it stays one, and the folder that it leads to is restored.
 
 A store whose log ends before its last confirmed commit is refused, and left as it is:
 
@@ -210,7 +211,8 @@ tear, and only marks.sync protects the commits:
 
 On a file system that shows old blocks after a power cut, a tear can pass for such damage if the
 blocks have later commits. They'd have to come from a copy of this store that you went back from, or
-from another store. Another store's pass one time in 4,096, or more often if the torn commit is large.
+from another store. Another store's pass one time in 4,096, or more often if the torn commit is
+large.
 
 ## How it works
 
