@@ -8,19 +8,21 @@ import server/scenarios {
 import sim
 import ./model { Board, Marks }
 
-fn with_tool(scene: fn()) {
+pub fn with_tool(scene: fn()) {
   scenarios.run(main, autostart: false, files: [("list", "t: begin\nt: list\nt: abort\n")], scene)
 }
 
 fn run_lines(input: Str) -> CommandResult { run_command("db", input: input) }
 
-// Each line is `INPUT => REPLY`, or just `=> REPLY` for a further line of output.
-fn expect_dialogue(exit_code: Int, dialogue: Str) {
+// Each line is `INPUT => REPLY`, just `=> REPLY` for a further line of output, or a comment, which
+// is sent and gets no reply.
+pub fn expect_dialogue(exit_code: Int, dialogue: Str) {
   var input = "", stdout = ""
   for line in dialogue.lines() {
-    (typed, some(reply)) = line.cut_text("=> ") else panic("a line has no reply")
+    (typed, reply) = line.cut_text("=> ")
+    expect (reply is none) == typed.starts_with("#")
     input.add("{typed}\n")
-    stdout.add("{reply}\n")
+    if reply is some(text) { stdout.add("{text}\n") }
   }
 
   expect run_lines(input) == CommandResult { exit_code, stdout }
@@ -76,6 +78,50 @@ test "one marker can't double-mark by changing the case of their name" with scen
                       => t: s1 unfinished ann=64
     t: abort          => t: aborted as asked
     """))
+}
+
+test "only a person's name is compared without regard to case and accents' spelling"
+    with scenarios {
+  with_tool(() => {
+    expect_dialogue(1, """
+      #1: begin
+      z: begin                => z: began after commit 0
+      z: mark S1 Weiß 007     => z: marked
+      z: mark S1 Weiss 8      => z: marked, in place of 7
+      z: mark S1 Zoë 1        => z: marked
+      z: mark S1 zoe\u{308} 2 => z: marked, in place of 1
+      z: mark s1 Yılmaz 3     => z: marked
+      z: mark s1 YILMAZ 4     => z: marked
+      z: finish s1            => z: finished
+      z: finish s1            => z: refused: the script is already finished
+      z: list                 => z: 2 scripts
+                              => z: S1 unfinished weiss=8 zoë=2
+                              => z: s1 finished yilmaz=4 yılmaz=3
+      a: begin                => a: began after commit 0
+      Z: begin                => Z: began after commit 0
+                              => Z: aborted: the input ended before it committed
+                              => a: aborted: the input ended before it committed
+                              => z: aborted: the input ended before it committed
+      """)
+    expect stored_scripts() == ""
+  })
+}
+
+test "a transaction can't begin twice, or commit once it has been aborted" with scenarios {
+  with_tool(() => {
+    expect run_lines("t: begin\nt: list\nt: mark s1 ann 1\nt: begin\nt: commit\n")
+      == CommandResult {
+        exit_code: 2,
+        stdout: "t: began after commit 0\nt: 0 scripts\nt: marked\n",
+        stderr: "marks: line 4: a transaction with that name is already open\n",
+      }
+
+    expect run_lines("t: begin\nt: read s1\nt: abort\nt: commit\n") == CommandResult {
+      exit_code: 2,
+      stdout: "t: began after commit 0\nt: s1 unfinished\nt: aborted as asked\n",
+      stderr: "marks: line 4: no transaction with that name is open\n",
+    }
+  })
 }
 
 test "a transaction that's left open is aborted" with scenarios {
