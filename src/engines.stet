@@ -1,6 +1,7 @@
 // The store together with its open transactions. Nothing here touches a file: a caller saves the
 // commit that `prepare` returns, and only then passes it to `apply`.
-import ./conflicts { Conflict }
+import ./blame { Conflict }
+import ./conflicts
 import ./history { CommitNumber, latest }
 import ./serial { PlainMarks }
 import ./steps { Answer, Draft, Step, TakenStep, draft_of }

@@ -1,6 +1,6 @@
 import random
+import ./blame { ConflictKind }
 import ./commands { Request }
-import ./conflicts { ConflictKind }
 import ./model { Board, Who }
 import ./replies { Outcome }
 

@@ -1,8 +1,8 @@
 // A slow model of the spec with no versions: each transaction works on a whole copy of the marks.
 // It shares the engine's types for steps and answers, but none of its logic.
 import random
+import ./blame { Change, ChangeKind, Conflict }
 import ./commands { Request }
-import ./conflicts { Change, ChangeKind, Conflict }
 import ./replies { Outcome }
 import ./results { ScriptResult, Standing }
 import ./scripts { Decision }

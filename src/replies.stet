@@ -1,5 +1,5 @@
 // What the command prints for each line that it runs.
-import ./conflicts { Change, Conflict }
+import ./blame { Change, Conflict }
 import ./history { CommitNumber, Score }
 import ./results { ScriptResult }
 import ./scripts { Decision }

@@ -1,3 +1,4 @@
+import ./conflicts { validate }
 import ./steps { Action }
 
 fn on(name: Str, actions: List<Action>) -> List<Step> {
