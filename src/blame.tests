@@ -1,5 +1,5 @@
 import ./conflicts { validate }
-import ./steps { Action }
+import ./steps { Action, TakenStep }
 
 fn on(name: Str, actions: List<Action>) -> List<Step> {
   actions.map(action => Step.on_script(name, action))

@@ -3,7 +3,7 @@
 // At commit, the transaction's steps are run again on the latest marks. If each gives the answer
 // that it gave before, then the transaction behaves as if all of it had run at this moment, after
 // every earlier commit. So the order of commits is an order in which they could have run alone.
-import ./blame { Conflict, explain }
+import ./blame { Conflict, Mismatch }
 import ./history { CommitNumber, latest }
 import ./serial { PlainMarks }
 import ./steps { Answer, Draft, TakenStep }
@@ -45,14 +45,18 @@ pub fn validate(store: Store, snapshot: CommitNumber, taken: [TakenStep]) -> Ver
     }
 
     if answer != each_step.answer {
-      // A broken rule is the most useful reason, even if an earlier read is stale too.
-      if breaks_rule(each_step.answer, answer) {
-        return :conflict(explain(each_step, answer, rerun, store, snapshot))
+      mismatch = Mismatch {
+        step: each_step.step,
+        told: each_step.answer,
+        now: answer,
+        rerun,
+        store,
+        snapshot,
       }
 
-      if first_conflict is none {
-        first_conflict = explain(each_step, answer, rerun, store, snapshot)
-      }
+      // A broken rule is the most useful reason, even if an earlier read is stale too.
+      if breaks_rule(each_step.answer, answer) { return :conflict(mismatch.explain()) }
+      if first_conflict is none { first_conflict = mismatch.explain() }
     }
 
     // The first answer decides, so that later steps are judged by the writes that were really made.
@@ -62,6 +66,6 @@ pub fn validate(store: Store, snapshot: CommitNumber, taken: [TakenStep]) -> Ver
   if first_conflict is some(conflict) { :conflict(conflict) } else { :serializable(rerun) }
 }
 
-pub fn breaks_rule(before: Answer, now: Answer) -> Bool {
+fn breaks_rule(before: Answer, now: Answer) -> Bool {
   steps.is_write(before) and now is :refused(:would_leave_one_marker | :too_few_to_finish)
 }

@@ -43,6 +43,13 @@ pub fn Script.is_finished_at(self, snapshot: CommitNumber) -> Bool {
   @finished_by is some(commit) and commit <= snapshot
 }
 
+// Whether any of its records has a version that the snapshot doesn't see.
+pub fn Script.is_written_after(self, snapshot: CommitNumber) -> Bool {
+  @marks.any((_, versions) => versions.last_commit() > snapshot)
+    or (@finished_by is some(commit) and commit > snapshot)
+    or @decision.last_commit() > snapshot
+}
+
 // A script as a transaction sees it: its snapshot, with its own edits on top.
 pub data View { script: read Script, snapshot: CommitNumber, edits: read Edits }
 

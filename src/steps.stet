@@ -72,7 +72,7 @@ pub fn Draft.is_empty(self) -> Bool { @edits.is_empty() and @tolerance is none }
 
 const no_edits: Edits = Edits {}
 
-fn Draft.view(self, store: Store, name: Str) -> View {
+pub fn Draft.view(self, store: Store, name: Str) -> View {
   View { script: store.script(name), snapshot: @snapshot, edits: @edits.get(name) else no_edits }
 }
 
