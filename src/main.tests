@@ -7,25 +7,15 @@ import server/scenarios {
 }
 import sim
 import ./model { Board, Marks }
-
-pub fn with_tool(scene: fn()) {
-  scenarios.run(main, autostart: false, files: [("list", "t: begin\nt: list\nt: abort\n")], scene)
+import ./scenes/runs {
+  after_first, after_second, expect_dialogue, expect_loss_refused, finishing_commits, first_commit,
+  run_lines, second_commit, start_run, stored_confirmation, stored_files, stored_log,
+  stored_results, stored_scripts,
 }
 
-fn run_lines(input: Str) -> CommandResult { run_command("db", input: input) }
-
-// Each line is `INPUT => REPLY`, just `=> REPLY` for a further line of output, or a comment, which
-// is sent and gets no reply.
-pub fn expect_dialogue(exit_code: Int, dialogue: Str) {
-  var input = "", stdout = ""
-  for line in dialogue.lines() {
-    (typed, reply) = line.cut_text("=> ")
-    expect (reply is none) == typed.starts_with("#")
-    input.add("{typed}\n")
-    if reply is some(text) { stdout.add("{text}\n") }
-  }
-
-  expect run_lines(input) == CommandResult { exit_code, stdout }
+// The machine has a file called `list`, so `run_command("db list")` lists the store in db.
+pub fn with_tool(scene: fn()) {
+  scenarios.run(main, autostart: false, files: [("list", "t: begin\nt: list\nt: abort\n")], scene)
 }
 
 test "two moderators can't each withdraw one of three marks" with scenarios {
@@ -155,47 +145,14 @@ test "a run ends with 3 if nobody reads its replies" with scenarios {
   })
 }
 
-const first_commit = "t: begin\nt: mark s1 ann 61\nt: mark s1 bob 64\nt: finish s1\nt: commit\n"
-const second_commit = "t: begin\nt: mark s1 ann 70\nt: mark s2 cat 5\nt: commit\n"
-const after_first = "s1 finished ann=61 bob=64"
-const after_second = "s1 finished ann=70 bob=64; s2 unfinished cat=5"
-
-// The scripts that a new run finds in the store.
-fn stored_scripts(folder: Str = "db") -> Text {
-  result = run_command("{folder} list")
-  expect result.exit_code == 0
-  lines = result.stdout.lines()
-  lines[2..lines.size - 1].map(line => line.trim_prefix("t: ")).join("; ")
-}
-
-// The tolerance and the results that a new run finds in the store.
-fn stored_results() -> Text {
-  result = run_lines("t: begin\nt: results\nt: abort\n")
-  expect result.exit_code == 0
-  lines = result.stdout.lines()
-  lines[1..lines.size - 1].map(line => line.trim_prefix("t: ")).join("; ")
-}
-
-fn stored_file() -> List<u8> {
-  read_file_bytes("db/marks.log") else panic("there's no store")
-}
-
-// Starts a run, and leaves it waiting for more input once it has answered these lines.
-fn start_run(input: Str) -> HostProcess {
-  process = start_command("db")
-  process.type_text(input)
-  expect becomes_true(1m, () => process.stdout().lines().size == input.lines().size)
-  process
-}
-
 test "a power cut keeps confirmed commits, and unfinished ones never reach the file"
     with scenarios {
   with_tool(() => {
     process = start_run(first_commit)
-    confirmed = stored_file()
+    confirmed = stored_log()
     process.type_text("u: begin\nu: mark s2 cat 5\n")
     expect becomes_true(1m, () => process.stdout().ends_with("u: marked\n"))
-    expect stored_file() == confirmed
+    expect stored_log() == confirmed
     power_loss()
     expect stored_scripts() == after_first
   })
@@ -204,14 +161,16 @@ test "a power cut keeps confirmed commits, and unfinished ones never reach the f
 test "a torn commit is discarded whole, and the next one takes its place" with scenarios {
   with_tool(() => {
     _ = run_lines(first_commit)
-    (whole, some(flag)) = stored_files() else panic("there's no marks.sync")
+    (whole, confirmation) = (stored_log(), stored_confirmation())
     _ = run_lines(second_commit)
-    write_file("db/marks.sync", flag)  // The second commit was torn before it was confirmed.
+
+    // The second commit was torn before it was confirmed.
+    write_file("db/marks.sync", confirmation)
     kept = each(1, 16, 20)
-    write_file("db/marks.log", stored_file()[..whole.size + kept])
+    write_file("db/marks.log", stored_log()[..whole.size + kept])
     expect run_lines("").stderr
       == "marks: discarded an incomplete commit of {kept.with_noun("byte", "bytes")}\n"
-    expect stored_file() == whole
+    expect stored_log() == whole
     expect run_lines(second_commit).stdout.ends_with("t: committed as commit 2\n")
     expect stored_scripts() == after_second
   })
@@ -220,9 +179,9 @@ test "a torn commit is discarded whole, and the next one takes its place" with s
 test "a damaged store is refused, and left as it is" with scenarios {
   with_tool(() => {
     _ = run_lines("")
-    first_frame = stored_file().size
+    first_frame = stored_log().size
     _ = run_lines(first_commit + second_commit)
-    var damaged = stored_file()
+    var damaged = stored_log()
     damaged[first_frame + 20] ^= 1
     write_file("db/marks.log", damaged)
     expect run_lines(first_commit) == CommandResult {
@@ -230,7 +189,7 @@ test "a damaged store is refused, and left as it is" with scenarios {
       stderr: "marks: the store's file is damaged at byte {first_frame}, and was left as it is\n",
     }
 
-    expect stored_file() == damaged
+    expect stored_log() == damaged
   })
 }
 
@@ -288,17 +247,26 @@ test "a commit that the disk refuses isn't confirmed, and ends the run" with sce
   })
 }
 
+// What a run that printed this, and may have been cut off, can have left. `states[n]` is the store
+// after its nth commit. The one that was under way may have been saved, but then all of it was.
+fn possible_states<T>(states: [T], stdout: Str) -> [T] {
+  states[stdout.count("committed as")..].first_items(2)
+}
+
+// The store is in one of the possible states, which is returned, and stays so after a power cut.
+fn expect_whole_commits(states: [Str], stdout: Str, stored_state: fn() -> Text) -> Text {
+  recovered = stored_state()
+  expect possible_states(states, stdout).has(recovered)
+  power_loss()
+  expect stored_state() == recovered
+  recovered
+}
+
 // Checks the store after a run of `first_commit` and `second_commit` that may have been cut off.
 fn expect_recovery(stdout: Str) {
-  // The commit that was under way may have been saved, but then all of it was.
-  states = ["", after_first, after_second]
-  confirmed = stdout.count("committed as")
-  recovered = stored_scripts()
-  expect states[confirmed..].first_items(2).has(recovered)
+  recovered = expect_whole_commits(["", after_first, after_second], stdout, () => stored_scripts())
 
-  // What was recovered is as safe as what's committed after it.
-  power_loss()
-  expect stored_scripts() == recovered
+  // What's committed after it is just as safe.
   expect run_lines("t: begin\nt: mark s3 dev 1\nt: commit\n").exit_code == 0
   power_loss()
   expect stored_scripts() == "{recovered}; s3 unfinished dev=1".trim_prefix("; ")
@@ -311,7 +279,7 @@ test "a kill, a power cut or a failing disk at any point loses no confirmed comm
 test "a crash while a torn end is being repaired loses nothing either" with scenarios {
   with_tool(() => {
     first = run_lines(first_commit)
-    write_file("db/marks.log", stored_file() + "the start of a frame".bytes)
+    write_file("db/marks.log", stored_log() + "the start of a frame".bytes)
     expect_recovery(first.stdout + simulate(() => run_lines(second_commit)).stdout)
   })
 }
@@ -344,9 +312,9 @@ test "a vacuum spares an open snapshot's versions until it ends" with scenarios 
       r: read s1        => r: s1 finished ann=61 bob=64
       r: commit         => r: committed, with nothing to write
       """)
-    size_before = stored_file().size
+    size_before = stored_log().size
     expect run_lines("vacuum").stdout == "vacuum removed 1 version and kept 3\n"
-    expect stored_file().size < size_before
+    expect stored_log().size < size_before
     expect stored_scripts() == "s1 finished ann=63 bob=64"
   })
 }
@@ -395,8 +363,7 @@ fn random_workload(edit rng: random.Rng, take board: Board, commit_count: Int) -
 // Checks the store after a run that may have been cut off, and returns the model of what's there.
 fn expect_recovery_of(workload: Workload, stdout: Str) -> Board {
   first_line = run_command("db list").stdout.lines()[0]
-  confirmed = stdout.count("committed as")
-  recovered = workload.boards[confirmed..].first_items(2)
+  recovered = possible_states(workload.boards, stdout)
       .first_where(board => { first_line == "t: began after commit {board.commits.size}" })
     else panic("a confirmed commit was lost, or an unfinished one was kept")
 
@@ -435,7 +402,7 @@ test "a commit that directly follows a crash in a vacuum survives a power cut" w
 test "a vacuumed file that has been cut short is damaged, and not just torn" with scenarios {
   with_tool(() => {
     _ = run_lines(first_commit + "vacuum\n")
-    whole = stored_file()
+    whole = stored_log()
     for size in 0..whole.size {
       write_file("db/marks.log", whole[..size])
       result = run_lines("")
@@ -449,10 +416,10 @@ test "a base of several frames reads back, with little overhead for each script"
     var input = "t: begin\n"
     for number in 0..1001 { input.add("t: mark s{number} ann {number}\n") }
     _ = run_lines(input + "t: commit\n")
-    (scripts_before, size_before) = (stored_scripts(), stored_file().size)
+    (scripts_before, size_before) = (stored_scripts(), stored_log().size)
     _ = run_lines("vacuum")
     expect stored_scripts() == scripts_before and scripts_before.count(";") == 1000
-    expect stored_file().size < size_before * 3 / 2
+    expect stored_log().size < size_before * 3 / 2
   })
 }
 
@@ -540,46 +507,23 @@ test "a commit that's confirmed after the file was replaced is in the new file" 
   })
 }
 
-// Commits that each mark and finish one script, with the commit's number in its name.
-fn finishing_commits(first: Int, last: Int) -> Text {
-  var input = ""
-  for number in first..=last { input.add(first_commit.replace("s1", "s{number}")) }
-  input
-}
-
-fn stored_files() -> (List<u8>, List<u8>?) { (stored_file(), read_file_bytes("db/marks.sync")) }
-
-// The store is refused and left as it is, so the next run is refused too.
-fn expect_loss_refused(last_commit: Int, confirmed: Int) {
-  found = stored_files()
-  for _ in 0..2 {
-    expect run_lines("t: begin\nt: read s300\nt: commit\n") == CommandResult {
-      exit_code: 3,
-      stderr: "marks: marks.log ends at commit {last_commit}, but commit {confirmed} was confirmed;"
-        + " restore a newer copy, or remove marks.sync to go on without those commits\n",
-    }
-
-    expect stored_files() == found
-  }
-}
-
 test "a store that has lost confirmed commits is refused, until marks.sync is removed"
     with scenarios {
   set_time_limit(120s)
   with_tool(() => {
     _ = run_lines(finishing_commits(1, 100) + each("", "vacuum\n") + finishing_commits(101, 200))
-    copy_at_200 = stored_file()
+    copy_at_200 = stored_log()
     _ = run_lines(finishing_commits(201, 220))
-    inside_221 = stored_file().size + 20
+    inside_221 = stored_log().size + 20
     _ = run_lines(finishing_commits(221, 300))
-    (whole, some(flag)) = stored_files() else panic("there's no marks.sync")
+    (whole, confirmation) = (stored_log(), stored_confirmation())
     zeroed = whole[..inside_221] + List.filled(whole.size - inside_221, u8(0))
     var flipped = copy whole
     flipped[whole.size - 1] ^= 1
     cut = copy whole[..copy_at_200.size]
     for (log, last_commit) in [(zeroed, 220), (flipped, 299), (cut, 200), (copy_at_200, 200)] {
       write_file("db/marks.log", log)
-      write_file("db/marks.sync", flag)
+      write_file("db/marks.sync", confirmation)
       expect_loss_refused(last_commit, 300)
 
       remove_file("db/marks.sync")
@@ -599,7 +543,7 @@ data Backup { log: List<u8>, last_commit: Int }
 // Makes a store, and returns a backup from each stage of its life.
 fn live_through(happenings: Happenings) -> List<Backup> {
   var process = start_run("r: begin\nr: abort\n"), last_commit = 0
-  var backups: List<Backup> = [Backup { log: stored_file(), last_commit }]
+  var backups: List<Backup> = [Backup { log: stored_log(), last_commit }]
   for happening in happenings {
     if happening is :exit | :kill {
       if happening is :exit { process.close_input() } else { process.signal(:kill) }
@@ -618,7 +562,7 @@ fn live_through(happenings: Happenings) -> List<Backup> {
     line_count = process.stdout().lines().size + input.lines().size
     process.type_text(input)
     expect becomes_true(1m, () => process.stdout().lines().size == line_count)
-    backups.push(Backup { log: stored_file(), last_commit })
+    backups.push(Backup { log: stored_log(), last_commit })
   }
 
   process.signal(:kill)
@@ -670,10 +614,12 @@ test "whenever a run is killed, a commit that was reported or opened can't be lo
     with scenarios {
   with_tool(() => {
     _ = run_lines(first_commit)
-    without_second = stored_file()
+    without_second = stored_log()
     _ = run_lines(finishing_commits(2, 2))
-    (without_third, some(flag)) = stored_files() else panic("there's no marks.sync")
-    write_file("db/marks.sync", concat([each(".", "?"), flag[1..]]))  // "?" is left by a kill.
+    (without_third, confirmation) = (stored_log(), stored_confirmation())
+
+    // "?" is left by a kill.
+    write_file("db/marks.sync", concat([each(".", "?"), confirmation[1..]]))
     input = each("", "vacuum\n") + finishing_commits(3, 3)
     stdout = simulate(only: [:crash], () => run_lines(input)).stdout
     is_third_confirmed = stdout.contains("committed as commit 3")
@@ -747,7 +693,7 @@ test "a store opens across runs with a garbled, empty or older marks.sync" with 
 test "a store whose marks.sync has no number is protected from its next opening on" with scenarios {
   with_tool(() => {
     _ = run_lines(first_commit)
-    older = stored_file()
+    older = stored_log()
     _ = run_lines(second_commit)
     if each(none, some(""), some("."), some("?"), some("garbled 99 ".repeat(9))) is some(contents) {
       write_file("db/marks.sync", contents)
@@ -766,11 +712,11 @@ test "a backup of the whole folder opens, and so does a newer log beside its mar
     with scenarios {
   with_tool(() => {
     _ = run_lines(first_commit)
-    (log, some(flag)) = stored_files() else panic("there's no marks.sync")
+    (log, confirmation) = (stored_log(), stored_confirmation())
     _ = run_lines(second_commit + each("", "vacuum\n"))
-    newer = stored_file()
+    newer = stored_log()
     write_file("db/marks.log", log)
-    write_file("db/marks.sync", flag)
+    write_file("db/marks.sync", confirmation)
     expect stored_scripts() == after_first
     write_file("db/marks.log", newer)
     expect stored_scripts() == after_second
@@ -1017,11 +963,8 @@ test "a crash at any point keeps each confirmed decision, cancelling and toleran
       "1 script, tolerance 2; s1 decided 66 by dev",
     ]
 
-    confirmed = simulate(() => run_lines(input)).stdout.count("committed as")
-    recovered = stored_results()
-    expect states[confirmed..].first_items(2).has(recovered)
-    power_loss()
-    expect stored_results() == recovered
+    stdout = simulate(() => run_lines(input)).stdout
+    _ = expect_whole_commits(states, stdout, () => stored_results())
   })
 }
 
@@ -1148,11 +1091,8 @@ test "a crash at any point leaves all of a reassignment or none of it" with scen
       + "t: begin\nt: reassign s1 bob ann\nt: commit\nold: abort\nvacuum\n"
 
     states = [after_first, "s1 finished bob=64 cat=61", "s1 finished ann=64 cat=61"]
-    confirmed = simulate(() => run_lines(input)).stdout.count("committed as")
-    recovered = stored_scripts()
-    expect states[confirmed..].first_items(2).has(recovered)
-    power_loss()
-    expect stored_scripts() == recovered
+    stdout = simulate(() => run_lines(input)).stdout
+    _ = expect_whole_commits(states, stdout, () => stored_scripts())
   })
 }
 
@@ -1162,16 +1102,16 @@ test "a log that has lost or gained bytes in the middle is refused as damaged" w
     var input = ""
     for number in 1..=1000 { input.add("t: begin\nt: mark s{number} ann 61\nt: commit\n") }
     _ = run_lines(input)
-    (whole, some(flag)) = stored_files() else panic("there's no marks.sync")
+    (whole, confirmation) = (stored_log(), stored_confirmation())
     for log in [
       whole[..4096] + whole[8192..],
       whole[..4096] + whole[4097..],
       concat([whole[..4096], "x", whole[4096..]]),
     ] {
       write_file("db/marks.log", log)
-      write_file("db/marks.sync", flag)
-      for has_flag in [true, false] {
-        if not has_flag { remove_file("db/marks.sync") }
+      write_file("db/marks.sync", confirmation)
+      for has_confirmation in [true, false] {
+        if not has_confirmation { remove_file("db/marks.sync") }
         found = stored_files()
         expect run_command("db list") == CommandResult {
           exit_code: 3,
@@ -1212,8 +1152,8 @@ test "a comment that hides a command behind another kind of line break ends the 
 test "a commit or a vacuum ends the run if an exact copy has replaced marks.sync" with scenarios {
   with_tool(() => {
     process = start_run(first_commit)
-    (_, some(flag)) = stored_files() else panic("there's no marks.sync")
-    write_file("same", flag)
+    confirmation = stored_confirmation()
+    write_file("same", confirmation)
     rename("same", "db/marks.sync")
     process.type_text(each(second_commit, "vacuum\n"))
     process.close_input()
@@ -1228,15 +1168,15 @@ test "whenever marks.sync is meddled with, a commit that's then confirmed is rec
   set_time_limit(120s)
   with_tool(() => {
     _ = run_lines(first_commit)
-    (without_second, some(older_flag)) = stored_files() else panic("there's no marks.sync")
+    (without_second, older_confirmation) = (stored_log(), stored_confirmation())
     is_removed = each(false, true)
     stdout = run_with_meddling("vacuum\n" + second_commit, _ => {
       // Once it has commit 2, losing it is no different from losing it after the run.
-      flag = read_file_bytes("db/marks.sync") else panic("there's no marks.sync")
-      if is_removed and flag[1..] == older_flag[1..] {
+      confirmation = stored_confirmation()
+      if is_removed and confirmation[1..] == older_confirmation[1..] {
         remove_file("db/marks.sync")
       } else {
-        write_file("same", flag)
+        write_file("same", confirmation)
         rename("same", "db/marks.sync")
       }
     }) else return

@@ -1,6 +1,7 @@
 // Which transactions are aborted, and the reasons that they're given.
 import server/scenarios
-import ./main { expect_dialogue, with_tool }
+import ../main { with_tool }
+import ./runs { expect_dialogue }
 
 with scenarios
 
