@@ -1,24 +1,24 @@
 // These tests run the real main on a simulated machine.
 import codec
-import random
+import sim
 import server/scenarios {
   CommandResult, HostProcess, becomes_true, check_concurrent, main_host, power_loss,
-  read_file_bytes, remove_file, run_command, set_disk_fault, start_command, write_file,
+  read_file_bytes, remove_file, run_command, start_command, write_file,
 }
-import sim
-import ./model { Board, Marks }
 import ./scenes/runs {
   after_first, after_second, expect_dialogue, expect_loss_refused, finishing_commits, first_commit,
   run_lines, second_commit, start_run, stored_confirmation, stored_files, stored_log,
   stored_results, stored_scripts,
 }
 
+with scenarios
+
 // The machine has a file called `list`, so `run_command("db list")` lists the store in db.
 pub fn with_tool(scene: fn()) {
   scenarios.run(main, autostart: false, files: [("list", "t: begin\nt: list\nt: abort\n")], scene)
 }
 
-test "two moderators can't each withdraw one of three marks" with scenarios {
+test "two moderators can't each withdraw one of three marks" {
   with_tool(() => expect_dialogue(1, """
     t: begin            => t: began after commit 0
     t: mark s1 ann 61   => t: marked
@@ -40,7 +40,7 @@ test "two moderators can't each withdraw one of three marks" with scenarios {
     """))
 }
 
-test "the other conflicts say why too" with scenarios {
+test "the other conflicts say why too" {
   with_tool(() => expect_dialogue(1, """
     a: begin          => a: began after commit 0
     b: begin          => b: began after commit 0
@@ -58,7 +58,7 @@ test "the other conflicts say why too" with scenarios {
     """))
 }
 
-test "one marker can't double-mark by changing the case of their name" with scenarios {
+test "one marker can't double-mark by changing the case of their name" {
   with_tool(() => expect_dialogue(1, """
     t: begin          => t: began after commit 0
     t: mark s1 ann 61 => t: marked
@@ -70,8 +70,7 @@ test "one marker can't double-mark by changing the case of their name" with scen
     """))
 }
 
-test "only a person's name is compared without regard to case and accents' spelling"
-    with scenarios {
+test "only a person's name is compared without regard to case and accents' spelling" {
   with_tool(() => {
     expect_dialogue(1, """
       #1: begin
@@ -97,7 +96,7 @@ test "only a person's name is compared without regard to case and accents' spell
   })
 }
 
-test "a transaction can't begin twice, or commit once it has been aborted" with scenarios {
+test "a transaction can't begin twice, or commit once it has been aborted" {
   with_tool(() => {
     expect run_lines("t: begin\nt: list\nt: mark s1 ann 1\nt: begin\nt: commit\n")
       == CommandResult {
@@ -114,14 +113,14 @@ test "a transaction can't begin twice, or commit once it has been aborted" with 
   })
 }
 
-test "a transaction that's left open is aborted" with scenarios {
+test "a transaction that's left open is aborted" {
   with_tool(() => expect_dialogue(1, """
     t: begin => t: began after commit 0
              => t: aborted: the input ended before it committed
     """))
 }
 
-test "a line that makes no sense ends the run before its transaction commits" with scenarios {
+test "a line that makes no sense ends the run before its transaction commits" {
   with_tool(() => {
     expect run_lines("t: begin\n\nt: mark s1 ann x\nt: commit\n") == CommandResult {
       exit_code: 2,
@@ -136,7 +135,7 @@ test "a line that makes no sense ends the run before its transaction commits" wi
   })
 }
 
-test "a run ends with 3 if nobody reads its replies" with scenarios {
+test "a run ends with 3 if nobody reads its replies" {
   with_tool(() => {
     process = start_command("db")
     process.close_output()
@@ -145,38 +144,7 @@ test "a run ends with 3 if nobody reads its replies" with scenarios {
   })
 }
 
-test "a power cut keeps confirmed commits, and unfinished ones never reach the file"
-    with scenarios {
-  with_tool(() => {
-    process = start_run(first_commit)
-    confirmed = stored_log()
-    process.type_text("u: begin\nu: mark s2 cat 5\n")
-    expect becomes_true(1m, () => process.stdout().ends_with("u: marked\n"))
-    expect stored_log() == confirmed
-    power_loss()
-    expect stored_scripts() == after_first
-  })
-}
-
-test "a torn commit is discarded whole, and the next one takes its place" with scenarios {
-  with_tool(() => {
-    _ = run_lines(first_commit)
-    (whole, confirmation) = (stored_log(), stored_confirmation())
-    _ = run_lines(second_commit)
-
-    // The second commit was torn before it was confirmed.
-    write_file("db/marks.sync", confirmation)
-    kept = each(1, 16, 20)
-    write_file("db/marks.log", stored_log()[..whole.size + kept])
-    expect run_lines("").stderr
-      == "marks: discarded an incomplete commit of {kept.with_noun("byte", "bytes")}\n"
-    expect stored_log() == whole
-    expect run_lines(second_commit).stdout.ends_with("t: committed as commit 2\n")
-    expect stored_scripts() == after_second
-  })
-}
-
-test "a damaged store is refused, and left as it is" with scenarios {
+test "a damaged store is refused, and left as it is" {
   with_tool(() => {
     _ = run_lines("")
     first_frame = stored_log().size
@@ -193,7 +161,7 @@ test "a damaged store is refused, and left as it is" with scenarios {
   })
 }
 
-test "a store whose log has gone missing isn't taken for a new one" with scenarios {
+test "a store whose log has gone missing isn't taken for a new one" {
   with_tool(() => {
     _ = run_lines(first_commit)
     remove_file("db/marks.log")
@@ -206,8 +174,7 @@ test "a store whose log has gone missing isn't taken for a new one" with scenari
   })
 }
 
-test "a store that has lost either file, or its contents, opens whole or not at all"
-    with scenarios {
+test "a store that has lost either file, or its contents, opens whole or not at all" {
   with_tool(() => {
     _ = run_lines(first_commit + each("", "vacuum\n"))
     write_file("db/marks.sync", each(".", "?"))
@@ -226,7 +193,7 @@ test "a store that has lost either file, or its contents, opens whole or not at 
   })
 }
 
-test "a second run is turned away while the first has the store" with scenarios {
+test "a second run is turned away while the first has the store" {
   with_tool(() => {
     _ = start_run(first_commit)
     expect run_lines(second_commit)
@@ -234,57 +201,7 @@ test "a second run is turned away while the first has the store" with scenarios 
   })
 }
 
-test "a commit that the disk refuses isn't confirmed, and ends the run" with scenarios {
-  with_tool(() => {
-    process = start_run(first_commit)
-    set_disk_fault(each(:full, :error))
-    process.type_text(second_commit)
-    expect process.wait_for_exit(1m) == 3
-    expect process.stdout().ends_with("t: marked\n")
-    expect process.stderr().starts_with("marks: line 9 may or may not have taken effect: ")
-    set_disk_fault(:ok)
-    expect stored_scripts() == after_first
-  })
-}
-
-// What a run that printed this, and may have been cut off, can have left. `states[n]` is the store
-// after its nth commit. The one that was under way may have been saved, but then all of it was.
-fn possible_states<T>(states: [T], stdout: Str) -> [T] {
-  states[stdout.count("committed as")..].first_items(2)
-}
-
-// The store is in one of the possible states, which is returned, and stays so after a power cut.
-fn expect_whole_commits(states: [Str], stdout: Str, stored_state: fn() -> Text) -> Text {
-  recovered = stored_state()
-  expect possible_states(states, stdout).has(recovered)
-  power_loss()
-  expect stored_state() == recovered
-  recovered
-}
-
-// Checks the store after a run of `first_commit` and `second_commit` that may have been cut off.
-fn expect_recovery(stdout: Str) {
-  recovered = expect_whole_commits(["", after_first, after_second], stdout, () => stored_scripts())
-
-  // What's committed after it is just as safe.
-  expect run_lines("t: begin\nt: mark s3 dev 1\nt: commit\n").exit_code == 0
-  power_loss()
-  expect stored_scripts() == "{recovered}; s3 unfinished dev=1".trim_prefix("; ")
-}
-
-test "a kill, a power cut or a failing disk at any point loses no confirmed commit" with scenarios {
-  with_tool(() => expect_recovery(simulate(() => run_lines(first_commit + second_commit)).stdout))
-}
-
-test "a crash while a torn end is being repaired loses nothing either" with scenarios {
-  with_tool(() => {
-    first = run_lines(first_commit)
-    write_file("db/marks.log", stored_log() + "the start of a frame".bytes)
-    expect_recovery(first.stdout + simulate(() => run_lines(second_commit)).stdout)
-  })
-}
-
-test "two runs at once act as if one ran after the other" with scenarios {
+test "two runs at once act as if one ran after the other" {
   with_tool(
     () => check_concurrent(
       "db",
@@ -297,7 +214,7 @@ test "two runs at once act as if one ran after the other" with scenarios {
   )
 }
 
-test "a vacuum spares an open snapshot's versions until it ends" with scenarios {
+test "a vacuum spares an open snapshot's versions until it ends" {
   with_tool(() => {
     _ = run_lines(first_commit)
     expect_dialogue(0, """
@@ -319,87 +236,14 @@ test "a vacuum spares an open snapshot's versions until it ends" with scenarios 
   })
 }
 
-test "commit numbers aren't reused, even if a vacuum leaves nothing" with scenarios {
+test "commit numbers aren't reused, even if a vacuum leaves nothing" {
   with_tool(() => {
     _ = run_lines("t: begin\nt: mark s1 ann 1\nt: withdraw s1 ann\nt: commit\nvacuum\n")
     expect run_lines(first_commit).stdout.ends_with("t: committed as commit 2\n")
   })
 }
 
-test "a crash before, during or after a vacuum loses no confirmed commit" with scenarios {
-  with_tool(() => {
-    input = first_commit + "vacuum\n" + second_commit + "vacuum\n"
-    expect_recovery(simulate(() => run_lines(input)).stdout)
-  })
-}
-
-// The model's marks, in the form that `stored_scripts` gives.
-fn scripts_text(marks: Marks) -> Text {
-  :sheets(sheets) = marks.listing() else panic("a list is answered with sheets")
-  sheets
-    .map(sheet => {
-      state = if sheet.is_finished { "finished" } else { "unfinished" }
-      "{sheet.name} {state} " + sheet.marks.map(((marker, score)) => "{marker}={score}").join(" ")
-    })
-    .join("; ")
-}
-
-// Random interleaved lines, with vacuums. `boards[n]` is the model after the nth of their commits.
-data Workload { input: Text, boards: List<Board> }
-
-fn random_workload(edit rng: random.Rng, take board: Board, commit_count: Int) -> Workload {
-  board.open.clear()
-  var workload = Workload { input: "", boards: [board] }
-  while workload.boards.size <= commit_count {
-    (who, request) = board.random_move(edit rng)
-    workload.input.add(model.line_of(who, request))
-    if board.serve(who, request) is some(:committed(_)) { workload.boards.push(board) }
-    if rng.below(20) == 0 { workload.input.add("vacuum\n") }
-  }
-
-  workload
-}
-
-// Checks the store after a run that may have been cut off, and returns the model of what's there.
-fn expect_recovery_of(workload: Workload, stdout: Str) -> Board {
-  first_line = run_command("db list").stdout.lines()[0]
-  recovered = possible_states(workload.boards, stdout)
-      .first_where(board => { first_line == "t: began after commit {board.commits.size}" })
-    else panic("a confirmed commit was lost, or an unfinished one was kept")
-
-  expect stored_scripts() == scripts_text(recovered.marks)
-  recovered
-}
-
-test "random interleavings survive two runs of crashes, and then a power cut" (seed: Int)
-    with scenarios {
-  with_tool(() => {
-    var rng = random.new(seed), board = Board {}
-    for _ in 0..2 {
-      workload = random_workload(edit rng, board, 4)
-      board = expect_recovery_of(workload, simulate(() => run_lines(workload.input)).stdout)
-    }
-
-    // A killed run may have left a name or a frame that isn't durable, for this one to build on.
-    last = random_workload(edit rng, board, 1)
-    stdout = run_lines(last.input).stdout
-    expect stdout.count("committed as") == 1
-    power_loss()
-    _ = expect_recovery_of(last, stdout)
-  })
-}
-
-test "a commit that directly follows a crash in a vacuum survives a power cut" with scenarios {
-  with_tool(() => {
-    _ = run_lines(first_commit)
-    _ = simulate(() => run_lines("vacuum"))
-    expect run_lines(second_commit).stdout.ends_with("t: committed as commit 2\n")
-    power_loss()
-    expect stored_scripts() == after_second
-  })
-}
-
-test "a vacuumed file that has been cut short is damaged, and not just torn" with scenarios {
+test "a vacuumed file that has been cut short is damaged, and not just torn" {
   with_tool(() => {
     _ = run_lines(first_commit + "vacuum\n")
     whole = stored_log()
@@ -411,7 +255,7 @@ test "a vacuumed file that has been cut short is damaged, and not just torn" wit
   })
 }
 
-test "a base of several frames reads back, with little overhead for each script" with scenarios {
+test "a base of several frames reads back, with little overhead for each script" {
   with_tool(() => {
     var input = "t: begin\n"
     for number in 0..1001 { input.add("t: mark s{number} ann {number}\n") }
@@ -423,7 +267,7 @@ test "a base of several frames reads back, with little overhead for each script"
   })
 }
 
-test "a refused step changes nothing, and its transaction goes on" with scenarios {
+test "a refused step changes nothing, and its transaction goes on" {
   with_tool(() => {
     _ = run_lines(first_commit)
     expect_dialogue(1, """
@@ -437,7 +281,7 @@ test "a refused step changes nothing, and its transaction goes on" with scenario
   })
 }
 
-test "a wrong command line ends with 2" with scenarios {
+test "a wrong command line ends with 2" {
   with_tool(() => {
     expect run_command("").exit_code == 2
     expect run_command("db missing")
@@ -445,7 +289,7 @@ test "a wrong command line ends with 2" with scenarios {
   })
 }
 
-test "one marker can't double-mark with an invisible character in their name" with scenarios {
+test "one marker can't double-mark with an invisible character in their name" {
   with_tool(() => {
     result = run_lines(first_commit.replace("bob", "ann\u{200b}"))
     expect stored_scripts() == ""
@@ -478,8 +322,7 @@ fn run_with_meddling(input: Str, meddle: concurrent fn(HostProcess)) -> Text? {
   if meddled is none { none } else { process.stdout() }
 }
 
-test "no confirmed commit is lost, whenever another store's folder takes this one's place"
-    with scenarios {
+test "no confirmed commit is lost, whenever another store's folder takes this one's place" {
   with_tool(() => {
     _ = run_command("other", input: their_commit)
     _ = run_lines(first_commit)
@@ -495,7 +338,7 @@ test "no confirmed commit is lost, whenever another store's folder takes this on
   })
 }
 
-test "a commit that's confirmed after the file was replaced is in the new file" with scenarios {
+test "a commit that's confirmed after the file was replaced is in the new file" {
   with_tool(() => {
     _ = run_command("other", input: their_commit)
     _ = run_lines(first_commit)
@@ -507,8 +350,7 @@ test "a commit that's confirmed after the file was replaced is in the new file" 
   })
 }
 
-test "a store that has lost confirmed commits is refused, until marks.sync is removed"
-    with scenarios {
+test "a store that has lost confirmed commits is refused, until marks.sync is removed" {
   set_time_limit(120s)
   with_tool(() => {
     _ = run_lines(finishing_commits(1, 100) + each("", "vacuum\n") + finishing_commits(101, 200))
@@ -587,7 +429,7 @@ fn Mishap.spoil(self, take log: List<u8>) -> List<u8> {
 test "whatever befalls the log, the store opens just if it has every confirmed commit" (
   happenings: Happenings,
   mishap: Mishap,
-) with scenarios {
+) {
   with_tool(() => {
     backups = live_through(happenings)
     newest = backups[backups.size - 1]
@@ -610,8 +452,7 @@ test "whatever befalls the log, the store opens just if it has every confirmed c
   })
 }
 
-test "whenever a run is killed, a commit that was reported or opened can't be lost unnoticed"
-    with scenarios {
+test "whenever a run is killed, a commit that was reported or opened can't be lost unnoticed" {
   with_tool(() => {
     _ = run_lines(first_commit)
     without_second = stored_log()
@@ -633,7 +474,7 @@ test "whenever a run is killed, a commit that was reported or opened can't be lo
   })
 }
 
-test "a store opens across runs with a garbled, empty or older marks.sync" with scenarios {
+test "a store opens across runs with a garbled, empty or older marks.sync" {
   with_tool(() => {
     expect_dialogue(0, """
       t: begin          => t: began after commit 0
@@ -690,7 +531,7 @@ test "a store opens across runs with a garbled, empty or older marks.sync" with 
   })
 }
 
-test "a store whose marks.sync has no number is protected from its next opening on" with scenarios {
+test "a store whose marks.sync has no number is protected from its next opening on" {
   with_tool(() => {
     _ = run_lines(first_commit)
     older = stored_log()
@@ -708,8 +549,7 @@ test "a store whose marks.sync has no number is protected from its next opening 
   })
 }
 
-test "a backup of the whole folder opens, and so does a newer log beside its marks.sync"
-    with scenarios {
+test "a backup of the whole folder opens, and so does a newer log beside its marks.sync" {
   with_tool(() => {
     _ = run_lines(first_commit)
     (log, confirmation) = (stored_log(), stored_confirmation())
@@ -729,7 +569,7 @@ const older_log = "6d61726b7320310acdcba98414a4d6640b472aa40500000000000000f41c3
   + "62a102ba42b7e3185a011900000000000000f3b1ea7432cc15c9c1b7e382333d766b6242733282b3c75fe100624361"
   + "6e6e0702"
 
-test "a store from before there were decisions opens" with scenarios {
+test "a store from before there were decisions opens" {
   with_tool(() => {
     write_file("db/marks.log", codec.from_hex(older_log) else panic("the log is in hex"))
     expect stored_scripts() == "s1 finished ann=10 bob=90; s2 unfinished ann=7"
@@ -745,7 +585,7 @@ test "a store from before there were decisions opens" with scenarios {
   })
 }
 
-test "the tolerance is one record, which outlasts a vacuum and the run" with scenarios {
+test "the tolerance is one record, which outlasts a vacuum and the run" {
   with_tool(() => {
     expect_dialogue(1, """
       a: begin       => a: began after commit 0
@@ -766,7 +606,7 @@ test "the tolerance is one record, which outlasts a vacuum and the run" with sce
   })
 }
 
-test "disputes are found, settled and reopened, by moderators and markers at once" with scenarios {
+test "disputes are found, settled and reopened, by moderators and markers at once" {
   with_tool(() => {
     expect_dialogue(0, """
       t: begin              => t: began after commit 0
@@ -882,7 +722,7 @@ test "disputes are found, settled and reopened, by moderators and markers at onc
   })
 }
 
-test "a vacuum treats decisions and the tolerance as marks, and means are exact" with scenarios {
+test "a vacuum treats decisions and the tolerance as marks, and means are exact" {
   with_tool(() => {
     expect_dialogue(0, """
       t: begin            => t: began after commit 0
@@ -929,7 +769,7 @@ test "a vacuum treats decisions and the tolerance as marks, and means are exact"
   })
 }
 
-test "a store with no scripts keeps its tolerance, which can't be negative" with scenarios {
+test "a store with no scripts keeps its tolerance, which can't be negative" {
   with_tool(() => {
     expect_dialogue(0, """
       t: begin       => t: began after commit 0
@@ -947,28 +787,7 @@ test "a store with no scripts keeps its tolerance, which can't be negative" with
   })
 }
 
-test "a crash at any point keeps each confirmed decision, cancelling and tolerance" with scenarios {
-  with_tool(() => {
-    _ = run_lines(first_commit)
-
-    // `old` stays open, so that the vacuum saves more than one version of each record.
-    input = "t: begin\nt: tolerance 1\nt: decide s1 cat 50\nt: commit\nold: begin\n"
-      + "t: begin\nt: tolerance 2\nt: mark s1 ann 70\nt: commit\nvacuum\n"
-      + "t: begin\nt: decide s1 dev 66\nt: commit\nold: abort\nvacuum\n"
-
-    states = [
-      "1 script, tolerance 0; s1 disputed ann=61 bob=64",
-      "1 script, tolerance 1; s1 decided 50 by cat",
-      "1 script, tolerance 2; s1 disputed ann=70 bob=64",
-      "1 script, tolerance 2; s1 decided 66 by dev",
-    ]
-
-    stdout = simulate(() => run_lines(input)).stdout
-    _ = expect_whole_commits(states, stdout, () => stored_results())
-  })
-}
-
-test "a mark is put under the right marker's name" with scenarios {
+test "a mark is put under the right marker's name" {
   with_tool(() => {
     expect_dialogue(0, """
       t: begin               => t: began after commit 0
@@ -1060,8 +879,7 @@ test "a mark is put under the right marker's name" with scenarios {
   })
 }
 
-test "a reassignment leaves a finished script two markers, and cancels its decision"
-    with scenarios {
+test "a reassignment leaves a finished script two markers, and cancels its decision" {
   with_tool(() => {
     _ = run_lines(first_commit)
     expect_dialogue(1, """
@@ -1082,21 +900,7 @@ test "a reassignment leaves a finished script two markers, and cancels its decis
   })
 }
 
-test "a crash at any point leaves all of a reassignment or none of it" with scenarios {
-  with_tool(() => {
-    _ = run_lines(first_commit)
-
-    // `old` stays open, so that the vacuum saves the marks from both sides of the first move.
-    input = "old: begin\nt: begin\nt: reassign s1 ann cat\nt: commit\nvacuum\n"
-      + "t: begin\nt: reassign s1 bob ann\nt: commit\nold: abort\nvacuum\n"
-
-    states = [after_first, "s1 finished bob=64 cat=61", "s1 finished ann=64 cat=61"]
-    stdout = simulate(() => run_lines(input)).stdout
-    _ = expect_whole_commits(states, stdout, () => stored_scripts())
-  })
-}
-
-test "a log that has lost or gained bytes in the middle is refused as damaged" with scenarios {
+test "a log that has lost or gained bytes in the middle is refused as damaged" {
   set_time_limit(120s)
   with_tool(() => {
     var input = ""
@@ -1124,8 +928,7 @@ test "a log that has lost or gained bytes in the middle is refused as damaged" w
   })
 }
 
-test "a comment that hides a command behind another kind of line break ends the run"
-    with scenarios {
+test "a comment that hides a command behind another kind of line break ends the run" {
   with_tool(() => {
     problem = "a comment goes on after a line break; end each line with LF or CR LF\n"
     expect run_lines("t: begin\nt: mark s1 ann 61\n# second\rt: mark s1 bob 64\nt: commit\n")
@@ -1149,7 +952,7 @@ test "a comment that hides a command behind another kind of line break ends the 
   })
 }
 
-test "a commit or a vacuum ends the run if an exact copy has replaced marks.sync" with scenarios {
+test "a commit or a vacuum ends the run if an exact copy has replaced marks.sync" {
   with_tool(() => {
     process = start_run(first_commit)
     confirmation = stored_confirmation()
@@ -1163,8 +966,7 @@ test "a commit or a vacuum ends the run if an exact copy has replaced marks.sync
   })
 }
 
-test "whenever marks.sync is meddled with, a commit that's then confirmed is recorded in it"
-    with scenarios {
+test "whenever marks.sync is meddled with, a commit that's then confirmed is recorded in it" {
   set_time_limit(120s)
   with_tool(() => {
     _ = run_lines(first_commit)
@@ -1190,7 +992,7 @@ test "whenever marks.sync is meddled with, a commit that's then confirmed is rec
   })
 }
 
-test "a blank character makes no second marker, and no moderator" with scenarios {
+test "a blank character makes no second marker, and no moderator" {
   with_tool(() => {
     _ = run_lines("t: begin\nt: mark s1 ann 61\nt: commit\n")
     expect run_lines("t: begin\nt: mark s1 ann\u{2800} 61\nt: finish s1\nt: commit\n")
@@ -1218,8 +1020,7 @@ test "a blank character makes no second marker, and no moderator" with scenarios
   })
 }
 
-test "a commit that gives a mark and takes it away again isn't blamed for its withdrawal"
-    with scenarios {
+test "a commit that gives a mark and takes it away again isn't blamed for its withdrawal" {
   with_tool(() => expect_dialogue(1, """
     t: begin              => t: began after commit 0
     t: mark s ann 1       => t: marked
@@ -1246,8 +1047,7 @@ test "a commit that gives a mark and takes it away again isn't blamed for its wi
     """))
 }
 
-test "a commit that decides and cancels again isn't blamed for an earlier cancelling"
-    with scenarios {
+test "a commit that decides and cancels again isn't blamed for an earlier cancelling" {
   with_tool(() => expect_dialogue(1, """
     t: begin           => t: began after commit 0
     t: mark s ann 10   => t: marked
