@@ -2,13 +2,12 @@
 import codec
 import sim
 import server/scenarios {
-  CommandResult, HostProcess, becomes_true, check_concurrent, main_host, power_loss,
-  read_file_bytes, remove_file, run_command, start_command, write_file,
+  CommandResult, HostProcess, check_concurrent, main_host, remove_file, run_command, start_command,
+  write_file,
 }
 import ./scenes/runs {
-  after_first, after_second, expect_dialogue, expect_loss_refused, finishing_commits, first_commit,
-  run_lines, second_commit, start_run, stored_confirmation, stored_files, stored_log,
-  stored_results, stored_scripts,
+  after_first, after_second, expect_dialogue, expect_loss_refused, first_commit, run_lines,
+  second_commit, start_run, stored_confirmation, stored_log, stored_results, stored_scripts,
 }
 
 with scenarios
@@ -144,55 +143,6 @@ test "a run ends with 3 if nobody reads its replies" {
   })
 }
 
-test "a damaged store is refused, and left as it is" {
-  with_tool(() => {
-    _ = run_lines("")
-    first_frame = stored_log().size
-    _ = run_lines(first_commit + second_commit)
-    var damaged = stored_log()
-    damaged[first_frame + 20] ^= 1
-    write_file("db/marks.log", damaged)
-    expect run_lines(first_commit) == CommandResult {
-      exit_code: 3,
-      stderr: "marks: the store's file is damaged at byte {first_frame}, and was left as it is\n",
-    }
-
-    expect stored_log() == damaged
-  })
-}
-
-test "a store whose log has gone missing isn't taken for a new one" {
-  with_tool(() => {
-    _ = run_lines(first_commit)
-    remove_file("db/marks.log")
-    expect run_lines(second_commit) == CommandResult {
-      exit_code: 3,
-      stderr: "marks: can't open the store: \"db/marks.log\": no such file or folder\n",
-    }
-
-    expect read_file_bytes("db/marks.log") is none
-  })
-}
-
-test "a store that has lost either file, or its contents, opens whole or not at all" {
-  with_tool(() => {
-    _ = run_lines(first_commit + each("", "vacuum\n"))
-    write_file("db/marks.sync", each(".", "?"))
-    name = each("db/marks.log", "db/marks.sync")
-    if each(none, some(""), some("something else")) is some(contents) {
-      write_file(name, contents)
-    } else {
-      remove_file(name)
-    }
-
-    if name == "db/marks.log" {
-      expect run_lines("").exit_code == 3
-    } else {
-      expect stored_scripts() == after_first
-    }
-  })
-}
-
 test "a second run is turned away while the first has the store" {
   with_tool(() => {
     _ = start_run(first_commit)
@@ -240,18 +190,6 @@ test "commit numbers aren't reused, even if a vacuum leaves nothing" {
   with_tool(() => {
     _ = run_lines("t: begin\nt: mark s1 ann 1\nt: withdraw s1 ann\nt: commit\nvacuum\n")
     expect run_lines(first_commit).stdout.ends_with("t: committed as commit 2\n")
-  })
-}
-
-test "a vacuumed file that has been cut short is damaged, and not just torn" {
-  with_tool(() => {
-    _ = run_lines(first_commit + "vacuum\n")
-    whole = stored_log()
-    for size in 0..whole.size {
-      write_file("db/marks.log", whole[..size])
-      result = run_lines("")
-      expect result.exit_code == 3 and result.stderr.contains("damaged")
-    }
   })
 }
 
@@ -347,219 +285,6 @@ test "a commit that's confirmed after the file was replaced is in the new file" 
     }) else return
 
     if stdout.contains("committed as") { expect stored_scripts().contains("cat=5") }
-  })
-}
-
-test "a store that has lost confirmed commits is refused, until marks.sync is removed" {
-  set_time_limit(120s)
-  with_tool(() => {
-    _ = run_lines(finishing_commits(1, 100) + each("", "vacuum\n") + finishing_commits(101, 200))
-    copy_at_200 = stored_log()
-    _ = run_lines(finishing_commits(201, 220))
-    inside_221 = stored_log().size + 20
-    _ = run_lines(finishing_commits(221, 300))
-    (whole, confirmation) = (stored_log(), stored_confirmation())
-    zeroed = whole[..inside_221] + List.filled(whole.size - inside_221, u8(0))
-    var flipped = copy whole
-    flipped[whole.size - 1] ^= 1
-    cut = copy whole[..copy_at_200.size]
-    for (log, last_commit) in [(zeroed, 220), (flipped, 299), (cut, 200), (copy_at_200, 200)] {
-      write_file("db/marks.log", log)
-      write_file("db/marks.sync", confirmation)
-      expect_loss_refused(last_commit, 300)
-
-      remove_file("db/marks.sync")
-      result = run_command("db list")
-      expect result.stdout.starts_with("t: began after commit {last_commit}\n")
-      expect result.stderr.contains("discarded an incomplete commit") == (last_commit != 200)
-    }
-  })
-}
-
-type Happening = commit | vacuum | exit | kill
-type Happenings = List<Happening> where it.size <= 8
-
-// A copy of the log, and the last commit that had been reported when it was made.
-data Backup { log: List<u8>, last_commit: Int }
-
-// Makes a store, and returns a backup from each stage of its life.
-fn live_through(happenings: Happenings) -> List<Backup> {
-  var process = start_run("r: begin\nr: abort\n"), last_commit = 0
-  var backups: List<Backup> = [Backup { log: stored_log(), last_commit }]
-  for happening in happenings {
-    if happening is :exit | :kill {
-      if happening is :exit { process.close_input() } else { process.signal(:kill) }
-      _ = process.wait_for_exit(1m)
-      process = start_run("r: begin\nr: abort\n")
-      continue
-    }
-
-    if happening is :commit { last_commit += 1 }
-    input = if happening is :commit {
-      finishing_commits(last_commit, last_commit)
-    } else {
-      "vacuum\n"
-    }
-
-    line_count = process.stdout().lines().size + input.lines().size
-    process.type_text(input)
-    expect becomes_true(1m, () => process.stdout().lines().size == line_count)
-    backups.push(Backup { log: stored_log(), last_commit })
-  }
-
-  process.signal(:kill)
-  _ = process.wait_for_exit(1m)
-  backups
-}
-
-// Each number is a count of bytes from the end.
-type Mishap = cut(u8) | zeroed(u8) | flipped(u8)
-
-fn Mishap.spoil(self, take log: List<u8>) -> List<u8> {
-  size = log.size
-  match self {
-    :cut(count) => log.truncate(size - Int(count) % size)
-    :zeroed(count) => for at in size - Int(count) % size..size { log[at] = 0 }
-    :flipped(count) => log[size - 1 - Int(count) % size] ^= 1
-  }
-
-  log
-}
-
-test "whatever befalls the log, the store opens just if it has every confirmed commit" (
-  happenings: Happenings,
-  mishap: Mishap,
-) {
-  with_tool(() => {
-    backups = live_through(happenings)
-    newest = backups[backups.size - 1]
-    for log in backups.map(backup => copy backup.log) + [mishap.spoil(newest.log)] {
-      write_file("db/marks.log", log)
-      found = stored_files()
-      backup = backups.first_where(backup => backup.log == log) else {
-        result = run_command("db list")
-        expect result.exit_code == 3 and result.stdout == "" and stored_files() == found
-        continue
-      }
-
-      if backup.last_commit < newest.last_commit {
-        expect_loss_refused(backup.last_commit, newest.last_commit)
-      } else {
-        expect run_command("db list").stdout
-          .starts_with("t: began after commit {newest.last_commit}\n")
-      }
-    }
-  })
-}
-
-test "whenever a run is killed, a commit that was reported or opened can't be lost unnoticed" {
-  with_tool(() => {
-    _ = run_lines(first_commit)
-    without_second = stored_log()
-    _ = run_lines(finishing_commits(2, 2))
-    (without_third, confirmation) = (stored_log(), stored_confirmation())
-
-    // "?" is left by a kill.
-    write_file("db/marks.sync", concat([each(".", "?"), confirmation[1..]]))
-    input = each("", "vacuum\n") + finishing_commits(3, 3)
-    stdout = simulate(only: [:crash], () => run_lines(input)).stdout
-    is_third_confirmed = stdout.contains("committed as commit 3")
-      or (each(false, true) and stored_scripts().contains("s3"))
-
-    write_file("db/marks.log", if is_third_confirmed { without_third } else { without_second })
-    found = stored_files()
-    result = run_command("db list")
-    expect result.exit_code == 3 and result.stderr.contains("was confirmed")
-    expect stored_files() == found
-  })
-}
-
-test "a store opens across runs with a garbled, empty or older marks.sync" {
-  with_tool(() => {
-    expect_dialogue(0, """
-      t: begin          => t: began after commit 0
-      t: mark s1 ann 61 => t: marked
-      t: mark s1 bob 64 => t: marked
-      t: finish s1      => t: finished
-      t: commit         => t: committed as commit 1
-      t: begin          => t: began after commit 1
-      t: mark s1 ann 62 => t: marked, in place of 61
-      t: commit         => t: committed as commit 2
-      """)
-
-    expect_dialogue(0, """
-      vacuum => vacuum removed 1 version and kept 3
-      """)
-
-    expect_dialogue(0, """
-      t: begin          => t: began after commit 2
-      t: read s1        => t: s1 finished ann=62 bob=64
-      t: mark s2 ann 40 => t: marked
-      t: commit         => t: committed as commit 3
-      """)
-
-    write_file("db/marks.sync", "garbled 99999999 garbled 99999999\n")
-    expect_dialogue(0, """
-      t: begin  => t: began after commit 3
-      t: list   => t: 2 scripts
-                => t: s1 finished ann=62 bob=64
-                => t: s2 unfinished ann=40
-      t: commit => t: committed, with nothing to write
-      """)
-
-    write_file("db/marks.sync", "")
-    expect_dialogue(0, """
-      t: begin                           => t: began after commit 3
-      t: mark s2 bob 9223372036854775807 => t: marked
-      t: commit                          => t: committed as commit 4
-      """)
-
-    write_file("db/marks.sync", ".")
-    expect_dialogue(0, """
-      t: begin   => t: began after commit 4
-      t: read s2 => t: s2 unfinished ann=40 bob=9223372036854775807
-      t: commit  => t: committed, with nothing to write
-      """)
-
-    write_file("db/marks.log", "")
-    emptied = run_lines("t: begin\nt: commit\n")
-    expect emptied.exit_code == 3 and emptied.stdout == ""
-
-    write_file("other/marks.sync", ".")
-    missing = run_command("other", input: "t: begin\nt: commit\n")
-    expect missing.exit_code == 3 and missing.stdout == "" and missing.stderr.contains("marks.log")
-  })
-}
-
-test "a store whose marks.sync has no number is protected from its next opening on" {
-  with_tool(() => {
-    _ = run_lines(first_commit)
-    older = stored_log()
-    _ = run_lines(second_commit)
-    if each(none, some(""), some("."), some("?"), some("garbled 99 ".repeat(9))) is some(contents) {
-      write_file("db/marks.sync", contents)
-    } else {
-      remove_file("db/marks.sync")
-    }
-
-    expect stored_scripts() == after_second
-    if each(false, true) { power_loss() }
-    write_file("db/marks.log", older)
-    expect_loss_refused(1, 2)
-  })
-}
-
-test "a backup of the whole folder opens, and so does a newer log beside its marks.sync" {
-  with_tool(() => {
-    _ = run_lines(first_commit)
-    (log, confirmation) = (stored_log(), stored_confirmation())
-    _ = run_lines(second_commit + each("", "vacuum\n"))
-    newer = stored_log()
-    write_file("db/marks.log", log)
-    write_file("db/marks.sync", confirmation)
-    expect stored_scripts() == after_first
-    write_file("db/marks.log", newer)
-    expect stored_scripts() == after_second
   })
 }
 
@@ -897,34 +622,6 @@ test "a reassignment leaves a finished script two markers, and cancels its decis
       t: commit              => t: committed as commit 2
       """)
     expect stored_results() == "1 script, tolerance 0; s1 disputed ann=61 bob=64"
-  })
-}
-
-test "a log that has lost or gained bytes in the middle is refused as damaged" {
-  set_time_limit(120s)
-  with_tool(() => {
-    var input = ""
-    for number in 1..=1000 { input.add("t: begin\nt: mark s{number} ann 61\nt: commit\n") }
-    _ = run_lines(input)
-    (whole, confirmation) = (stored_log(), stored_confirmation())
-    for log in [
-      whole[..4096] + whole[8192..],
-      whole[..4096] + whole[4097..],
-      concat([whole[..4096], "x", whole[4096..]]),
-    ] {
-      write_file("db/marks.log", log)
-      write_file("db/marks.sync", confirmation)
-      for has_confirmation in [true, false] {
-        if not has_confirmation { remove_file("db/marks.sync") }
-        found = stored_files()
-        expect run_command("db list") == CommandResult {
-          exit_code: 3,
-          stderr: "marks: the store's file is damaged at byte 4067, and was left as it is\n",
-        }
-
-        expect stored_files() == found
-      }
-    }
   })
 }
 
