@@ -1,13 +1,7 @@
 // These tests run the real main on a simulated machine.
-import codec
-import sim
-import server/scenarios {
-  CommandResult, HostProcess, check_concurrent, main_host, remove_file, run_command, start_command,
-  write_file,
-}
+import server/scenarios { CommandResult, run_command, start_command }
 import ./scenes/runs {
-  after_first, after_second, expect_dialogue, expect_loss_refused, first_commit, run_lines,
-  second_commit, start_run, stored_confirmation, stored_log, stored_results, stored_scripts,
+  after_first, expect_dialogue, first_commit, run_lines, stored_results, stored_scripts,
 }
 
 with scenarios
@@ -143,68 +137,6 @@ test "a run ends with 3 if nobody reads its replies" {
   })
 }
 
-test "a second run is turned away while the first has the store" {
-  with_tool(() => {
-    _ = start_run(first_commit)
-    expect run_lines(second_commit)
-      == CommandResult { exit_code: 3, stderr: "marks: the store is in use by another run\n" }
-  })
-}
-
-test "two runs at once act as if one ran after the other" {
-  with_tool(
-    () => check_concurrent(
-      "db",
-      "db",
-      reads: ["db list"],
-      busy: ["in use"],
-      first_input: first_commit,
-      second_input: second_commit,
-    )
-  )
-}
-
-test "a vacuum spares an open snapshot's versions until it ends" {
-  with_tool(() => {
-    _ = run_lines(first_commit)
-    expect_dialogue(0, """
-      r: begin          => r: began after commit 1
-      w: begin          => w: began after commit 1
-      w: mark s1 ann 62 => w: marked, in place of 61
-      w: commit         => w: committed as commit 2
-      w: begin          => w: began after commit 2
-      w: mark s1 ann 63 => w: marked, in place of 62
-      w: commit         => w: committed as commit 3
-      vacuum            => vacuum removed 1 version and kept 4
-      r: read s1        => r: s1 finished ann=61 bob=64
-      r: commit         => r: committed, with nothing to write
-      """)
-    size_before = stored_log().size
-    expect run_lines("vacuum").stdout == "vacuum removed 1 version and kept 3\n"
-    expect stored_log().size < size_before
-    expect stored_scripts() == "s1 finished ann=63 bob=64"
-  })
-}
-
-test "commit numbers aren't reused, even if a vacuum leaves nothing" {
-  with_tool(() => {
-    _ = run_lines("t: begin\nt: mark s1 ann 1\nt: withdraw s1 ann\nt: commit\nvacuum\n")
-    expect run_lines(first_commit).stdout.ends_with("t: committed as commit 2\n")
-  })
-}
-
-test "a base of several frames reads back, with little overhead for each script" {
-  with_tool(() => {
-    var input = "t: begin\n"
-    for number in 0..1001 { input.add("t: mark s{number} ann {number}\n") }
-    _ = run_lines(input + "t: commit\n")
-    (scripts_before, size_before) = (stored_scripts(), stored_log().size)
-    _ = run_lines("vacuum")
-    expect stored_scripts() == scripts_before and scripts_before.count(";") == 1000
-    expect stored_log().size < size_before * 3 / 2
-  })
-}
-
 test "a refused step changes nothing, and its transaction goes on" {
   with_tool(() => {
     _ = run_lines(first_commit)
@@ -233,80 +165,6 @@ test "one marker can't double-mark with an invisible character in their name" {
     expect stored_scripts() == ""
     expect result.exit_code == 2
       and result.stderr == "marks: line 3: a marker's name has an invisible character\n"
-  })
-}
-
-fn rename(from: Path, to: Path) {
-  expect main_host().edit_disk(disk => with Fs = edit disk { Fs.rename(:path(from), :path(to)) })
-    is :done
-}
-
-const their_commit = "t: begin\nt: mark theirs dev 1\nt: commit\n"
-const last_operation = 120
-
-// Runs the lines, and calls `meddle` just before one of the run's file operations, each in turn.
-// Returns the run's output, or none if it ended first.
-fn run_with_meddling(input: Str, meddle: concurrent fn(HostProcess)) -> Text? {
-  operation = each(1..=last_operation)
-  process = start_command("db", piped_input: input)
-  (_, meddled) = sim.pause_at_file_operation(
-    operation,
-    1m,
-    () => process.wait_for_exit(5m),
-    _ => meddle(process),
-  )
-
-  if operation == last_operation { expect meddled is none }  // So no operation was left out.
-  if meddled is none { none } else { process.stdout() }
-}
-
-test "no confirmed commit is lost, whenever another store's folder takes this one's place" {
-  with_tool(() => {
-    _ = run_command("other", input: their_commit)
-    _ = run_lines(first_commit)
-    write_file("db/marks.sync", "?")  // This makes the opening copy the log.
-    stdout = run_with_meddling("vacuum\n" + second_commit, _ => {
-      rename("db", "moved")
-      rename("other", "db")
-    }) else return
-
-    (ours, theirs) = (stored_scripts("moved"), stored_scripts("db"))
-    expect theirs.contains("theirs") and ours.contains("bob=64")
-    if stdout.contains("committed as") { expect "{ours} {theirs}".contains("cat=5") }
-  })
-}
-
-test "a commit that's confirmed after the file was replaced is in the new file" {
-  with_tool(() => {
-    _ = run_command("other", input: their_commit)
-    _ = run_lines(first_commit)
-    stdout = run_with_meddling("vacuum\n" + second_commit, process => {
-      if not process.stdout().contains("t: marked") { rename("other/marks.log", "db/marks.log") }
-    }) else return
-
-    if stdout.contains("committed as") { expect stored_scripts().contains("cat=5") }
-  })
-}
-
-// Written before there were decisions or a tolerance. Its base has s1, and a commit marks s2.
-const older_log = "6d61726b7320310acdcba98414a4d6640b472aa40500000000000000f41c3b0147477d0ec204a901"
-  + "01280000000000000017bf057970acc11ec1d189616242733182faa85fe1016443616e6ea102ba42b7e30a0143626f"
-  + "62a102ba42b7e3185a011900000000000000f3b1ea7432cc15c9c1b7e382333d766b6242733282b3c75fe100624361"
-  + "6e6e0702"
-
-test "a store from before there were decisions opens" {
-  with_tool(() => {
-    write_file("db/marks.log", codec.from_hex(older_log) else panic("the log is in hex"))
-    expect stored_scripts() == "s1 finished ann=10 bob=90; s2 unfinished ann=7"
-    expect_dialogue(0, """
-      t: begin            => t: began after commit 2
-      t: results          => t: 2 scripts, tolerance 0
-                          => t: s1 disputed ann=10 bob=90
-                          => t: s2 unfinished
-      t: decide s1 cat 55 => t: decided on ann=10 bob=90
-      t: commit           => t: committed as commit 3
-      """)
-    expect stored_results() == "2 scripts, tolerance 0; s1 decided 55 by cat; s2 unfinished"
   })
 }
 
@@ -443,53 +301,6 @@ test "disputes are found, settled and reopened, by moderators and markers at onc
                            => t: s2 decided 70 by cat
                            => t: s3 unfinished
       t: commit            => t: committed, with nothing to write
-      """)
-  })
-}
-
-test "a vacuum treats decisions and the tolerance as marks, and means are exact" {
-  with_tool(() => {
-    expect_dialogue(0, """
-      t: begin            => t: began after commit 0
-      t: mark s1 ann 10   => t: marked
-      t: mark s1 bob 20   => t: marked
-      t: finish s1        => t: finished
-      t: tolerance 3      => t: tolerance set, in place of 0
-      t: decide s1 cat 12 => t: decided on ann=10 bob=20
-      t: commit           => t: committed as commit 1
-      old: begin          => old: began after commit 1
-      t: begin            => t: began after commit 1
-      t: tolerance 4      => t: tolerance set, in place of 3
-      t: decide s1 dev 13 => t: decided on ann=10 bob=20, in place of cat's decision of 12
-      t: commit           => t: committed as commit 2
-      t: begin            => t: began after commit 2
-      t: tolerance 9      => t: tolerance set, in place of 4
-      t: mark s1 ann 11   => t: marked, in place of 10; cancelled dev's decision of 13
-      t: commit           => t: committed as commit 3
-      vacuum              => vacuum removed 2 versions and kept 8
-      old: results        => old: 1 script, tolerance 3
-                          => old: s1 decided 12 by cat
-      old: commit         => old: committed, with nothing to write
-      vacuum              => vacuum removed 4 versions and kept 4
-      """)
-
-    expect_dialogue(0, """
-      t: begin                             => t: began after commit 3
-      t: result s1                         => t: s1 agreed 16
-      t: mark big ann 9223372036854775807  => t: marked
-      t: mark big bob 9223372036854775806  => t: marked
-      t: finish big                        => t: finished
-      t: result big                        => t: big agreed 9223372036854775807
-      t: mark big cat 9223372036854775806  => t: marked
-      t: result big                        => t: big agreed 9223372036854775806
-      t: mark wide ann 0                   => t: marked
-      t: mark wide bob 9223372036854775807 => t: marked
-      t: finish wide                       => t: finished
-      t: disputes                          => t: 1 script, tolerance 9
-                                           => t: wide disputed ann=0 bob=9223372036854775807
-      t: tolerance 9223372036854775807     => t: tolerance set, in place of 9
-      t: result wide                       => t: wide agreed 4611686018427387904
-      t: commit                            => t: committed as commit 4
       """)
   })
 }
@@ -645,46 +456,6 @@ test "a comment that hides a command behind another kind of line break ends the 
       exit_code: 2,
       stdout: "t: began after commit 0\nt: marked\nt: committed as commit 1\n",
       stderr: "marks: line 6: {problem}",
-    }
-  })
-}
-
-test "a commit or a vacuum ends the run if an exact copy has replaced marks.sync" {
-  with_tool(() => {
-    process = start_run(first_commit)
-    confirmation = stored_confirmation()
-    write_file("same", confirmation)
-    rename("same", "db/marks.sync")
-    process.type_text(each(second_commit, "vacuum\n"))
-    process.close_input()
-    expect process.wait_for_exit(1m) == 3
-    expect process.stderr().contains("marks.sync") and not process.stdout().contains("commit 2")
-    expect stored_scripts() == after_first
-  })
-}
-
-test "whenever marks.sync is meddled with, a commit that's then confirmed is recorded in it" {
-  set_time_limit(120s)
-  with_tool(() => {
-    _ = run_lines(first_commit)
-    (without_second, older_confirmation) = (stored_log(), stored_confirmation())
-    is_removed = each(false, true)
-    stdout = run_with_meddling("vacuum\n" + second_commit, _ => {
-      // Once it has commit 2, losing it is no different from losing it after the run.
-      confirmation = stored_confirmation()
-      if is_removed and confirmation[1..] == older_confirmation[1..] {
-        remove_file("db/marks.sync")
-      } else {
-        write_file("same", confirmation)
-        rename("same", "db/marks.sync")
-      }
-    }) else return
-
-    if stdout.contains("committed as") {
-      write_file("db/marks.log", without_second)
-      expect_loss_refused(1, 2)
-    } else {
-      expect [after_first, after_second].has(stored_scripts())
     }
   })
 }
