@@ -5,6 +5,95 @@ import ./runs { expect_dialogue }
 
 with scenarios
 
+test "two moderators can't each withdraw one of three marks" {
+  with_tool(() => expect_dialogue(1, """
+    t: begin            => t: began after commit 0
+    t: mark s1 ann 61   => t: marked
+    t: mark s1 bob 64   => t: marked
+    t: mark s1 cat 58   => t: marked
+    t: finish s1        => t: finished
+    t: commit           => t: committed as commit 1
+    m1: begin           => m1: began after commit 1
+    m2: begin           => m2: began after commit 1
+    m1: withdraw s1 ann => m1: withdrew 61
+    m2: withdraw s1 bob => m2: withdrew 64
+    m1: commit          => m1: committed as commit 2
+    m2: read s1         => m2: s1 finished ann=61 cat=58
+    m2: commit          => m2: aborted: write skew: `withdraw s1 bob` would leave a finished script with fewer than two markers, because commit 2 withdrew ann's mark for s1
+    m2: begin           => m2: began after commit 2
+    m2: withdraw s1 bob => m2: refused: a finished script has to keep marks from two different markers
+    m2: read s1         => m2: s1 finished bob=64 cat=58
+    m2: commit          => m2: committed, with nothing to write
+    """))
+}
+
+test "the other conflicts say why too" {
+  with_tool(() => expect_dialogue(1, """
+    a: begin          => a: began after commit 0
+    b: begin          => b: began after commit 0
+    c: begin          => c: began after commit 0
+    b: mark s1 ann 2  => b: marked
+    c: list           => c: 0 scripts
+    c: mark s9 ann 3  => c: marked
+    a: mark s1 ann 1  => a: marked
+    a: mark s1 bob 1  => a: marked
+    a: finish s1      => a: finished
+    a: mark s2 ann 1  => a: marked
+    a: commit         => a: committed as commit 1
+    b: commit         => b: aborted: write conflict: `mark s1 ann 2` changes a record that was changed first, because commit 1 set ann's mark for s1 to 1
+    c: commit         => c: aborted: stale read: `list` would now get a different answer, because commit 1 set ann's mark for s1 to 1 and commit 1 set bob's mark for s1 to 1 and commit 1 finished s1 and 1 more record changed
+    """))
+}
+
+test "a commit that gives a mark and takes it away again isn't blamed for its withdrawal" {
+  with_tool(() => expect_dialogue(1, """
+    t: begin              => t: began after commit 0
+    t: mark s ann 1       => t: marked
+    t: commit             => t: committed as commit 1
+    b: begin              => b: began after commit 1
+    b: mark s ann 2       => b: marked, in place of 1
+    c: begin              => c: began after commit 1
+    c: mark s ann 4       => c: marked, in place of 1
+    t: begin              => t: began after commit 1
+    t: withdraw s ann     => t: withdrew 1
+    t: commit             => t: committed as commit 2
+    t: begin              => t: began after commit 2
+    t: mark s ann 3       => t: marked
+    t: withdraw s ann     => t: withdrew 3
+    t: commit             => t: committed as commit 3
+    b: commit             => b: aborted: write conflict: `mark s ann 2` changes a record that was changed first, because commit 2 withdrew ann's mark for s
+    t: begin              => t: began after commit 3
+    t: mark s ann 5       => t: marked
+    t: reassign s ann bob => t: reassigned 5
+    t: commit             => t: committed as commit 4
+    vacuum                => vacuum removed 0 versions and kept 3
+    c: commit             => c: aborted: write conflict: `mark s ann 4` changes a record that was changed first, because commit 2 withdrew ann's mark for s
+    vacuum                => vacuum removed 2 versions and kept 1
+    """))
+}
+
+test "a commit that decides and cancels again isn't blamed for an earlier cancelling" {
+  with_tool(() => expect_dialogue(1, """
+    t: begin           => t: began after commit 0
+    t: mark s ann 10   => t: marked
+    t: mark s bob 90   => t: marked
+    t: finish s        => t: finished
+    t: decide s cat 50 => t: decided on ann=10 bob=90
+    t: commit          => t: committed as commit 1
+    b: begin           => b: began after commit 1
+    b: mark s bob 80   => b: marked, in place of 90; cancelled cat's decision of 50
+    t: begin           => t: began after commit 1
+    t: mark s ann 20   => t: marked, in place of 10; cancelled cat's decision of 50
+    t: commit          => t: committed as commit 2
+    t: begin           => t: began after commit 2
+    t: decide s dev 60 => t: decided on ann=20 bob=90
+    t: mark s ann 30   => t: marked, in place of 20; cancelled dev's decision of 60
+    t: commit          => t: committed as commit 3
+    b: commit          => b: aborted: write conflict: `mark s bob 80` changes a record that was changed first, because commit 2 cancelled the decision on s
+    vacuum             => vacuum removed 4 versions and kept 3
+    """))
+}
+
 // Each of these four is one run, on the store that the one before it left.
 fn expect_blame_for_write_skew() {
   expect_dialogue(1, """
