@@ -17,6 +17,12 @@ pub fn finishing_commits(first: Int, last: Int) -> Text {
 
 pub fn run_lines(input: Str) -> CommandResult { run_command("db", input: input) }
 
+// Sets a test's scene, by committing these steps in a run of their own.
+pub fn commit_steps(steps: [Str]) {
+  lines = steps.map(step => "t: {step}\n").join("")
+  expect run_lines("t: begin\n{lines}t: commit\n").exit_code == 0
+}
+
 // Each line is `INPUT => REPLY`, just `=> REPLY` for a further line of output, or a comment, which
 // is sent and gets no reply.
 pub fn expect_dialogue(exit_code: Int, dialogue: Str) {
