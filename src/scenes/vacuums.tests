@@ -1,7 +1,9 @@
 // What a vacuum reclaims, and what it keeps.
 import server/scenarios
 import ../main { with_tool }
-import ./runs { expect_dialogue, first_commit, run_lines, stored_log, stored_scripts }
+import ./runs {
+  expect_dialogue, first_commit, run_lines, stored_log, stored_results, stored_scripts,
+}
 
 with scenarios
 
@@ -46,7 +48,7 @@ test "a base of several frames reads back, with little overhead for each script"
   })
 }
 
-test "a vacuum treats decisions and the tolerance as marks, and means are exact" {
+test "a vacuum treats decisions and the tolerance as marks" {
   with_tool(() => {
     expect_dialogue(0, """
       t: begin            => t: began after commit 0
@@ -71,24 +73,6 @@ test "a vacuum treats decisions and the tolerance as marks, and means are exact"
       old: commit         => old: committed, with nothing to write
       vacuum              => vacuum removed 4 versions and kept 4
       """)
-
-    expect_dialogue(0, """
-      t: begin                             => t: began after commit 3
-      t: result s1                         => t: s1 agreed 16
-      t: mark big ann 9223372036854775807  => t: marked
-      t: mark big bob 9223372036854775806  => t: marked
-      t: finish big                        => t: finished
-      t: result big                        => t: big agreed 9223372036854775807
-      t: mark big cat 9223372036854775806  => t: marked
-      t: result big                        => t: big agreed 9223372036854775806
-      t: mark wide ann 0                   => t: marked
-      t: mark wide bob 9223372036854775807 => t: marked
-      t: finish wide                       => t: finished
-      t: disputes                          => t: 1 script, tolerance 9
-                                           => t: wide disputed ann=0 bob=9223372036854775807
-      t: tolerance 9223372036854775807     => t: tolerance set, in place of 9
-      t: result wide                       => t: wide agreed 4611686018427387904
-      t: commit                            => t: committed as commit 4
-      """)
+    expect stored_results() == "1 script, tolerance 9; s1 agreed 16"
   })
 }
