@@ -90,6 +90,21 @@ test "a transaction that's left open is aborted" {
     """))
 }
 
+test "those that are left open are aborted in order of name, and leave no trace" {
+  with_tool(() => {
+    expect_dialogue(1, """
+      z: begin          => z: began after commit 0
+      z: mark s1 ann 61 => z: marked
+      a: begin          => a: began after commit 0
+      Z: begin          => Z: began after commit 0
+                        => Z: aborted: the input ended before it committed
+                        => a: aborted: the input ended before it committed
+                        => z: aborted: the input ended before it committed
+      """)
+    expect stored_scripts() == ""
+  })
+}
+
 test "a refused step changes nothing, and its transaction goes on" {
   with_tool(() => {
     _ = run_lines(first_commit)

@@ -143,11 +143,20 @@ test "a store opens across runs with a garbled, empty or older marks.sync" {
       t: read s2 => t: s2 unfinished ann=40 bob=9223372036854775807
       t: commit  => t: committed, with nothing to write
       """)
+  })
+}
 
+test "an emptied log isn't taken for a new store" {
+  with_tool(() => {
+    _ = run_lines(first_commit)
     write_file("db/marks.log", "")
     emptied = run_lines("t: begin\nt: commit\n")
     expect emptied.exit_code == 3 and emptied.stdout == ""
+  })
+}
 
+test "nor is a folder that has just an older marks.sync" {
+  with_tool(() => {
     write_file("other/marks.sync", ".")
     missing = run_command("other", input: "t: begin\nt: commit\n")
     expect missing.exit_code == 3 and missing.stdout == "" and missing.stderr.contains("marks.log")

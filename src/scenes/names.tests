@@ -17,10 +17,9 @@ test "one marker can't double-mark by changing the case of their name" {
     """))
 }
 
-test "only a person's name is compared without regard to case and accents' spelling" {
+test "markers' names are compared without case, apart from Turkish ı, and scripts' exactly" {
   with_tool(() => {
     expect_dialogue(1, """
-      #1: begin
       z: begin                => z: began after commit 0
       z: mark S1 Weiß 007     => z: marked
       z: mark S1 Weiss 8      => z: marked, in place of 7
@@ -33,13 +32,20 @@ test "only a person's name is compared without regard to case and accents' spell
       z: list                 => z: 2 scripts
                               => z: S1 unfinished weiss=8 zoë=2
                               => z: s1 finished yilmaz=4 yılmaz=3
-      a: begin                => a: began after commit 0
-      Z: begin                => Z: began after commit 0
-                              => Z: aborted: the input ended before it committed
-                              => a: aborted: the input ended before it committed
-                              => z: aborted: the input ended before it committed
+      z: abort                => z: aborted as asked
       """)
-    expect stored_scripts() == ""
+  })
+}
+
+test "a transaction's name can't start with #, which makes its lines comments" {
+  with_tool(() => {
+    expect_dialogue(0, """
+      #1: begin
+      #1: mark s1 ann 61
+      #1: commit
+      z: begin           => z: began after commit 0
+      z: abort           => z: aborted as asked
+      """)
   })
 }
 
