@@ -9,7 +9,12 @@ import crc
 
 const magic = "marks 1\n"
 pub const file_header_size = 20
-const frame_header_size = 16
+
+// Where each checksum is in a frame's header, which begins with the payload's size.
+const payload_checksum_at = 8
+const header_checksum_at = payload_checksum_at + 4
+const frame_header_size = header_checksum_at + 4
+
 const crc32c_polynomial: u32 = 0x82f6_3b78
 
 // A disk's blocks are a multiple of this size.
@@ -40,12 +45,23 @@ fn header_checksum(salt: Salt, offset: Size, fields: [u8]) -> u32 {
   crc.crc32c(crc.crc32c(crc.crc32c(0, salt.le_bytes()), u64(offset).le_bytes()), fields)
 }
 
-data FrameHeader { payload_size: u64, payload_checksum: u32 }
+// `fields` is the header's bytes up to its own checksum.
+data FrameHeader { payload_size: u64, payload_checksum: u32, checksum: u32, fields: [u8] }
+
+// Takes the bytes at this offset for a header, without checking that they are one.
+inline fn unchecked_header_at(file: [u8], offset: Size) -> FrameHeader? {
+  header = try file.slice(offset, offset + frame_header_size)
+  FrameHeader {
+    payload_size: try header.le64(0),
+    payload_checksum: try header.le32(payload_checksum_at),
+    checksum: try header.le32(header_checksum_at),
+    fields: header[..header_checksum_at],
+  }
+}
 
 fn header_at(file: [u8], salt: Salt, offset: Size) -> FrameHeader? {
-  checksum = try file.le32(offset + 12)
-  if checksum != header_checksum(salt, offset, file[offset..offset + 12]) { return none }
-  FrameHeader { payload_size: try file.le64(offset), payload_checksum: try file.le32(offset + 8) }
+  header = try unchecked_header_at(file, offset)
+  if header.checksum == header_checksum(salt, offset, header.fields) { header } else { none }
 }
 
 fn payload_at(file: [u8], salt: Salt, offset: Size) -> [u8]? {
@@ -53,6 +69,15 @@ fn payload_at(file: [u8], salt: Salt, offset: Size) -> [u8]? {
   rest = file[offset + frame_header_size..]
   payload = try rest.slice(0, try Size.of(header.payload_size))
   if crc.crc32c(0, payload) == header.payload_checksum { payload } else { none }
+}
+
+// Takes the bytes at this offset for a header and its payload, if that fits and isn't empty. A
+// search asks this first, since it works out no checksum.
+inline fn unchecked_frame_at(file: [u8], offset: Size) -> (FrameHeader, [u8])? {
+  header = try unchecked_header_at(file, offset)
+  rest = file[offset + frame_header_size..]
+  if header.payload_size == 0 or header.payload_size > u64(rest.size) { return none }
+  (header, rest[..Int(header.payload_size)])
 }
 
 // A frame reads back as its payload, whatever comes before or after it.
@@ -112,9 +137,11 @@ fn is_torn_end(file: [u8], salt: Salt, end: Size) -> Bool {
       if header_at(file, salt, later) is not none { return false }
     }
   } else {
-    // An empty payload's checksum is 0, so a run of zeros needs only the header's to match.
+    // An empty frame doesn't count. Its payload's checksum is 0, so a run of zeros would need only
+    // the header's to match.
     for later in end + 1..file.size {
-      if payload_at(file, salt, later) is some(payload) and not payload.is_empty() { return false }
+      if unchecked_frame_at(file, later) is none { continue }
+      if payload_at(file, salt, later) is not none { return false }
     }
   }
 
@@ -139,9 +166,7 @@ pub fn has_moved_frame(file: [u8], extent: Extent, is_later: fn([u8]) -> Bool) -
 
   if ends_in_frame(file, extent.salt, extent.end) { return false }
   for found_at in extent.end..file.size - frame_header_size {
-    (header, rest) = (file[found_at..][..frame_header_size], file[found_at + frame_header_size..])
-    size = header.le64(0) else panic("a header begins with a size")
-    if size == 0 or size > u64(rest.size) { continue }
+    (header, payload) = unchecked_frame_at(file, found_at) else continue
     written_at = offset_of(header, extent.salt, from: extent.end)
     if written_at >= file.size + moved_frame_reach { continue }
 
@@ -149,20 +174,22 @@ pub fn has_moved_frame(file: [u8], extent: Extent, is_later: fn([u8]) -> Bool) -
     if written_at == extent.end and (found_at - written_at) % sector_size == 0 { continue }
 
     // The checksum comes last, since it reads all of a size that may be nonsense.
-    payload = rest[..Int(size)]
-    if is_later(payload) and header.le32(8) == crc.crc32c(0, payload) { return true }
+    if is_later(payload) and header.payload_checksum == crc.crc32c(0, payload) { return true }
   }
 
   false
 }
 
+// What `header_checksum` takes in after the salt: the offset's 8 bytes, and the header's fields.
+const bytes_after_salt = 8 + header_checksum_at
+
 // The first offset, starting at `from`, at which the header's checksum is right.
-fn offset_of(header: [u8], salt: Salt, from: Size) -> Int {
-  checksum = header.le32(12) else panic("a header ends with a checksum")
+fn offset_of(header: FrameHeader, salt: Salt, from: Size) -> Int {
   var high = from - from % (1 << 32)
   loop {
-    // A CRC is linear, so this difference is the offset's low half, shifted through 20 bytes.
-    low = unshift_crc(checksum ^ header_checksum(salt, high, header[..12]), 20)
+    // A CRC is linear, so the difference is the offset's low half, shifted through all those bytes.
+    difference = header.checksum ^ header_checksum(salt, high, header.fields)
+    low = unshift_crc(difference, bytes_after_salt)
     if high + Int(low) >= from { return high + Int(low) }
     high += 1 << 32
   }

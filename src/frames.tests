@@ -95,7 +95,8 @@ test "a header gives away the offset that it was written for" (
   start = each(0, 5 << 32) + Int(from)
   offset = start + Int(distance)
   framed = frame(salt, offset, "one")
-  found = offset_of(framed, salt, from: start)
+  header = unchecked_header_at(framed, 0) else panic("a frame begins with a header")
+  found = offset_of(header, salt, from: start)
 
   // It's just as right at one offset in each earlier 4 GiB.
   expect found == offset or (start <= found and found >> 32 < offset >> 32)
