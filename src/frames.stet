@@ -92,8 +92,18 @@ pub proof fn frame_reads_back(file: [u8], salt: Salt, offset: Size, payload: [u8
 // `end` is where the last whole frame ends.
 pub data Extent { salt: Salt, end: Size }
 
-// Passes each whole frame's payload to `accept`, which returns false if it makes no sense.
-pub fn read(file: [u8], accept: fn([u8]) -> Bool) -> Extent {
+// Whoever makes sense of a file's payloads.
+pub trait Reader {
+  // Gets the next whole frame's payload. Returns false if that can't come next.
+  take_in(edit self, payload: [u8]) -> Bool
+
+  // Whether the payload belongs somewhere after all that have been taken in.
+  is_later(self, payload: [u8]) -> Bool
+}
+
+// Gives the reader each whole frame's payload. Whatever follows them is a torn end, which may be
+// cut off, or else this fails.
+pub fn read(file: [u8], edit reader: any Reader) -> Extent {
   // What lies past the end gets cut off, so it has no whole frame that holds anything, unless that
   // is just part of the torn frame's payload.
   claim if succeeds {
@@ -105,47 +115,52 @@ pub fn read(file: [u8], accept: fn([u8]) -> Bool) -> Extent {
     }
   }
 
-  // Past its header, a file is only refused at a whole frame, or at an end that isn't just torn.
+  // Past its header, a file is only refused at a whole frame, or at an end with another after it.
   claim if fails Damaged(damage) and file.le64(magic.size) is some(its_salt) {
     not file.starts_with(file_header(its_salt))
       or (Size.of(damage.offset) is some(offset)
         and (payload_at(file, its_salt, offset) is not none
-          or not is_torn_end(file, its_salt, offset)))
+          or has_frame_in_place(file, its_salt, offset)
+          or (has_moved_frame returned true and not ends_in_frame(file, its_salt, offset))))
   }
 
   salt = file.le64(magic.size) else fail Damaged { offset: 0 }
   if not file.starts_with(file_header(salt)) { fail Damaged { offset: 0 } }
   var end: Size = file_header_size
   while payload_at(file, salt, end) is some(payload) {
-    if not accept(payload) { fail Damaged { offset: end } }
+    if not reader.take_in(payload) { fail Damaged { offset: end } }
     end += frame_header_size + payload.size
   }
 
-  if not is_torn_end(file, salt, end) { fail Damaged { offset: end } }
+  // Each frame is synced before the next is written, so a crash can only tear the last one. If
+  // there's another after it, cutting the file here would throw confirmed commits away.
+  if has_frame_in_place(file, salt, end) or has_moved_frame(file, salt, end, reader) {
+    fail Damaged { offset: end }
+  }
+
   Extent { salt, end }
 }
 
-// Each frame is synced before the next is written, so a crash can only tear the last one. If
-// there's another after it, cutting the file here would throw confirmed commits away.
+// Whether the broken frame at `end` has another after it, at the offset that it was written for.
 //
 // Among the millions of offsets in a large frame, one may well pass as a header by chance. So a
 // header only counts if it's known to lie outside the torn frame.
-fn is_torn_end(file: [u8], salt: Salt, end: Size) -> Bool {
-  if ends_in_frame(file, salt, end) { return true }
+fn has_frame_in_place(file: [u8], salt: Salt, end: Size) -> Bool {
+  if ends_in_frame(file, salt, end) { return false }
   if header_at(file, salt, end) is some(torn) {
     for later in end + frame_header_size + Int(torn.payload_size)..file.size {
-      if header_at(file, salt, later) is not none { return false }
+      if header_at(file, salt, later) is not none { return true }
     }
   } else {
     // An empty frame doesn't count. Its payload's checksum is 0, so a run of zeros would need only
     // the header's to match.
     for later in end + 1..file.size {
       if unchecked_frame_at(file, later) is none { continue }
-      if payload_at(file, salt, later) is not none { return false }
+      if payload_at(file, salt, later) is not none { return true }
     }
   }
 
-  true
+  false
 }
 
 // Whether the file is known to stop within the frame at this offset, or just at its end.
@@ -159,22 +174,23 @@ fn ends_in_frame(file: [u8], salt: Salt, offset: Size) -> Bool {
 const moved_frame_reach = 1 << 20
 
 // Whether what seems a torn end has a whole frame that was written for that part of the file, and
-// whose payload `is_later`. Bytes that are lost or added move the frames after them, so `read`
-// doesn't find those.
-pub fn has_moved_frame(file: [u8], extent: Extent, is_later: fn([u8]) -> Bool) -> Bool {
-  claim if ends_in_frame(file, extent.salt, extent.end) { not result }
+// that the reader takes for a later one. Bytes that are lost or added move the frames after them.
+fn has_moved_frame(file: [u8], salt: Salt, end: Size, reader: any Reader) -> Bool {
+  claim if ends_in_frame(file, salt, end) { not result }
 
-  if ends_in_frame(file, extent.salt, extent.end) { return false }
-  for found_at in extent.end..file.size - frame_header_size {
+  if ends_in_frame(file, salt, end) { return false }
+  for found_at in end..file.size - frame_header_size {
     (header, payload) = unchecked_frame_at(file, found_at) else continue
-    written_at = offset_of(header, extent.salt, from: extent.end)
+    written_at = offset_of(header, salt, from: end)
     if written_at >= file.size + moved_frame_reach { continue }
 
     // An old block may hold an earlier try at the torn frame, which was cut off as its sync failed.
-    if written_at == extent.end and (found_at - written_at) % sector_size == 0 { continue }
+    if written_at == end and (found_at - written_at) % sector_size == 0 { continue }
 
     // The checksum comes last, since it reads all of a size that may be nonsense.
-    if is_later(payload) and header.payload_checksum == crc.crc32c(0, payload) { return true }
+    if reader.is_later(payload) and header.payload_checksum == crc.crc32c(0, payload) {
+      return true
+    }
   }
 
   false
@@ -213,7 +229,7 @@ pub proof fn cut_frame_is_torn(file: [u8], salt: Salt, offset: Size, payload: [u
       and file.size - offset < framed.size
       and appears_at(framed, file[offset..], 0) {
     payload_at(file, salt, offset) is none
-      and is_torn_end(file, salt, offset)
+      and not has_frame_in_place(file, salt, offset)
       and ends_in_frame(file, salt, offset)
   }
 }

@@ -4,14 +4,26 @@ fn file_of(salt: Salt, payloads: [List<u8>]) -> List<u8> {
   file
 }
 
-fn payloads_in(file: [u8]) -> List<List<u8>> {
-  var payloads = List<List<u8>>()
-  _ = read(file, payload => {
-    payloads.push(copy payload)
-    true
-  })
+// Accepts any payload but `refused`, and takes just `later` for a later one.
+data Collector { payloads: List<List<u8>> = [], refused: Text? = none, later: Text? = none }
 
-  payloads
+Collector is Reader {
+  fn take_in(edit self, payload: [u8]) -> Bool {
+    @payloads.push(copy payload)
+    not (@refused is some(refused) and payload == refused.bytes)
+  }
+
+  fn is_later(self, payload: [u8]) -> Bool { @later is some(later) and payload == later.bytes }
+}
+
+fn extent_of(file: [u8], take reader: Collector = Collector {}) -> Extent {
+  read(file, edit reader)
+}
+
+fn payloads_in(file: [u8]) -> List<List<u8>> {
+  var reader = Collector {}
+  _ = read(file, edit reader)
+  reader.payloads
 }
 
 const words: List<List<u8>> = [copy "one".bytes, copy "two".bytes, copy "six".bytes]
@@ -21,7 +33,7 @@ const whole_size = 77
 test "frames read back as they were written" (salt: u64, payloads: List<List<u8>>) {
   file = file_of(salt, payloads)
   expect payloads_in(file) == payloads
-  expect read(file, _ => true) == Extent { salt, end: file.size }
+  expect extent_of(file) == Extent { salt, end: file.size }
 }
 
 test "a last frame that's cut short or zeroed is left out" {
@@ -29,7 +41,7 @@ test "a last frame that's cut short or zeroed is left out" {
   file.truncate(each(last_frame..whole_size))
   file.grow_to(each(0, whole_size), 0)
   expect payloads_in(file) == words[..2]
-  expect read(file, _ => true).end == last_frame
+  expect extent_of(file).end == last_frame
 }
 
 test "a changed byte anywhere before the last frame is reported as damage" {
@@ -50,14 +62,14 @@ test "frames from another file, or another offset, aren't taken for new ones" {
   expect payloads_in(current + current[file_header_size..]) == words[..1]
 }
 
-expect read(file_of(7, words), payload => payload != "two".bytes) fails Damaged { offset: 39 }
+expect extent_of(file_of(7, words), Collector { refused: "two" }) fails Damaged { offset: 39 }
 
 // At any offset, one salt in 2^32 makes the bytes that are there pass as a frame's header.
 test "a last frame that's cut short is left out, even if part of it passes as a header" {
   salt: Salt = 2586789344
   file = file_of(salt, [copy "s1 ann 61 bob 64, s2 ann 58 bob 70, s3 ann 12 bob 15".bytes])
   expect header_at(file, salt, 40) is not none
-  expect read(file[..60], _ => true).end == file_header_size
+  expect extent_of(file[..60]).end == file_header_size
 }
 
 test "a last frame that's zeroed is left out, even if some of the zeros pass as a frame" {
@@ -65,7 +77,7 @@ test "a last frame that's zeroed is left out, even if some of the zeros pass as 
   var file = file_header(salt)
   file.grow_to(60, 0)
   expect payload_at(file, salt, 40) is not none
-  expect read(file, _ => true).end == file_header_size
+  expect extent_of(file).end == file_header_size
 }
 
 type Filler = List<u8> where it.size <= 40
@@ -105,13 +117,13 @@ test "a header gives away the offset that it was written for" (
 
 test "a moved frame counts if it's whole, and belongs less than 1 MiB past the file's end" {
   start = file_of(7, words)
-  extent = Extent { salt: 7, end: whole_size }
+  (torn, reader) = (Extent { salt: 7, end: whole_size }, Collector { later: "ten" })
   limit = whole_size + 19 + 1_048_576
-  expect not has_moved_frame(start + frame(7, limit, "ten"), extent, _ => true)
+  expect extent_of(start + frame(7, limit, "ten"), reader) == torn
 
   var file = start + frame(7, limit - 1, "ten")
-  expect has_moved_frame(file, extent, payload => payload == "ten".bytes)
-  expect not has_moved_frame(file, extent, _ => false)
+  expect extent_of(file, reader) fails Damaged { offset: whole_size }
+  expect extent_of(file, Collector { later: none }) == torn
   file[file.size - 1] ^= 1
-  expect not has_moved_frame(file, extent, _ => true)
+  expect extent_of(file, reader) == torn
 }

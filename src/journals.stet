@@ -76,20 +76,11 @@ pub fn open(path: Path) -> Recovered {
 
   var log = folder.open_appender(log_name), replay = Replay {}
   contents = log.file.read_all()
-  extent = frames.read(contents, payload => replay.accept(payload))
+  extent = frames.read(contents, edit replay)
 
   // A base is saved atomically, so no crash can have torn it.
   if replay.scripts_to_come > 0 { fail Damaged { offset: extent.end } }
   store = take replay.store else fail Damaged { offset: extent.end }
-
-  // Old blocks from this store's earlier logs only have commits that it already has.
-  if frames.has_moved_frame(
-    contents,
-    extent,
-    payload => is_commit_after(store.last_commit, payload),
-  ) {
-    fail Damaged { offset: extent.end }
-  }
 
   status = sync_flags.read_status(folder, flag_name)
   if store.last_commit < status.last_confirmed {
@@ -119,12 +110,18 @@ pub fn open(path: Path) -> Recovered {
   }
 }
 
-fn is_commit_after(number: CommitNumber, payload: [u8]) -> Bool {
-  bytes.try_decode<Entry>(payload) is some(:commit(commit)) and commit.number > number
-}
-
 // A store as far as its file has been read. It's none until the base has begun.
 data Replay { store: Store? = none, scripts_to_come: Size = 0 }
+
+Replay is frames.Reader {
+  fn take_in(edit self, payload: [u8]) -> Bool { @accept(payload) }
+
+  // Old blocks from this store's earlier logs only have commits that it already has.
+  fn is_later(self, payload: [u8]) -> Bool {
+    store = @store else return false
+    bytes.try_decode<Entry>(payload) is some(:commit(commit)) and commit.number > store.last_commit
+  }
+}
 
 // Whether the store is the earlier one with these scripts added, and no others.
 spec fn has_restored(store: Store, earlier: Store, batch: [(Text, SavedScript)]) -> Bool {
