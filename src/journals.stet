@@ -2,13 +2,13 @@
 // base, which is the store as the last vacuum left it, and then has an entry for each commit.
 import bytes { Bytes }
 import io
-import ./frames { Damaged, Salt }
+import ./frames { Damaged, Extent, Salt }
 import ./history { CommitNumber, Score, Version, latest }
 import ./scripts { SavedScript, Script }
 import ./serial { PlainMarks }
 import ./steps { draft_of }
 import ./stores { Commit, Store }
-import ./sync_flags { SyncFlag }
+import ./sync_flags { SyncFlag, SyncStatus }
 
 // The start of a base. Its scripts come next.
 data Base { last_commit: CommitNumber, script_count: Size, tolerance: List<Version<Score>> }
@@ -65,49 +65,81 @@ pub fn open(path: Path) -> Recovered {
   io.make_folders(path)
   folder = io.Folder.open_to_edit(path)
   lock = folder.lock(0s)
-  if not folder.exists(log_name) {
-    // The flag is first written once the log is durable, so then this is no new store.
-    if folder.stat(flag_name) is some(flag_file) and flag_file.size > 0 {
-      fail folder.error(log_name, :missing)
-    }
+  create_if_new(folder)
 
-    folder.save_with(log_name, fill: add => write_base(Store(), new_salt(), add))
+  // Nothing is written to an existing store until both of its files have been judged.
+  var log = folder.open_appender(log_name)
+  contents = log.file.read_all()
+  (store, extent) = replay_log(contents)
+  status = sync_flags.read_status(folder, flag_name)
+  check_none_lost(store, status)
+
+  discarded_bytes = log.size - extent.end
+  repair_log(folder, edit log, contents[..extent.end], extent.salt, status)
+  flag = confirm_opening(folder, edit log, status, store.last_commit)
+  journal = Journal { lock, path, folder, log, flag, salt: extent.salt }
+  Recovered { journal, store, discarded_bytes }
+}
+
+fn create_if_new(folder: io.Folder) {
+  if folder.exists(log_name) { return }
+
+  // The flag is first written once the log is durable, so then this is no new store.
+  if folder.stat(flag_name) is some(flag_file) and flag_file.size > 0 {
+    fail folder.error(log_name, :missing)
   }
 
-  var log = folder.open_appender(log_name), replay = Replay {}
-  contents = log.file.read_all()
+  folder.save_with(log_name, fill: add => write_base(Store(), new_salt(), add))
+}
+
+// The store that the log holds, and where its last whole entry ends.
+fn replay_log(contents: [u8]) -> (Store, Extent) {
+  var replay = Replay {}
   extent = frames.read(contents, edit replay)
 
-  // A base is saved atomically, so no crash can have torn it.
+  // A base is saved atomically, so no crash can have left it incomplete.
   if replay.scripts_to_come > 0 { fail Damaged { offset: extent.end } }
   store = take replay.store else fail Damaged { offset: extent.end }
+  (store, extent)
+}
 
-  status = sync_flags.read_status(folder, flag_name)
+fn check_none_lost(store: Store, status: SyncStatus) {
   if store.last_commit < status.last_confirmed {
     fail LostCommits { last_commit: store.last_commit, last_confirmed: status.last_confirmed }
   }
+}
 
-  discarded_bytes = log.size - extent.end
+// Leaves the log with just its whole frames, which are `kept`.
+fn repair_log(
+  folder: io.Folder,
+  edit log: io.Appender,
+  kept: [u8],
+  salt: Salt,
+  status: SyncStatus,
+) {
   if status.is_in_doubt {
     // The last frame may never reach the disk where it is, and would take later commits with it.
-    replace_log(folder, edit log, extent.salt, add => add(contents[..extent.end]))
+    replace_log(folder, edit log, salt, add => add(kept))
   } else {
-    log.cut_to(extent.end)
+    log.cut_to(kept.size)
   }
+}
 
-  // A run that was killed may have written a commit and not synced it. Nobody may read that commit
-  // while a power cut could still take it away.
+// A run that was killed may have written a commit and not synced it. Nobody may read that commit
+// while a power cut could still take it away.
+fn confirm_opening(
+  folder: io.Folder,
+  edit log: io.Appender,
+  status: SyncStatus,
+  last_commit: CommitNumber,
+) -> SyncFlag {
   flag = SyncFlag.open(folder, flag_name, status)
-  flag.sync(edit log, store.last_commit)
+  flag.sync(edit log, last_commit)
 
   // If a backup has just been restored, a power cut could otherwise bring back the flag that it
   // replaced, whose number is too high.
   flag.make_durable()
-  Recovered {
-    journal: Journal { lock, path, folder, log, flag, salt: extent.salt },
-    store,
-    discarded_bytes,
-  }
+  flag
 }
 
 // A store as far as its file has been read. It's none until the base has begun.
