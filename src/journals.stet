@@ -8,7 +8,7 @@ import ./scripts { SavedScript, Script }
 import ./serial { PlainMarks }
 import ./steps { draft_of }
 import ./stores { Commit, Store }
-import ./sync_flags { SyncFlag, SyncStatus }
+import ./confirmations { ConfirmationFile, SyncStatus }
 
 // The start of a base. Its scripts come next.
 data Base { last_commit: CommitNumber, script_count: Size, tolerance: List<Version<Score>> }
@@ -24,7 +24,7 @@ Entry is Bytes { is_saved = true }
 claim every entry: Entry { bytes.try_decode<Entry>(bytes.encode(entry)) == entry }
 
 const log_name = "marks.log"
-const flag_name = "marks.sync"
+const confirmation_name = "marks.sync"
 
 // If a call fails, what's in the file is uncertain, so the store has to be opened again.
 pub type Journal {
@@ -32,7 +32,7 @@ pub type Journal {
   path: Path,
   folder: io.Folder,  // Files are reached through this, since the path may come to name another.
   log: io.Appender,
-  flag: SyncFlag,
+  confirmation: ConfirmationFile,
   salt: Salt,
 }
 
@@ -46,20 +46,23 @@ pub data LostCommits { last_commit: CommitNumber, last_confirmed: CommitNumber }
 pub fn open(path: Path) -> Recovered {
   // A store only opens if it reaches the last confirmed commit, and its own last is then recorded.
   claim if succeeds {
-    (any sync_flags.read_status(_, _) returned status {
+    (any confirmations.read_status(_, _) returned status {
       status.last_confirmed <= result.store.last_commit
-    }) and any SyncFlag.sync(_, _, recorded) returned _ { recorded == result.store.last_commit }
+    })
+      and any ConfirmationFile.sync(_, _, recorded) returned _ {
+        recorded == result.store.last_commit
+      }
   }
 
   // One that's refused for lost commits does end too early, and isn't repaired or recorded.
   claim if fails LostCommits(lost) {
     lost.last_commit < lost.last_confirmed
-      and (any sync_flags.read_status(_, _) returned status {
+      and (any confirmations.read_status(_, _) returned status {
         status.last_confirmed == lost.last_confirmed
       })
       and replace_log never called
       and io.Appender.cut_to never called
-      and SyncFlag.open never called
+      and ConfirmationFile.open never called
   }
 
   io.make_folders(path)
@@ -71,21 +74,21 @@ pub fn open(path: Path) -> Recovered {
   var log = folder.open_appender(log_name)
   contents = log.file.read_all()
   (store, extent) = replay_log(contents)
-  status = sync_flags.read_status(folder, flag_name)
+  status = confirmations.read_status(folder, confirmation_name)
   check_none_lost(store, status)
 
   discarded_bytes = log.size - extent.end
   repair_log(folder, edit log, contents[..extent.end], extent.salt, status)
-  flag = confirm_opening(folder, edit log, status, store.last_commit)
-  journal = Journal { lock, path, folder, log, flag, salt: extent.salt }
+  confirmation = confirm_opening(folder, edit log, status, store.last_commit)
+  journal = Journal { lock, path, folder, log, confirmation, salt: extent.salt }
   Recovered { journal, store, discarded_bytes }
 }
 
 fn create_if_new(folder: io.Folder) {
   if folder.exists(log_name) { return }
 
-  // The flag is first written once the log is durable, so then this is no new store.
-  if folder.stat(flag_name) is some(flag_file) and flag_file.size > 0 {
+  // marks.sync is first written once the log is durable, so then this is no new store.
+  if folder.stat(confirmation_name) is some(found) and found.size > 0 {
     fail folder.error(log_name, :missing)
   }
 
@@ -132,14 +135,14 @@ fn confirm_opening(
   edit log: io.Appender,
   status: SyncStatus,
   last_commit: CommitNumber,
-) -> SyncFlag {
-  flag = SyncFlag.open(folder, flag_name, status)
-  flag.sync(edit log, last_commit)
+) -> ConfirmationFile {
+  confirmation = ConfirmationFile.open(folder, confirmation_name, status)
+  confirmation.sync(edit log, last_commit)
 
-  // If a backup has just been restored, a power cut could otherwise bring back the flag that it
-  // replaced, whose number is too high.
-  flag.make_durable()
-  flag
+  // If a backup has just been restored, a power cut could otherwise bring back the marks.sync that
+  // it replaced, whose number is too high.
+  confirmation.make_durable()
+  confirmation
 }
 
 // A store as far as its file has been read. It's none until the base has begun.
@@ -322,19 +325,19 @@ pub fn Journal.append(edit self, commit: Commit) {
   }
 
   claim after io.Appender.add(_, _) returned _ { fails or io.Appender.sync returned _ }
-  claim before SyncFlag.sync(_, _, recorded) {
+  claim before ConfirmationFile.sync(_, _, recorded) {
     recorded == commit.number and io.Appender.add returned _
   }
 
-  claim if succeeds { SyncFlag.sync returned _ }
+  claim if succeeds { ConfirmationFile.sync returned _ }
 
   @check_not_moved()
-  @flag.check_unchanged(@folder, flag_name, commit.number - 1)
+  @confirmation.check_unchanged(@folder, confirmation_name, commit.number - 1)
   @log.add(frames.frame(@salt, @log.size, bytes.encode(Entry.commit(commit))))
-  @flag.sync(edit @log, commit.number)
+  @confirmation.sync(edit @log, commit.number)
 
   // If it was replaced during the sync, the number went to a file that nobody will read.
-  @flag.check_unchanged(@folder, flag_name, commit.number)
+  @confirmation.check_unchanged(@folder, confirmation_name, commit.number)
 }
 
 // Gives back the space of the versions that the store no longer has.
@@ -343,7 +346,7 @@ pub fn Journal.rewrite(edit self, store: Store) {
   claim if succeeds { write_base returned _ }
 
   @check_not_moved()
-  @flag.check_unchanged(@folder, flag_name, store.last_commit)
+  @confirmation.check_unchanged(@folder, confirmation_name, store.last_commit)
   salt = new_salt()
   replace_log(@folder, edit @log, salt, add => write_base(store, salt, add))
   @salt = salt

@@ -160,14 +160,14 @@ test "a run leaves the store's file alone once something else has changed it" {
   expect Fs.files.get("db/marks.log") == found
 }
 
-type FlagMeddling = replace | remove | put_older_back | add_to | empty
+type ConfirmationMeddling = replace | remove | put_older_back | add_to | empty
 
 test "a run leaves both files alone once something else has changed marks.sync" {
   var session = open_session("db")
   older = io.read("db/marks.sync")
   commit_mark(edit session, "s1")
   if each(false, true) { _ = session.run(:vacuum) }
-  match each(FlagMeddling.all) {
+  match each(ConfirmationMeddling.all) {
     :replace => io.save("db/marks.sync", io.read("db/marks.sync"))
     :remove => io.remove("db/marks.sync")
     :put_older_back => overwrite("db/marks.sync", older)
@@ -185,7 +185,8 @@ test "a run leaves both files alone once something else has changed marks.sync" 
   expect Fs.files == found
 }
 
-type Start = new_store | sound_flag | older_flag | garbled_flag | removed_flag
+// What a run finds: no store, or one whose marks.sync is in this state.
+type Start = new_store | sound | older | garbled | removed
 
 // Returns the last commit that the store has. What's done to its files here isn't synced.
 fn set_up(start: Start) -> Int {
@@ -194,9 +195,9 @@ fn set_up(start: Start) -> Int {
   commit_in_a_new_run("s2")
   io.sync("db/marks.sync")
   match start {
-    :older_flag => overwrite("db/marks.sync", ".")
-    :garbled_flag => overwrite("db/marks.sync", "garbled 99999999 garbled 99999999\n")
-    :removed_flag => io.remove("db/marks.sync", durable: false)
+    :older => overwrite("db/marks.sync", ".")
+    :garbled => overwrite("db/marks.sync", "garbled 99999999 garbled 99999999\n")
+    :removed => io.remove("db/marks.sync", durable: false)
     else => {}
   }
 
@@ -244,11 +245,11 @@ test "no power cut or failed write, at any moment, leaves a store that seems to 
 
 test "a power cut doesn't bring back the marks.sync that a backup has replaced" {
   commit_in_a_new_run("s1")
-  (log, flag) = (io.read("db/marks.log"), io.read("db/marks.sync"))
+  (log, confirmation) = (io.read("db/marks.log"), io.read("db/marks.sync"))
   for script in ["s2", "s3"] { commit_in_a_new_run(script) }
   io.sync("db/marks.sync")
   overwrite("db/marks.log", log)
-  overwrite("db/marks.sync", flag)
+  overwrite("db/marks.sync", confirmation)
   commit_in_a_new_run("s4")
   Disk.restart(each(0..9))
   expect scripts_in("db") == ["s1", "s4"]

@@ -1,6 +1,6 @@
-// A small file that tells the next run what it can't tell from the log itself: which commit was
-// the last to be confirmed, and whether the log's last sync is known to have succeeded. What a
-// failed sync should have saved can still read back, and no later sync saves it.
+// marks.sync, a small file that tells the next run what it can't tell from the log itself: which
+// commit was the last to be confirmed, and whether the log's last sync is known to have succeeded.
+// What a failed sync should have saved can still read back, and no later sync saves it.
 //
 //     file = state (1 byte), last confirmed commit (8), CRC-32C of that number (4)
 //
@@ -44,19 +44,20 @@ pub fn read_status(folder: io.Folder, name: Str) -> SyncStatus {
   decode(folder.read(name) catch io.Error { reason: :missing, .. } { return unknown })
 }
 
-pub type SyncFlag { file: io.File }
+pub type ConfirmationFile { file: io.File }
 
 // `status` is what the file has just been found to say.
-pub fn SyncFlag.open(folder: io.Folder, name: Str, status: SyncStatus) -> SyncFlag {
+pub fn ConfirmationFile.open(folder: io.Folder, name: Str, status: SyncStatus) -> ConfirmationFile {
   // It may be missing or garbled. It's replaced atomically, because a power cut can fill a file
-  // that was never synced with old blocks, such as those of a flag that had a higher number.
+  // that was never synced with old blocks, such as those of an earlier one that had a higher
+  // number.
   if status.is_in_doubt { folder.save(name, encode(status)) }
-  SyncFlag { file: folder.open_to_write(name, create: false) }
+  ConfirmationFile { file: folder.open_to_write(name, create: false) }
 }
 
 // Syncs the log, and records its last commit as confirmed. If the sync fails, or the run is killed
-// meanwhile, the flag is left in doubt, with the number that it had.
-pub fn SyncFlag.sync(self, edit log: io.Appender, last_commit: CommitNumber) {
+// meanwhile, the file is left in doubt, with the number that it had.
+pub fn ConfirmationFile.sync(self, edit log: io.Appender, last_commit: CommitNumber) {
   // The number never runs ahead of what's on the disk, and is there before anyone is told.
   claim before io.File.write_at(_, at, written) {
     at == 0 and (written == syncing.bytes or io.Appender.sync returned _)
@@ -72,10 +73,15 @@ pub fn SyncFlag.sync(self, edit log: io.Appender, last_commit: CommitNumber) {
   @file.write_at(0, encode(SyncStatus { is_in_doubt: false, last_confirmed: last_commit }))
 }
 
-pub fn SyncFlag.make_durable(self) { @file.sync() }
+pub fn ConfirmationFile.make_durable(self) { @file.sync() }
 
 // Fails unless the name still leads to this file, and that's as the sync of this commit left it.
-pub fn SyncFlag.check_unchanged(self, folder: io.Folder, name: Str, last_confirmed: CommitNumber) {
+pub fn ConfirmationFile.check_unchanged(
+  self,
+  folder: io.Folder,
+  name: Str,
+  last_confirmed: CommitNumber,
+) {
   written = encode(SyncStatus { is_in_doubt: false, last_confirmed })
   is_unchanged = folder.stat(name) is some(named)
     and named.is_same_file(@file.stat())

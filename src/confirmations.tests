@@ -1,4 +1,4 @@
-test "a flag with any bit flipped, or of the wrong size, confirms nothing" (status: SyncStatus) {
+test "a file with any bit flipped, or of the wrong size, confirms nothing" (status: SyncStatus) {
   whole = encode(status)
   expect decode(whole) == status
   for at in 0..whole.size {
