@@ -11,7 +11,7 @@ pub table BadLine        | message: Str {
   not_utf8               | "the line isn't UTF-8"
   control_char           | "the line has a control character"
   break_in_comment       | "a comment goes on after a line break; end each line with LF or CR LF"
-  invisible_char         | "a marker's name has an invisible character"
+  invisible_in_marker    | "a marker's name has an invisible character"
   invisible_in_moderator | "a moderator's name has an invisible character"
   unknown_command        | "expected `vacuum`, or a transaction's name and a colon, as in `t1: begin`"
   unknown_request        | "expected begin, mark SCRIPT MARKER SCORE, withdraw SCRIPT MARKER, reassign SCRIPT FROM TO, finish SCRIPT, read SCRIPT, list, tolerance N, decide SCRIPT MODERATOR SCORE, result SCRIPT, results, disputes, commit or abort"
@@ -49,13 +49,13 @@ fn parse_request(words: [Str]) -> Request {
     ["begin"] => :begin
     ["mark", script, marker, score] => {
       // Such a name would pass for another marker's. `withdraw` takes it, as a store may have one.
-      if has_invisible_char(marker) { fail BadLine.invisible_char }
-      on_script(script, :mark(marker_name(marker), parse_score(score)))
+      if has_invisible_char(marker) { fail BadLine.invisible_in_marker }
+      on_script(script, :mark(person_name(marker), parse_score(score)))
     }
-    ["withdraw", script, marker] => on_script(script, :withdraw(marker_name(marker)))
+    ["withdraw", script, marker] => on_script(script, :withdraw(person_name(marker)))
     ["reassign", script, from, to] => {
-      if has_invisible_char(to) { fail BadLine.invisible_char }
-      on_script(script, :reassign(marker_name(from), marker_name(to)))
+      if has_invisible_char(to) { fail BadLine.invisible_in_marker }
+      on_script(script, :reassign(person_name(from), person_name(to)))
     }
     ["finish", script] => on_script(script, :finish)
     ["read", script] => on_script(script, :show)
@@ -66,7 +66,7 @@ fn parse_request(words: [Str]) -> Request {
     }
     ["decide", script, moderator, score] => {
       if has_invisible_char(moderator) { fail BadLine.invisible_in_moderator }
-      decision = Decision { moderator: marker_name(moderator), score: parse_score(score) }
+      decision = Decision { moderator: person_name(moderator), score: parse_score(score) }
       on_script(script, :decide(decision))
     }
     ["result", script] => on_script(script, :show_result)
@@ -91,7 +91,7 @@ fn is_invisible(c: Char) -> Bool {
 }
 
 // Each name has one spelling, or one person could count as two markers, or moderate their own mark.
-fn marker_name(typed: Str) -> Text { unicode.name_key(typed) }
+fn person_name(typed: Str) -> Text { unicode.name_key(typed) }
 
 fn parse_score(digits: Str) -> Score {
   number = digits.parse_digits(10) else fail BadLine.bad_score

@@ -69,7 +69,7 @@ test "a moderator's name follows the rules for a marker's" {
 test "a mark is reassigned from any name that can be withdrawn, to any that can mark" {
   expect request_in("t1: reassign S1 ANN\u{200b} Zoe\u{308}")
     == on_script("S1", :reassign("ann\u{200b}", "zoë"))
-  expect parse("t1: reassign s1 bob ann\u{200b}") fails :invisible_char
+  expect parse("t1: reassign s1 bob ann\u{200b}") fails :invisible_in_marker
   expect parse(each("t1: reassign s1 ann", "t1: reassign s1 ann bob 61")) fails :unknown_request
 }
 
@@ -111,8 +111,8 @@ test "each format character that doesn't show, and each blank symbol, is like a 
     // Those that change the direction of text are refused on any line, as control characters.
     if signs.has(unseen) or unseen.is_unsafe_to_print() { continue }
     for name in ["{unseen}", "{unseen}ann", "a{unseen}nn", "ann{unseen}"] {
-      expect parse("t1: mark s1 {name} 61") fails :invisible_char
-      expect parse("t1: reassign s1 bob {name}") fails :invisible_char
+      expect parse("t1: mark s1 {name} 61") fails :invisible_in_marker
+      expect parse("t1: reassign s1 bob {name}") fails :invisible_in_marker
       expect parse("t1: decide s1 {name} 61") fails :invisible_in_moderator
       expect request_in("t1: withdraw s1 {name}") == on_script("s1", :withdraw(name))
       expect request_in("t1: reassign s1 {name} bob") == on_script("s1", :reassign(name, "bob"))

@@ -54,7 +54,7 @@ pub spec fn History.is_removed_by(self, commit: CommitNumber) -> Bool {
   @last_commit() == commit and @value_at(latest) is none
 }
 
-pub fn History.add(edit self, version: Version<T>) {
+pub fn History.append(edit self, version: Version<T>) {
   require @last_commit() < version.commit
 
   claim @versions == old @versions + [version]
@@ -69,11 +69,11 @@ pub fn History.add(edit self, version: Version<T>) {
   @versions.push(version)
 }
 
-// Records what a commit wrote. If it finds no value and leaves none, that makes no version.
-pub fn History.write(edit self, version: Version<T>) {
+// A commit that finds no value, and leaves none, makes no version.
+pub fn History.append_unless_still_absent(edit self, version: Version<T>) {
   require @last_commit() < version.commit
 
-  if version.value is not none or @value_at(latest) is not none { @add(version) }
+  if version.value is not none or @value_at(latest) is not none { @append(version) }
 }
 
 pub spec fn are_in_order<T>(versions: [Version<T>]) -> Bool {
@@ -88,7 +88,7 @@ pub fn History.restore(versions: [Version<T>]) -> History<T>? {
   var history = History<T>()
   for version in versions {
     if version.commit <= history.last_commit() { return none }
-    history.add(version)
+    history.append(version)
   }
 
   history
@@ -119,7 +119,9 @@ pub fn History.vacuum(edit self, open: Snapshots) {
     is_read = is_newest or has_snapshot_in(open, version.commit, @versions[index + 1].commit)
 
     // A withdrawal with nothing before it reads the same as no version at all.
-    if is_read and (version.value is not none or not kept.versions.is_empty()) { kept.add(version) }
+    if is_read and (version.value is not none or not kept.versions.is_empty()) {
+      kept.append(version)
+    }
   }
 
   self = kept

@@ -1,10 +1,10 @@
 // A mark that commit 2 gave, commit 4 changed, commit 6 withdrew and commit 8 gave again.
 fn sample() -> History<Score> {
   var history = History<Score>()
-  history.add(Version { commit: 2, value: 50 })
-  history.add(Version { commit: 4, value: 55 })
-  history.add(Version { commit: 6, value: none })
-  history.add(Version { commit: 8, value: 0 })
+  history.append(Version { commit: 2, value: 50 })
+  history.append(Version { commit: 4, value: 55 })
+  history.append(Version { commit: 6, value: none })
+  history.append(Version { commit: 8, value: 0 })
   history
 }
 
@@ -33,7 +33,7 @@ test "vacuuming keeps the newest version, and the one that each open snapshot re
 test "a withdrawal is only kept while it hides an older mark" {
   expect commits_kept([7]) == [8]
   var history = sample()
-  history.add(Version { commit: 9, value: none })
+  history.append(Version { commit: 9, value: none })
   history.vacuum([])
   expect history.versions.is_empty()
 }

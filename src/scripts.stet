@@ -152,8 +152,9 @@ pub fn Script.apply(edit self, edits: Edits, commit: CommitNumber) {
   add_versions(edit @marks, edits.marks, commit)
   if edits.finishes and @finished_by is none { @finished_by = commit }
   match edits.decision {
-    some(:decided(decision)) => @decision.write(Version { commit, value: decision })
-    some(:cancelled) => @decision.write(Version { commit, value: none })
+    some(:decided(decision)) =>
+      @decision.append_unless_still_absent(Version { commit, value: decision })
+    some(:cancelled) => @decision.append_unless_still_absent(Version { commit, value: none })
     none => {}
   }
 }
@@ -195,7 +196,8 @@ fn add_versions(
       }
     }
 
-    marks.get_or_insert(marker, History()).write(Version { commit, value: score })
+    marks.get_or_insert(marker, History())
+      .append_unless_still_absent(Version { commit, value: score })
   }
 }
 

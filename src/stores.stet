@@ -152,7 +152,7 @@ pub fn Store.apply(edit self, commit: Commit) {
     @scripts.get_or_insert(name, Script()).apply(edits, commit.number)
   }
 
-  if commit.tolerance is some(value) { @tolerance.add(Version { commit: commit.number, value }) }
+  if commit.tolerance is some(value) { @tolerance.append(Version { commit: commit.number, value }) }
   @last_commit = commit.number
 }
 
