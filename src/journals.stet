@@ -11,15 +11,18 @@ import ./stores { Commit, Store }
 import ./confirmations { ConfirmationFile, SyncStatus }
 
 // The start of a base. Its scripts come next.
-data Base { last_commit: CommitNumber, script_count: Size, tolerance: List<Version<Score>> }
+data FullBase { last_commit: CommitNumber, script_count: Size, tolerance: List<Version<Score>> }
 
 type Entry =
-  | base(last_commit: CommitNumber, script_count: Size)  // Only older stores have this one.
-  | full_base(Base)
+  | older_base(last_commit: CommitNumber, script_count: Size)  // from before there was a tolerance
+  | full_base(FullBase)
   | scripts(List<(Text, SavedScript)>)
   | commit(Commit)
 
-Entry is Bytes { is_saved = true }
+Entry is Bytes {
+  is_saved = true
+  older_base as "base"  // Stores have it under its first name.
+}
 
 claim every entry: Entry { bytes.try_decode<Entry>(bytes.encode(entry)) == entry }
 
@@ -169,9 +172,9 @@ spec fn has_restored(store: Store, earlier: Store, batch: [(Text, SavedScript)])
     }
 }
 
-fn base_in(entry: Entry) -> Base? {
+fn base_in(entry: Entry) -> FullBase? {
   match entry {
-    :base(last_commit, script_count) => Base { last_commit, script_count, tolerance: [] }
+    :older_base(last_commit, script_count) => FullBase { last_commit, script_count, tolerance: [] }
     :full_base(base) => base
     :scripts(_) | :commit(_) => none
   }
@@ -265,7 +268,7 @@ fn write_base(store: Store, salt: Salt, add: fn([u8]) fails io.Error) {
 
   add(frames.file_header(salt))
   var offset: Size = frames.file_header_size
-  base = Base {
+  base = FullBase {
     last_commit: store.last_commit,
     script_count: store.scripts.size,
     tolerance: store.tolerance.versions,

@@ -27,3 +27,21 @@ test "a store from before there were decisions opens" {
     expect stored_results() == "2 scripts, tolerance 0; s1 decided 55 by cat; s2 unfinished"
   })
 }
+
+// Its base has the tolerance and a decided s1. Commit 2 reassigns a mark, which cancels the
+// decision, and commit 3 makes another and changes the tolerance.
+const moderated_log = "6d61726b7320310aba1069be66d29dbf76bc60aa14000000000000008e8b8fee4ce48d09c1"
+  + "89f2839942c0573a5e0101a102ba42b7e305013c0000000000000011f51766bc918999c1d189616242733183faa886"
+  + "c45fe101a102ba42b7e382ba425fe4183743636174016443616e6ea102ba42b7e30a0143626f62a102ba42b7e3185a"
+  + "01260000000000000052e9c9021df59528c1b7e383333d3a5e766b624273318386c4b3c75fe1c0417c006443616e6e"
+  + "e0436465760ae00227000000000000009fa288491102fb13c1b7e383333d3a5e766b624273318386c4b3c75fe1c1cc"
+  + "4682ba425fe4183c4363617400600603"
+
+test "a store with every version of a decision and the tolerance opens" {
+  with_tool(() => {
+    write_file("db/marks.log", codec.from_hex(moderated_log) else panic("the log is in hex"))
+    expect stored_scripts() == "s1 finished bob=90 dev=10"
+    expect stored_results() == "1 script, tolerance 6; s1 decided 60 by cat"
+    expect_dialogue(0, "vacuum => vacuum removed 5 versions and kept 5")
+  })
+}
