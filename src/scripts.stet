@@ -76,6 +76,12 @@ inline fn View.any_marker(self, test: fn(Str) -> Bool) -> Bool {
     or @script.marks.any((marker, _) => @score(marker) is not none and test(marker))
 }
 
+pub fn View.has_marks(self) -> Bool {
+  claim result == any marker: Text { @score(marker) is not none }
+
+  @any_marker(_ => true)
+}
+
 // Whether two different markers have marks here, not counting the one who is left out.
 pub fn View.has_two_markers(self, leaving_out: Str? = none) -> Bool {
   claim result == any first: Text {

@@ -234,7 +234,7 @@ fn answer_to(action: Action, name: Str, view: View, tolerance: Score) -> Answer 
     :decide(_) if not view.is_finished() => :refused(:not_finished)
     :decide(decision) if view.score(decision.moderator) is not none => :refused(:moderator_has_mark)
     :decide(_) => :decided(sheet_of(name, view).marks, view.decision())
-    :show_result => :script_result(result_of(sheet_of(name, view), view.decision(), tolerance))
+    :show_result => :script_result(result_in(name, view, tolerance))
   }
 }
 
@@ -302,91 +302,66 @@ fn sheet_of(name: Str, view: View) -> Sheet {
   }
 
   markers = sorted_union(view.script.marks.keys(), view.edits.marks.keys())
-  marks = markers.filter_map(marker => (copy marker, try view.score(marker)))
+  spec names = markers
+
+  // Unlike `filter_map`, this loop doesn't copy each name again, which a long listing would feel.
+  var marks = List<(Text, Score)>()
+  for at, marker in take markers {
+    invariant marks.strictly_sorted((a, b) => a.0 < b.0)
+    invariant every mark in marks {
+      view.score(mark.0) == mark.1 and every later in at..names.size { mark.0 < names[later] }
+    }
+
+    invariant every done in 0..at {
+      view.score(names[done]) is none or any mark in marks { mark.0 == names[done] }
+    }
+
+    if view.score(marker) is some(score) { marks.push((marker, score)) }
+  }
+
   Sheet { name, is_finished: view.is_finished(), marks }
+}
+
+fn result_in(name: Str, view: View, tolerance: Score) -> ScriptResult {
+  claim result.name == name
+  claim every marks: PlainMarks {
+    if is_view_of(view, marks, name) and tolerance == marks.tolerance { marks.is_result(result) }
+  }
+
+  result_of(sheet_of(name, view), view.decision(), tolerance)
 }
 
 // How the script would stand under this tolerance.
 pub fn Draft.standing(self, store: Store, name: Str, tolerance: Score) -> Standing {
-  view = @view(store, name)
-  result_of(sheet_of(name, view), view.decision(), tolerance).standing
+  result_in(name, @view(store, name), tolerance).standing
 }
 
-// The scripts that have any marks, in order of name.
+// The lines that `line_for` gives for the scripts that have any marks, in order of name.
+inline fn Draft.listing<T: Owned>(self, store: Store, line_for: fn(Str, View) -> T?) -> List<T> {
+  sorted_union(store.scripts.keys(), @edits.keys()).filter_map(name => {
+    view = @view(store, name)
+    if view.has_marks() { line_for(name, view) } else { none }
+  })
+}
+
 fn Draft.sheets(self, store: Store) -> List<Sheet> {
   claim every marks: PlainMarks {
     if @sees(store, marks) { marks.is_listing(result) }
   }
 
-  names = sorted_union(store.scripts.keys(), @edits.keys())
-  var sheets = List<Sheet>()
-  for at, name in names {
-    invariant every sheet in sheets {
-      every later in at..names.size { sheet.name < names[later] }
-    }
-
-    invariant every done in 0..at {
-      every marker: Text {
-        @view(store, names[done]).score(marker) is none
-          or any sheet in sheets { sheet.name == names[done] }
-      }
-    }
-
-    sheet = sheet_of(name, @view(store, name))
-    if not sheet.marks.is_empty() { sheets.push(sheet) }
-  }
-
-  sheets
+  @listing(store, (name, view) => some(sheet_of(name, view)))
 }
 
-// The results of the selected scripts among those that have any marks, in order of name.
 fn Draft.results(self, store: Store, selection: Selection) -> List<ScriptResult> {
   claim every marks: PlainMarks {
     if @sees(store, marks) { marks.are_results(selection, result) }
   }
 
-  names = sorted_union(store.scripts.keys(), @edits.keys())
   tolerance = @seen_tolerance(store)
-  var shown = List<ScriptResult>()
-  for at, name in names {
-    invariant shown.strictly_sorted((a, b) => a.name < b.name)
-    invariant every line in shown {
-      every later in at..names.size { line.name < names[later] }
-    }
-
-    invariant every marks: PlainMarks {
-      if @sees(store, marks) {
-        (every line in shown {
-          marks.is_result(line) and marks.is_selected(selection, line.name)
-        })
-          and every done in 0..at {
-            not marks.is_selected(selection, names[done])
-              or any line in shown { line.name == names[done] }
-          }
-      }
-    }
-
-    if selected_result(selection, name, @view(store, name), tolerance) is some(line) {
-      shown.push(line)
-    }
-  }
-
-  shown
-}
-
-fn selected_result(selection: Selection, name: Str, view: View, tolerance: Score) -> ScriptResult? {
-  claim if result is some(line) { line.name == name }
-  claim every marks: PlainMarks {
-    if is_view_of(view, marks, name) and tolerance == marks.tolerance {
-      (result is not none) == marks.is_selected(selection, name)
-        and if result is some(line) { marks.is_result(line) }
-    }
-  }
-
-  sheet = sheet_of(name, view)
-  if sheet.marks.is_empty() { return none }
-  line = result_of(sheet, view.decision(), tolerance)
-  if selection is :all or line.standing is :disputed(_) { line } else { none }
+  @listing(store, (name, view) => {
+    line = result_in(name, view, tolerance)
+    if selection is :all or line.standing is :disputed(_) { some(line) } else { none }
+  })
 }
 
 fn sorted_union(take names: List<Text>, take more: List<Text>) -> List<Text> {
