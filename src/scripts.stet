@@ -4,7 +4,17 @@ import ./history { CommitNumber, History, Score, Snapshots, Version, latest }
 // The result that a moderator has given a script.
 pub data Decision { moderator: Text, score: Score }
 
+// This could be a `Decision?`, as a mark's edit is a `Score?`, but logs have commits saved with
+// these two cases, and they have to go on opening.
 pub type DecisionEdit = decided(Decision) | cancelled
+
+// The decision that the edit leaves.
+fn DecisionEdit.value(self) -> Decision? {
+  match self {
+    :decided(decision) => decision
+    :cancelled => none
+  }
+}
 
 // What one transaction writes to one script. A marker's score is none if the mark is withdrawn.
 pub data Edits {
@@ -64,10 +74,10 @@ pub fn View.score(self, marker: Str) -> Score? {
 pub fn View.is_finished(self) -> Bool { @edits.finishes or @script.is_finished_at(@snapshot) }
 
 pub fn View.decision(self) -> Decision? {
-  match @edits.decision {
-    some(:decided(decision)) => decision
-    some(:cancelled) => none
-    none => @script.decision.value_at(@snapshot)
+  if @edits.decision is some(edited) {
+    edited.value()
+  } else {
+    @script.decision.value_at(@snapshot)
   }
 }
 
@@ -157,11 +167,8 @@ pub fn Script.apply(edit self, edits: Edits, commit: CommitNumber) {
 
   add_versions(edit @marks, edits.marks, commit)
   if edits.finishes and @finished_by is none { @finished_by = commit }
-  match edits.decision {
-    some(:decided(decision)) =>
-      @decision.append_unless_still_absent(Version { commit, value: decision })
-    some(:cancelled) => @decision.append_unless_still_absent(Version { commit, value: none })
-    none => {}
+  if edits.decision is some(edited) {
+    @decision.append_unless_still_absent(Version { commit, value: edited.value() })
   }
 }
 
