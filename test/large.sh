@@ -1,14 +1,9 @@
 #!/bin/sh
 # Takes a large exam, of a million scripts, through marking, moderation, a vacuum and a listing.
 set -eu
+. "$(dirname "$0")/million_scripts"
 
-awk 'BEGIN {
-  for (n = 0; n < 1000000; n++) {
-    if (n % 10000 == 0) print "t: begin"
-    print "t: mark s" n " ann 61\nt: mark s" n " bob 64\nt: mark s" n " cat 58\nt: finish s" n
-    if (n % 10000 == 9999) print "t: commit"
-  }
-}' | "$PROGRAM" db > out
+million_scripts 'ann 61' 'bob 64' 'cat 58' | "$PROGRAM" db > out
 [ "$(tail -n 1 out)" = 't: committed as commit 100' ]
 
 # 10,000 transactions are open at once. They only conflict with the one that commits first.

@@ -1,17 +1,16 @@
 #!/bin/sh
 # Puts right a name that was mistyped on a million finished scripts, with a snapshot open.
 set -eu
+. "$(dirname "$0")/million_scripts"
 
-awk 'BEGIN {
-  for (n = 0; n < 1000000; n++) {
-    if (n % 10000 == 0) print "t: begin"
-    print "t: mark s" n " anm " n "\nt: mark s" n " bob 64\nt: finish s" n
-    if (n % 10000 == 9999) print "t: commit"
-  }
-  print "old: begin\nt: begin"
-  for (n = 0; n < 1000000; n++) print "t: reassign s" n " anm ann"
-  print "t: commit\nvacuum\nold: read s7\nold: commit\nvacuum"
-}' | "$PROGRAM" db > out
+{
+  million_scripts 'anm N' 'bob 64'
+  awk 'BEGIN {
+    print "old: begin\nt: begin"
+    for (n = 0; n < 1000000; n++) print "t: reassign s" n " anm ann"
+    print "t: commit\nvacuum\nold: read s7\nold: commit\nvacuum"
+  }'
+} | "$PROGRAM" db > out
 grep -qx 'old: s7 finished anm=7 bob=64' out
 [ "$(tail -n 1 out)" = 'vacuum removed 2000000 versions and kept 3000000' ]
 

@@ -1,14 +1,9 @@
 #!/bin/sh
 # Takes a million scripts through disputes, decisions, a vacuum and their results.
 set -eu
+. "$(dirname "$0")/million_scripts"
 
-awk 'BEGIN {
-  for (n = 0; n < 1000000; n++) {
-    if (n % 10000 == 0) print "t: begin"
-    print "t: mark s" n " bob 64\nt: mark s" n " cat 58\nt: finish s" n
-    if (n % 10000 == 9999) print "t: commit"
-  }
-}' | "$PROGRAM" db > out
+million_scripts 'bob 64' 'cat 58' | "$PROGRAM" db > out
 
 # Every script is disputed. Half are decided while another transaction has listed the disputes.
 code=0
