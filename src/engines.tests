@@ -3,6 +3,7 @@ import ./blame { ConflictKind }
 import ./commands { Request }
 import ./model { Board, Who }
 import ./replies { Outcome }
+import ./steps { Action }
 
 // An engine and the model, which make the same moves and have to agree.
 type Pair {
@@ -80,10 +81,10 @@ fn Pair.expect_sound_decisions(self) {
   }
 }
 
-fn play(seed: Int, may_reassign: Bool = true) -> Pair {
+fn play(seed: Int) -> Pair {
   var rng = random.new(seed), pair = Pair {}
   for _ in 0..320 {
-    (who, request) = pair.board.random_move(edit rng, may_reassign)
+    (who, request) = pair.board.random_move(edit rng)
     pair.make(who, request)
     if rng.below(8) == 0 { pair.engine.vacuum() }
     pair.expect_same_marks()
@@ -97,8 +98,28 @@ test "interleaved transactions behave as though they ran one at a time" (seed: I
   _ = play(seed)
 }
 
+fn Pair.make_all(edit self, who: Who, requests: [Request]) {
+  for request in requests {
+    @make(who, request)
+    @expect_same_marks()
+  }
+}
+
+fn on_s2(action: Action) -> Request { :take_step(:on_script("s2", action)) }
+
+// A random interleaving once found this. The mean goes from 2 to 1 with or without ann's
+// withdrawal, and the model has to agree that it's blamed all the same.
 test "an interleaving in which rounding hides one mark's share of a changed mean" {
-  _ = play(469541697513348059, may_reassign: false)
+  var pair = Pair {}
+  pair.make_all(:t1, [:begin, :take_step(:set_tolerance(2))])
+  pair.make_all(:t1, ["ann", "bob", "cat"].map(marker => on_s2(:mark(marker, 2))))
+  pair.make_all(:t1, [on_s2(:finish), :commit])
+
+  pair.make_all(:t3, [:begin, on_s2(:mark("cat", 2)), on_s2(:show_result), on_s2(:show)])
+  pair.make_all(:t1, [:begin, on_s2(:withdraw("bob")), on_s2(:mark("bob", 0))])
+  pair.make_all(:t1, [on_s2(:withdraw("ann")), :commit])
+  pair.make_all(:t3, [:commit])
+  expect pair.stale_steps == Set.of([Step.on_script("s2", :show_result)])
 }
 
 test "the random interleavings reach every kind of conflict" {

@@ -384,33 +384,33 @@ pub fn Marks.listing(self, step: Step = :list) -> Answer {
 
 pub fn Marks.decision_count(self) -> Int { @rows.count(row => row.decision is not none) }
 
-pub fn Board.random_move(self, edit rng: random.Rng, may_reassign: Bool = true) -> (Who, Request) {
+pub fn Board.random_move(self, edit rng: random.Rng) -> (Who, Request) {
   who = Who.all[rng.below(3)]
-  (who, random_request(edit rng, @open.has(who), may_reassign))
+  (who, random_request(edit rng, @open.has(who)))
 }
 
 // A request that a transaction may make, depending on whether it's open.
-fn random_request(edit rng: random.Rng, is_open: Bool, may_reassign: Bool) -> Request {
+fn random_request(edit rng: random.Rng, is_open: Bool) -> Request {
   if not is_open { return :begin }
   paper = Paper.all[rng.below(2)].name
   marker = Marker.all[rng.below(3)].name
-  match rng.below(if may_reassign { 35 } else { 32 }) {
+  match rng.below(35) {
     0..=4 => :take_step(:on_script(paper, :mark(marker, rng.below(3))))
     5..=9 => :take_step(:on_script(paper, :withdraw(marker)))
-    10 | 19 => :take_step(:on_script(paper, :finish))
-    11 => :take_step(:on_script(paper, :show))
-    12 => :take_step(:list)
-    13 => :abort
-    14 => :take_step(:set_tolerance(rng.below(3)))
-    15..=17 => {
+    10..=12 => :take_step(:on_script(paper, :reassign(marker, Marker.all[rng.below(3)].name)))
+    13..=14 => :take_step(:on_script(paper, :finish))
+    15 => :take_step(:on_script(paper, :show))
+    16 => :take_step(:list)
+    17 => :take_step(:set_tolerance(rng.below(3)))
+    18..=20 => {
       // One moderator is also a marker.
       decision = Decision { moderator: ["cat", "dev", "dev"][rng.below(3)], score: rng.below(2) }
       :take_step(:on_script(paper, :decide(decision)))
     }
-    18 => :take_step(:on_script(paper, :show_result))
-    20 => :take_step(:results(:all))
-    21 => :take_step(:results(:disputed))
-    32..=34 => :take_step(:on_script(paper, :reassign(marker, Marker.all[rng.below(3)].name)))
+    21 => :take_step(:on_script(paper, :show_result))
+    22 => :take_step(:results(:all))
+    23 => :take_step(:results(:disputed))
+    24 => :abort
     else => :commit
   }
 }
