@@ -8,8 +8,8 @@ None.
 
 1. A finished script always has marks from at least two different markers.
 2. Committed transactions behave as though they ran one at a time. Of two that can't, the second to
-   commit is aborted, and is told why. A commit that's blamed for a withdrawal or a cancelling really
-   removed that mark or decision from the store.
+   commit is aborted, and is told why. A commit that's blamed for a withdrawal or a cancelling
+   really removed that mark or decision from the store.
 3. A transaction sees the store as it stood when it began, plus its own writes, and nothing else.
 4. A commit that was confirmed is never lost, whenever the process is killed.
 5. A transaction that didn't commit leaves no trace. No commit is ever half there, in a snapshot or
@@ -29,12 +29,8 @@ None.
 ## Other rules
 
 ### Steps
-- A refused step changes nothing, and its transaction stays open.
-- A score is a whole number from 0 to 9223372036854775807, and so is the tolerance.
 - A script exists once it has a mark. Scripts' and transactions' names are compared exactly, and
   markers' and moderators' names are stored and shown in lower case.
-- A line that's turned away for an invisible character in a name ends the run, like any line that
-  makes no sense.
 - A finished script can't be reopened. Its marks can still be added, changed, reassigned and
   withdrawn, as long as two markers' marks remain.
 - A `reassign` is refused for the first of these that applies: FROM has no mark, both names are one
@@ -64,25 +60,23 @@ None.
 
 ### Versions
 - A commit makes one version of each record that it writes, however many times it writes it. A
-  `reassign` withdraws FROM's mark and makes one by TO. A commit that finds a mark or decision absent,
-  and leaves it absent, makes no version of it, but still gets its number.
-- A vacuum counts and reclaims the versions of a decision, and of the tolerance, as it does a mark's,
-  with a cancelling like a withdrawal. The tolerance has no version until it's set, even to 0.
-- Snapshots end with their run, and old versions stay until someone runs `vacuum`.
+  `reassign` withdraws FROM's mark and makes one by TO. A commit that finds a mark or decision
+  absent, and leaves it absent, makes no version of it, but still gets its number.
+- A vacuum counts and reclaims the versions of a decision, and of the tolerance, as it does a
+  mark's, with a cancelling like a withdrawal. The tolerance has no version until it's set, even to
+  0.
 
 ### The store's files
-- Only one run has a store at a time. Another is turned away at once, and doesn't wait.
-- STORE may be a link, but the files in it may not.
 - If something else moves the store's folder, or replaces or removes marks.log or marks.sync, during
   a run, the next commit that writes, or vacuum, fails and ends the run. So it does if marks.sync is
-  overwritten with other bytes. A log that's overwritten in place by one of the same size, or put
-  there just as a vacuum finishes, may go unnoticed.
+  overwritten with other bytes. README.md lists the two changes that may go unnoticed.
 - A commit that was under way at a crash or a disk failure, and wasn't confirmed, may turn out to
   have been saved. `begin` shows the number of the last commit.
 - A torn last commit that was never confirmed is discarded with a message on standard error. Damage
-  with no intact commit after it, or that README.md lists as looking like a crash, may be reported as
-  lost commits, or taken for a tear if marks.sync doesn't show them as confirmed. Any other damage
-  stops the store from opening, with or without marks.sync, and the file is left as it is.
-- A folder that has a store's marks.sync but no marks.log doesn't open. To start afresh, remove both.
+  with no intact commit after it, or that README.md lists as looking like a crash, may be reported
+  as lost commits, or taken for a tear if marks.sync doesn't show them as confirmed. Any other
+  damage stops the store from opening, with or without marks.sync, and the file is left as it is.
+- A folder that has a store's marks.sync but no marks.log doesn't open. To start afresh, remove
+  both.
 - If a run was killed during a sync, or a sync failed, or marks.sync is missing or garbled, the next
   opening copies the log. The store doesn't open, even to be read, until there's room for the copy.
